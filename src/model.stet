@@ -1,0 +1,113 @@
+// A stable linear model of a process, in discrete time:
+//
+//     next state = a * state + b * command
+//     outputs    = c * state + d * command
+
+import ./matrix { Matrix, all_finite, dot }
+
+// A model has settled once any starting state has shrunk to this fraction of its size.
+const settled_fraction = 1e-12
+
+// Each decision takes time and memory in proportion to the horizon.
+const default_max_horizon = 1_000_000
+
+pub type Model {
+  a: Matrix,
+  b: Matrix,
+  c: Matrix,
+  d: Matrix,
+  pub readonly states: Size,
+  pub readonly inputs: Size,
+  pub readonly outputs: Size,
+  // How many samples the model takes to settle, which is how far ahead predictions look.
+  pub readonly horizon: Size,
+}
+
+pub data Shape { matrix: Text, rows: Size, columns: Size }
+
+pub type ModelError = empty | wrong_shape(Shape) | not_finite(Text) | unstable | too_slow(Size)
+
+pub ModelError is Shown {
+  fn text(self) -> Text {
+    match self {
+      :empty => "a model needs at least one state, one input and one output"
+      :wrong_shape(shape) => "matrix {shape.matrix} has to be {shape.rows} by {shape.columns}"
+      :not_finite(name) => "matrix {name} has an entry that isn't finite"
+      :unstable => "the model is unstable"
+      :too_slow(samples) =>
+        "the model isn't stable, or needs more than max_horizon ({samples} samples) to settle"
+    }
+  }
+}
+
+// Makes a model from matrices that describe one sample. Each is a list of rows. Leave out `d` if
+// the command has no instant effect on the outputs.
+pub fn Model.discrete(
+  take a: Matrix,
+  take b: Matrix,
+  take c: Matrix,
+  take d: Matrix = [],
+  max_horizon: Size = default_max_horizon,
+) -> Model fails ModelError {
+  check_matrices(a, b, c, d)
+  (states, inputs, outputs) = (a.size, b[0].size, c.size)
+  horizon = settling_samples(a, max_horizon)
+  if d.is_empty() { d = matrix.zeros(outputs, inputs) }
+  Model { a, b, c, d, states, inputs, outputs, horizon }
+}
+
+fn check_matrices(a: Matrix, b: Matrix, c: Matrix, d: Matrix) fails ModelError {
+  if a.is_empty() or b.is_empty() or b[0].is_empty() or c.is_empty() { fail :empty }
+  check_matrix("a", a, a.size, a.size)
+  check_matrix("b", b, a.size, b[0].size)
+  check_matrix("c", c, c.size, a.size)
+  if not d.is_empty() { check_matrix("d", d, c.size, b[0].size) }
+}
+
+fn check_matrix(name: Str, entries: Matrix, rows: Size, columns: Size) fails ModelError {
+  if entries.size != rows or entries.any(row => row.size != columns) {
+    fail :wrong_shape(Shape { matrix: name, rows, columns })
+  }
+
+  if not entries.all(row => all_finite(row)) { fail :not_finite(name) }
+}
+
+// Finds the first power of `a` that is negligible. Only a stable model has one. Repeated squaring
+// would be quicker, but its rounding makes stable models with clustered poles look unstable.
+fn settling_samples(a: Matrix, max_horizon: Size) -> Size fails ModelError {
+  var power = matrix.identity(a.size)
+  for samples in 1..=max_horizon {
+    power = matrix.product(a, power)
+    remaining = matrix.norm(power)
+    if remaining <= settled_fraction { return samples }
+    if not remaining.is_finite() { fail :unstable }
+  }
+
+  fail :too_slow(max_horizon)
+}
+
+internal fn Model.output(self, output: Size, state: [F64], command: [F64]) -> F64 {
+  dot(@c[output], state) + dot(@d[output], command)
+}
+
+internal fn Model.next_state(self, state: [F64], command: [F64]) -> List<F64> {
+  List.filled_by(@states, i => dot(@a[i], state) + dot(@b[i], command))
+}
+
+// The state that the model comes to rest in under a constant command.
+internal fn Model.resting_state(self, command: [F64]) -> List<F64> {
+  var state = List.filled(@states, 0.0)
+  for _ in 0..@horizon { state = @next_state(state, command) }
+  state
+}
+
+// Returns each output's values under a constant command, from now to the horizon.
+internal fn Model.response(self, start: [F64], command: [F64]) -> List<List<F64>> {
+  var paths = matrix.zeros(@outputs, @horizon + 1), state = copy start
+  for sample in 0..=@horizon {
+    for output in 0..@outputs { paths[output][sample] = @output(output, state, command) }
+    state = @next_state(state, command)
+  }
+
+  paths
+}

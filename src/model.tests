@@ -1,0 +1,53 @@
+test "a lag closes half of the gap in each sample" {
+  lag = Model.discrete([[0.5]], [[0.5]], [[1.0], [0.0]], [[0.0], [2.0]])
+  paths = lag.response([0.0], [8.0])
+  expect paths[0][..4] == [0.0, 4.0, 6.0, 7.0]
+  expect paths[1].all(value => value == 16.0)
+  expect lag.resting_state([8.0])[0].is_near(8.0, 1e-10)
+  expect lag.horizon == 40
+}
+
+test "a pure delay settles when its last stage has emptied" {
+  delay = Model.discrete([[0.0, 0.0], [1.0, 0.0]], [[1.0], [0.0]], [[0.0, 1.0]])
+  expect delay.response([0.0, 0.0], [3.0]) == [[0.0, 0.0, 3.0]]
+}
+
+test "a model that grows, integrates or rings forever is refused" {
+  expect Model.discrete([[-1.5]], [[1.0]], [[1.0]]) fails :unstable
+  expect Model.discrete([[1.0]], [[1.0]], [[1.0]], max_horizon: 500) fails :too_slow(500)
+  expect Model.discrete(
+    [[0.6, -0.8], [0.8, 0.6]],
+    [[1.0], [0.0]],
+    [[1.0, 0.0]],
+    max_horizon: 500,
+  ) fails :too_slow(500)
+}
+
+test "four poles at 0.99 are stable, though a state can first grow a millionfold" {
+  a: Matrix = [
+    [3.96, -5.8806, 3.881196, -0.96059601],
+    [1.0, 0.0, 0.0, 0.0],
+    [0.0, 1.0, 0.0, 0.0],
+    [0.0, 0.0, 1.0, 0.0],
+  ]
+
+  slow = Model.discrete(a, [[1e-8], [0.0], [0.0], [0.0]], [[1.0, 0.0, 0.0, 0.0]])
+  expect slow.resting_state([1.0])[0].is_near(1.0, 1e-6)
+}
+
+test "a malformed matrix is refused by name" {
+  expect Model.discrete([], [], []) fails :empty
+  expect Model.discrete([[0.5]], [[]], [[1.0]]) fails :empty
+  expect Model.discrete([[0.5]], [[F64.nan()]], [[1.0]]) fails :not_finite("b")
+  expect Model.discrete([[0.5, 0.0]], [[1.0]], [[1.0]]) fails :wrong_shape(Shape {
+    matrix: "a",
+    rows: 1,
+    columns: 1,
+  })
+
+  expect Model.discrete([[0.5]], [[1.0, 2.0]], [[1.0]], [[0.0]]) fails :wrong_shape(Shape {
+    matrix: "d",
+    rows: 1,
+    columns: 2,
+  })
+}
