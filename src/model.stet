@@ -90,6 +90,14 @@ internal fn Model.output(self, output: Size, state: [F64], command: [F64]) -> F6
   dot(@c[output], state) + dot(@d[output], command)
 }
 
+// The size of the terms that make up an output. They set its rounding error, even if they cancel.
+internal fn Model.output_scale(self, output: Size, state: [F64], command: [F64]) -> F64 {
+  var scale = 0.0
+  for i, weight in @c[output] { scale += (weight * state[i]).abs() }
+  for i, weight in @d[output] { scale += (weight * command[i]).abs() }
+  scale
+}
+
 internal fn Model.next_state(self, state: [F64], command: [F64]) -> List<F64> {
   List.filled_by(@states, i => dot(@a[i], state) + dot(@b[i], command))
 }

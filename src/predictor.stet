@@ -1,0 +1,72 @@
+// Runs the model beside the process, on the same commands, and predicts where each output is going.
+//
+// The model is stable, so its state needs no correction. Whatever separates a measurement from the
+// model is that output's offset, and a prediction assumes that the latest offset will last.
+
+import ./matrix { add_scaled }
+import ./model { Model }
+
+// Differences below this fraction of an output's scale are put down to floating-point rounding.
+pub const rounding_fraction = 1e-9
+
+pub type Predictor {
+  pub readonly model: Model,
+  // For each output, how it responds to a unit step in each input.
+  step_responses: List<Frozen<List<List<F64>>>>,
+  state: List<F64>,
+  // The command that the process was last given.
+  pub readonly command: List<F64>,
+}
+
+// The future of one output, for any command that's held from now on.
+pub data Forecast {
+  // The output at each sample, starting with this one, if the command were zero.
+  drift: List<F64>,
+  step_responses: Frozen<List<List<F64>>>,
+  offset: F64,
+  // How much of a prediction or of the offset may be rounding.
+  rounding: F64,
+}
+
+// Starts with the process at rest under `command`.
+pub fn Predictor.new(take model: Model, command: [F64]) -> Predictor {
+  by_input =
+    matrix.identity(model.inputs).map(unit => model.response(List.filled(model.states, 0.0), unit))
+  step_responses =
+    List.filled_by(model.outputs, output => Frozen.of(by_input.map(paths => paths[output])))
+
+  state = model.resting_state(command)
+  Predictor { model, step_responses, state, command }
+}
+
+// Returns a forecast for each output, given their values just before the next command.
+pub fn Predictor.forecasts(self, measured: [F64]) -> List<Forecast> {
+  require measured.size == @model.outputs
+
+  drifts = @model.response(@state, List.filled(@model.inputs, 0.0))
+  List.filled_by(measured.size, output => {
+    offset = measured[output] - @model.output(output, @state, @command)
+    scale = offset.abs() + @model.output_scale(output, @state, @command)
+    Forecast {
+      drift: drifts[output].map(value => value + offset),
+      step_responses: @step_responses[output],
+      offset,
+      rounding: rounding_fraction * scale + F64.smallest_normal(),
+    }
+  })
+}
+
+// Moves on by one sample, during which the process is given `command`.
+pub fn Predictor.advance(edit self, command: [F64]) {
+  claim identical(@command, command)
+
+  @state = @model.next_state(@state, command)
+  @command = command
+}
+
+// The output at each sample from now to the horizon, by when it has settled.
+pub fn Forecast.under(self, command: [F64]) -> List<F64> {
+  var path = copy @drift
+  for input, level in command { add_scaled(edit path, @step_responses[input], level) }
+  path
+}
