@@ -1,0 +1,52 @@
+// A limit on an output, and the report that a prediction breaks one.
+
+pub type Side = upper | lower
+
+pub data Limit {
+  name: Text,
+  // The output's row in the model's matrix c, counting from 0.
+  output: Size,
+  side: Side,
+  bound: F64,
+  // Room to leave even if no prediction has missed, in the output's units.
+  min_margin: F64 = 0.0,
+}
+
+pub fn Limit.at_most(name: Str, output: Size, bound: F64, min_margin: F64 = 0.0) -> Limit {
+  Limit { name, output, side: :upper, bound, min_margin }
+}
+
+pub fn Limit.at_least(name: Str, output: Size, bound: F64, min_margin: F64 = 0.0) -> Limit {
+  Limit { name, output, side: :lower, bound, min_margin }
+}
+
+// How far a value is past the bound. It's negative inside the limit. A prediction that overflowed
+// says nothing about the process, so it counts as past every bound.
+internal fn Limit.excess(self, value: F64) -> F64 {
+  if not value.is_finite() { return F64.infinity() }
+  match @side {
+    :upper => value - @bound
+    :lower => @bound - value
+  }
+}
+
+// The worst point of a prediction that passes a limit, or comes within its margin.
+pub data Breach { limit: Limit, margin: F64, predicted: F64, samples_ahead: Size }
+
+pub Breach is Shown {
+  fn text(self) -> Text {
+    when = if @samples_ahead == 0 {
+      "now"
+    } else {
+      "in {@samples_ahead.with_noun("sample", "samples")}"
+    }
+
+    "{@limit.name}: {short(@predicted)} {when} (limit {@limit.bound}, margin {short(@margin)})"
+  }
+}
+
+// Rounds to four significant digits, or to a whole number if that keeps more.
+fn short(value: F64) -> F64 {
+  places = (3.0 - value.abs().log10().floor()).to_int(high: 15) else return value
+  value.round_to(max(places, 0))
+}

@@ -1,0 +1,15 @@
+expect Limit.at_most("hot", 0, 10.0).excess(12.0) == 2.0
+expect Limit.at_least("cold", 0, 10.0).excess(12.0) == -2.0
+expect Limit.at_most("hot", 0, 10.0).excess(each(F64.nan(), -F64.infinity())) > 0.0
+
+expect short(0.0) == 0.0
+expect short(104.4449) == 104.4
+expect short(-0.000123456) == -0.0001235
+expect short(101325.4) == 101325.0
+expect short(1.23456e-20) == 1.23456e-20
+
+test "a breach is shown with its limit's name" {
+  limit = Limit.at_most("hot", 0, 10.0)
+  breach = Breach { limit, margin: 0.5, predicted: 12.3456, samples_ahead: 3 }
+  expect "{breach}" == "hot: 12.35 in 3 samples (limit 10, margin 0.5)"
+}

@@ -1,0 +1,23 @@
+// Hand-made outlooks, for a process with one input.
+
+import ./limit { Limit }
+import ./outlook { Outlook }
+import ./predictor { Forecast }
+
+// The output at each sample is its drift, plus its gain times the command.
+pub fn outlook_of(limit: Limit, drift: [F64], gains: [F64], margin: F64 = 0.0) -> Outlook {
+  step_responses: List<List<F64>> = [copy gains]
+  forecast = Forecast {
+    drift,
+    step_responses: Frozen.of(step_responses),
+    offset: 0.0,
+    rounding: 0.0,
+  }
+
+  Outlook { limit, margin, forecast }
+}
+
+// Starts at 0, peaks at twice the command, and settles at the command. Its limit is 10.
+pub fn overshooting(margin: F64 = 0.0) -> Outlook {
+  outlook_of(Limit.at_most("top", 0, 10.0), [0.0, 0.0, 0.0], [0.0, 2.0, 1.0], margin)
+}
