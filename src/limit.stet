@@ -30,6 +30,42 @@ internal fn Limit.excess(self, value: F64) -> F64 {
   }
 }
 
+// Each case holds the limit's name.
+pub type LimitError = no_such_output(Text) | bad_bound(Text) | bad_margin(Text) | no_room(Text)
+
+pub LimitError is Shown {
+  fn text(self) -> Text {
+    match self {
+      :no_such_output(name) => "limit '{name}' is on an output that the model doesn't have"
+      :bad_bound(name) => "limit '{name}' needs a finite bound"
+      :bad_margin(name) => "limit '{name}' needs a finite min_margin of 0 or more"
+      :no_room(name) =>
+        "no value keeps both limit '{name}' and the one opposite, with their margins"
+    }
+  }
+}
+
+pub fn check_limits(limits: [Limit], outputs: Size) fails LimitError {
+  for limit in limits {
+    if limit.output >= outputs { fail :no_such_output(limit.name) }
+    if not limit.bound.is_finite() { fail :bad_bound(limit.name) }
+    if not (limit.min_margin.is_finite() and limit.min_margin >= 0.0) {
+      fail :bad_margin(limit.name)
+    }
+  }
+
+  for limit in limits {
+    for other in limits {
+      if limit.is_opposite(other)
+          and -limit.excess(other.bound) < limit.min_margin + other.min_margin {
+        fail :no_room(limit.name)
+      }
+    }
+  }
+}
+
+fn Limit.is_opposite(self, other: Limit) -> Bool { @output == other.output and @side != other.side }
+
 // The worst point of a prediction that passes a limit, or comes within its margin.
 pub data Breach { limit: Limit, margin: F64, predicted: F64, samples_ahead: Size }
 

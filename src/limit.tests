@@ -13,3 +13,18 @@ test "a breach is shown with its limit's name" {
   breach = Breach { limit, margin: 0.5, predicted: 12.3456, samples_ahead: 3 }
   expect "{breach}" == "hot: 12.35 in 3 samples (limit 10, margin 0.5)"
 }
+
+test "a limit that can't be enforced is refused by name" {
+  expect check_limits([Limit.at_most("x", 1, 0.0)], 1) fails :no_such_output("x")
+  expect check_limits([Limit.at_most("x", 0, F64.nan())], 1) fails :bad_bound("x")
+  expect check_limits([Limit.at_most("x", 0, 0.0, each(-1.0, F64.nan()))], 1) fails :bad_margin("x")
+}
+
+test "opposite limits have to leave room for their margins" {
+  top = Limit.at_most("top", 0, 10.0, min_margin: 4.0)
+  expect check_limits([top, Limit.at_least("floor", 0, 0.0, min_margin: 6.0)], 2) succeeds
+  expect check_limits([top, Limit.at_least("floor", 0, 0.0, min_margin: 7.0)], 2) fails :no_room(
+    "top"
+  )
+  expect check_limits([top, Limit.at_least("elsewhere", 1, 20.0)], 2) succeeds
+}

@@ -86,6 +86,9 @@ fn settling_samples(a: Matrix, max_horizon: Size) -> Size fails ModelError {
   fail :too_slow(max_horizon)
 }
 
+// The fraction of a transient that's left after each sample, on average.
+internal fn Model.decay(self) -> F64 { settled_fraction.pow(1.0 / F64(@horizon)) }
+
 internal fn Model.output(self, output: Size, state: [F64], command: [F64]) -> F64 {
   dot(@c[output], state) + dot(@d[output], command)
 }

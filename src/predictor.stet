@@ -14,6 +14,9 @@ pub type Predictor {
   // For each output, how it responds to a unit step in each input.
   step_responses: List<Frozen<List<List<F64>>>>,
   state: List<F64>,
+  // How large each output has lately been. Rounding errors fade no faster than the model's own
+  // transients do, so they outlast an output that's driven quickly to zero.
+  scales: List<F64>,
   // The command that the process was last given.
   pub readonly command: List<F64>,
 }
@@ -36,7 +39,8 @@ pub fn Predictor.new(take model: Model, command: [F64]) -> Predictor {
     List.filled_by(model.outputs, output => Frozen.of(by_input.map(paths => paths[output])))
 
   state = model.resting_state(command)
-  Predictor { model, step_responses, state, command }
+  scales = List.filled_by(model.outputs, output => model.output_scale(output, state, command))
+  Predictor { model, step_responses, state, scales, command }
 }
 
 // Returns a forecast for each output, given their values just before the next command.
@@ -46,14 +50,20 @@ pub fn Predictor.forecasts(self, measured: [F64]) -> List<Forecast> {
   drifts = @model.response(@state, List.filled(@model.inputs, 0.0))
   List.filled_by(measured.size, output => {
     offset = measured[output] - @model.output(output, @state, @command)
-    scale = offset.abs() + @model.output_scale(output, @state, @command)
     Forecast {
       drift: drifts[output].map(value => value + offset),
       step_responses: @step_responses[output],
       offset,
-      rounding: rounding_fraction * scale + F64.smallest_normal(),
+      rounding: rounding_of(drifts[output], offset.abs() + @scales[output]),
     }
   })
+}
+
+// The drift counts too, since a command can cancel it. A scale that overflowed excuses nothing.
+fn rounding_of(drift: [F64], scale: F64) -> F64 {
+  var largest = scale
+  for value in drift { largest = max(largest, value.abs()) }
+  if largest.is_finite() { rounding_fraction * largest + F64.smallest_normal() } else { 0.0 }
 }
 
 // Moves on by one sample, during which the process is given `command`.
@@ -62,6 +72,9 @@ pub fn Predictor.advance(edit self, command: [F64]) {
 
   @state = @model.next_state(@state, command)
   @command = command
+  for output, edit scale in @scales {
+    scale = max(scale * @model.decay(), @model.output_scale(output, @state, command))
+  }
 }
 
 // The output at each sample from now to the horizon, by when it has settled.
