@@ -5,6 +5,7 @@ pub module
 
 import ./src/decision as decisions
 import ./src/limit as bounds
+import ./src/misses { Misses }
 import ./src/model as models
 import ./src/outlook { Outlook }
 import ./src/predictor { Predictor }
@@ -32,14 +33,48 @@ pub SignalError is Shown {
   }
 }
 
-pub type Governor { predictor: Predictor, limits: List<Limit> }
+// A margin narrower than the misses would be broken by the next one like them.
+pub type MarginFactor = F64 where it.is_finite() and it >= 1.0
+pub type Window = Size where it >= 1
+
+pub data Options {
+  // A limit's margin is its min_margin, plus this many times its output's worst recent miss.
+  margin_factor: MarginFactor = 1.5,
+  // How many samples count as recent. None chooses `default_window`.
+  window: Window? = none,
+}
+
+// Long enough for an error in the model to show in full: about seven of its slowest time constants,
+// and at least enough samples to see the range of a sensor's noise.
+pub fn default_window(model: Model) -> Window { max(model.horizon / 4, 50) }
+
+pub type Governor {
+  predictor: Predictor,
+  limits: List<Limit>,
+  // There's one for each output.
+  misses: List<Misses>,
+  margin_factor: MarginFactor,
+}
 
 // Starts governing a process that is at rest under `command`.
-pub fn Governor.new(take model: Model, limits: [Limit], command: [F64]) -> Governor
-    fails LimitError | SignalError {
+pub fn Governor.new(
+  take model: Model,
+  limits: [Limit],
+  command: [F64],
+  options: Options = Options {},
+) -> Governor fails LimitError | SignalError {
   bounds.check_limits(limits, model.outputs)
   check_signal(:command, command, model.inputs)
-  Governor { predictor: Predictor.new(model, command), limits }
+  misses = List.filled(model.outputs, Misses.new(options.window else default_window(model)))
+  predictor = Predictor.new(model, command)
+  Governor { predictor, limits, misses, margin_factor: options.margin_factor }
+}
+
+// Each limit's current margin, in the order that the limits were given.
+pub fn Governor.margins(self) -> List<F64> { @limits.map(limit => @margin(limit)) }
+
+fn Governor.margin(self, limit: Limit) -> F64 {
+  limit.min_margin + @margin_factor * @misses[limit.output].worst()
 }
 
 // The command that the process was last given.
@@ -52,9 +87,10 @@ pub fn Governor.step(edit self, request: [F64], measured: [F64]) -> Decision fai
   check_signal(:measurement, measured, @predictor.model.outputs)
 
   forecasts = @predictor.forecasts(measured)
+  for output, forecast in forecasts { @misses[output].record(forecast.offset, forecast.rounding) }
   outlooks = @limits.map(limit => Outlook {
     limit,
-    margin: limit.min_margin,
+    margin: @margin(limit),
     forecast: forecasts[limit.output],
   })
 

@@ -23,10 +23,14 @@ pub fn Limit.at_least(name: Str, output: Size, bound: F64, min_margin: F64 = 0.0
 // How far a value is past the bound. It's negative inside the limit. A prediction that overflowed
 // says nothing about the process, so it counts as past every bound.
 internal fn Limit.excess(self, value: F64) -> F64 {
-  if not value.is_finite() { return F64.infinity() }
+  if value.is_finite() { @outward(value - @bound) } else { F64.infinity() }
+}
+
+// Measures a change in the output in the direction that this limit guards against.
+internal fn Limit.outward(self, change: F64) -> F64 {
   match @side {
-    :upper => value - @bound
-    :lower => @bound - value
+    :upper => change
+    :lower => -change
   }
 }
 

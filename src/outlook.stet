@@ -10,6 +10,11 @@ pub fn Outlook.excesses(self, command: [F64]) -> List<F64> {
   @forecast.under(command).map(value => @limit.excess(value))
 }
 
+// How much a move adds to each excess.
+fn Outlook.pushes(self, previous: [F64], command: [F64]) -> List<F64> {
+  @forecast.effect(previous, command).map(change => @limit.outward(change))
+}
+
 pub fn Outlook.stays_under(self, command: [F64], ceiling: F64) -> Bool {
   @excesses(command).all(excess => excess <= ceiling)
 }
@@ -21,12 +26,16 @@ pub fn Outlook.is_clear(self, command: [F64]) -> Bool { @stays_under(command, -@
 // Without that second case, a breach that no command can reach in time would block every move,
 // including the one that ends it.
 pub fn Outlook.allows(self, previous: [F64], command: [F64], ceiling: F64) -> Bool {
-  held = @excesses(previous)
+  pushes = @pushes(previous, command)
   for sample, excess in @excesses(command) {
-    if not (excess <= ceiling or excess <= held[sample]) { return false }
+    if not is_harmless(excess, pushes[sample], ceiling) { return false }
   }
 
   true
+}
+
+fn is_harmless(excess: F64, push: F64, ceiling: F64) -> Bool {
+  excess <= ceiling or (push <= 0.0 and excess.is_finite())
 }
 
 // The largest fraction of the requested change that `allows` accepts. Where the request would pass
@@ -39,13 +48,14 @@ pub fn Outlook.largest_fraction(
   clearance: F64,
 ) -> F64 {
   held = @excesses(previous)
+  pushes = @pushes(previous, request)
   var fraction = 1.0
   for sample, asked in @excesses(request) {
-    if asked <= ceiling or asked <= held[sample] { continue }
+    if is_harmless(asked, pushes[sample], ceiling) { continue }
 
     // The model is linear, so the excess at each sample is linear in the fraction.
     room = ceiling - clearance - held[sample]
-    share = room / (asked - held[sample])
+    share = room / pushes[sample]
     if not (share > 0.0) { return 0.0 }
     if share < fraction { fraction = share }
   }

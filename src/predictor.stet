@@ -83,3 +83,14 @@ pub fn Forecast.under(self, command: [F64]) -> List<F64> {
   for input, level in command { add_scaled(edit path, @step_responses[input], level) }
   path
 }
+
+// What a change of command adds to the output at each sample. Subtracting one path from another
+// wouldn't do, since a wild measurement makes both so large that the change is rounded away.
+pub fn Forecast.effect(self, from: [F64], to: [F64]) -> List<F64> {
+  var path = List.filled(@drift.size, 0.0)
+  for input, level in to {
+    add_scaled(edit path, @step_responses[input], level - from[input])
+  }
+
+  path
+}
