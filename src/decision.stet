@@ -1,7 +1,7 @@
 // Chooses the command for one sample, and says why.
 
 import ./limit { Breach }
-import ./outlook { Outlook }
+import ./outlook { Mode, Outlook }
 
 // What is predicted if the previous command is held.
 pub type Status =
@@ -31,7 +31,7 @@ pub fn decide(outlooks: [Outlook], previous: [F64], request: [F64]) -> Decision 
   require previous.size == request.size
 
   status = status_of_holding(outlooks, previous)
-  move = trim(outlooks, previous, request)
+  move = choose_move(outlooks, previous, request, status is :safe)
     else return Decision { command: request, fraction: 1.0, limited_by: none, status }
 
   limited_by = outlooks[move.stopped_by].worst_point(request)
@@ -55,12 +55,20 @@ fn status_of_holding(outlooks: [Outlook], previous: [F64]) -> Status {
   :safe
 }
 
+// Returns none if the whole request may pass.
+fn choose_move(outlooks: [Outlook], previous: [F64], request: [F64], is_safe: Bool) -> Move? {
+  move = try trim(outlooks, previous, request, :normal)
+  if is_safe or outlooks.all(outlook => outlook.settles_clear(move.command)) { return move }
+  trim(outlooks, previous, request, :recovery)
+}
+
 // Returns the largest move that every limit allows, or none if they allow the whole request.
-fn trim(outlooks: [Outlook], previous: [F64], request: [F64]) -> Move? {
+fn trim(outlooks: [Outlook], previous: [F64], request: [F64], mode: Mode) -> Move? {
+  leeways = outlooks.map(outlook => outlook.leeway(previous, request, mode))
   var fraction = 1.0, tightest: Size? = none
   for index, outlook in outlooks {
-    if outlook.allows(previous, request, -outlook.margin) { continue }
-    share = outlook.largest_fraction(previous, request, -outlook.margin, outlook.rounding())
+    if outlook.allows(previous, request, leeways[index].ceiling) { continue }
+    share = outlook.largest_fraction(previous, request, leeways[index])
     if tightest is none or share < fraction {
       fraction = share
       tightest = index
@@ -71,11 +79,13 @@ fn trim(outlooks: [Outlook], previous: [F64], request: [F64]) -> Move? {
   command = List.filled_by(request.size, i => blend(previous[i], request[i], fraction))
 
   // The fraction and the blend were both rounded, so it's the command itself that is checked.
-  if outlooks.all(outlook => outlook.allows(previous, command, -outlook.margin)) {
-    Move { command, fraction, stopped_by }
-  } else {
-    Move { command: previous, fraction: 0.0, stopped_by }
+  for index, outlook in outlooks {
+    if not outlook.allows(previous, command, leeways[index].ceiling) {
+      return Move { command: previous, fraction: 0.0, stopped_by }
+    }
   }
+
+  Move { command, fraction, stopped_by }
 }
 
 // This form can't overflow as `to - from` can, but rounding may leave it just outside its ends.

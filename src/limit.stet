@@ -68,6 +68,12 @@ pub fn check_limits(limits: [Limit], outputs: Size) fails LimitError {
   }
 }
 
+// The distance to the nearest limit on the other side of the same output, or infinity.
+pub fn band_width(limit: Limit, limits: [Limit]) -> F64 {
+  widths = limits.filter(other => limit.is_opposite(other)).map(other => -limit.excess(other.bound))
+  widths.min() else F64.infinity()
+}
+
 fn Limit.is_opposite(self, other: Limit) -> Bool { @output == other.output and @side != other.side }
 
 // The worst point of a prediction that passes a limit, or comes within its margin.

@@ -3,11 +3,27 @@
 import ./limit { Breach, Limit }
 import ./predictor { Forecast, rounding_fraction }
 
-pub data Outlook { limit: Limit, margin: F64, forecast: Forecast }
+pub data Outlook { limit: Limit, margin: F64, band_width: F64, forecast: Forecast }
+
+// A move normally keeps every margin. If that would leave an output in breach for good, a recovery
+// may go further.
+pub type Mode = normal | recovery
+
+// A move may raise an excess as far as the ceiling. One that has to be trimmed aims at the target,
+// which is a little lower so that rounding doesn't carry it over.
+pub data Leeway { ceiling: F64, target: F64 }
 
 // How far past the bound the output is at each coming sample, if `command` is held.
 pub fn Outlook.excesses(self, command: [F64]) -> List<F64> {
   @forecast.under(command).map(value => @limit.excess(value))
+}
+
+fn Outlook.settled_excess(self, command: [F64]) -> F64 {
+  @excesses(command).last() else panic("a forecast is never empty")
+}
+
+pub fn Outlook.settles_clear(self, command: [F64]) -> Bool {
+  @settled_excess(command) <= @rounding() - @margin
 }
 
 // How much a move adds to each excess.
@@ -38,23 +54,52 @@ fn is_harmless(excess: F64, push: F64, ceiling: F64) -> Bool {
   excess <= ceiling or (push <= 0.0 and excess.is_finite())
 }
 
-// The largest fraction of the requested change that `allows` accepts. Where the request would pass
-// the ceiling, the fraction stops `clearance` short of it.
-pub fn Outlook.largest_fraction(
-  self,
-  previous: [F64],
-  request: [F64],
-  ceiling: F64,
-  clearance: F64,
-) -> F64 {
+pub fn Outlook.leeway(self, previous: [F64], request: [F64], mode: Mode) -> Leeway {
+  settled = @settled_excess(previous)
+  is_retreat = @settled_excess(request) < settled
+  ceiling = match mode {
+    :normal => -@margin
+    :recovery => @recovery_ceiling(settled, is_retreat)
+  }
+
+  // Some outputs first move the wrong way. One that has settled on the usual target could never
+  // leave it, so a retreat may use half of the room that's left.
+  target = ceiling - @rounding()
+  if is_retreat and settled < ceiling {
+    return Leeway { ceiling, target: max(target, (settled + ceiling) / 2.0) }
+  }
+
+  Leeway { ceiling, target }
+}
+
+// `settled` is the excess that holding would leave for good.
+fn Outlook.recovery_ceiling(self, settled: F64, is_retreat: Bool) -> F64 {
+  var ceiling = -@margin
+
+  // Margins that overlap would block moves in both directions, so each stops at the band's middle.
+  middle = -@band_width / 2.0
+  if ceiling < middle <= 0.0 { ceiling = middle }
+
+  // To get past a wrong-way start, a retreat may briefly double the breach that it's ending. If
+  // that's only a breach of the margin, it still has to keep the limit.
+  if is_retreat and settled > -@margin {
+    doubled = if settled > @rounding() { 2.0 * settled } else { min(2.0 * settled + @margin, 0.0) }
+    if doubled > ceiling { ceiling = doubled }
+  }
+
+  ceiling
+}
+
+// The largest fraction of the requested change that fits in the leeway.
+pub fn Outlook.largest_fraction(self, previous: [F64], request: [F64], leeway: Leeway) -> F64 {
   held = @excesses(previous)
   pushes = @pushes(previous, request)
   var fraction = 1.0
   for sample, asked in @excesses(request) {
-    if is_harmless(asked, pushes[sample], ceiling) { continue }
+    if is_harmless(asked, pushes[sample], leeway.ceiling) { continue }
 
     // The model is linear, so the excess at each sample is linear in the fraction.
-    room = ceiling - clearance - held[sample]
+    room = leeway.target - held[sample]
     share = room / pushes[sample]
     if not (share > 0.0) { return 0.0 }
     if share < fraction { fraction = share }

@@ -1,0 +1,62 @@
+// A governor mustn't trap a process at a limit, or past one, when it's asked to come back.
+
+import governor { Governor, Limit, Options }
+import ./plants { drum, lag, run }
+
+const top = Limit.at_most("top", 0, 10.0)
+const floor = Limit.at_least("floor", 0, 0.0)
+
+test "a process that's pushed past its limit is reported, and may be backed off" {
+  var plant = lag()
+  var governor = Governor.new(plant.model(), [top], [0.0])
+  _ = run(edit governor, edit plant, 9.0, 100)
+
+  plant.disturbance = 2.0
+  held = run(edit governor, edit plant, 9.5, 100)
+  expect held.decisions.all(decision => decision.status is :unsafe(_) and decision.command == [9.0])
+
+  backed_off = run(edit governor, edit plant, 4.0, 15).decisions
+  expect backed_off[0].command == [4.0] and backed_off[0].limited_by is none
+  expect not backed_off[0].is_safe() and backed_off[14].is_safe()
+}
+
+test "margins that have grown to overlap still let an output come back to the middle" {
+  var plant = lag()
+  var governor = Governor.new(plant.model(), [top, floor], [0.0], Options { window: 1000 })
+  _ = run(edit governor, edit plant, 5.0, 100)
+
+  plant.disturbance = each(20.0, -20.0)
+  back = run(edit governor, edit plant, -10.0 * plant.disturbance, 100)
+  expect back.outputs[99].is_near(5.0, 1e-6)
+  expect back.decisions.all(decision => not decision.is_safe())
+}
+
+test "an output that first moves the wrong way can leave its limit, without passing it" {
+  var plant = drum()
+  var governor = Governor.new(plant.model(), [top], [0.0])
+  _ = run(edit governor, edit plant, 20.0, 300)
+  back = run(edit governor, edit plant, 2.0, 60)
+  expect back.outputs.all(output => output <= 10.0)
+  expect back.decisions.all(decision => decision.is_safe())
+  expect governor.command() == [2.0]
+}
+
+test "it can leave a margin too, by spending some of it" {
+  var plant = drum()
+  var governor = Governor.new(plant.model(), [Limit { ..top, min_margin: 1.0 }], [0.0])
+  _ = run(edit governor, edit plant, 20.0, 300)
+
+  plant.disturbance = each(0.1, 0.9)
+  expect run(edit governor, edit plant, -50.0, 45).outputs.all(output => output <= 10.0)
+  expect governor.command() == [-50.0]
+}
+
+test "from past its limit, the way out at most doubles the breach" {
+  var plant = drum()
+  var governor = Governor.new(plant.model(), [top], [0.0])
+  _ = run(edit governor, edit plant, 20.0, 300)
+
+  plant.disturbance = 1.0
+  expect run(edit governor, edit plant, -50.0, 30).outputs.all(output => output <= 12.0)
+  expect governor.command() == [-50.0]
+}
