@@ -46,3 +46,33 @@ pub fn norm(matrix: Matrix) -> F64 {
   for row in matrix { largest = max(largest, row.sum(entry => entry.abs())) }
   largest
 }
+
+// e to the power of a square matrix, by scaling and squaring. It's none if that overflows.
+pub fn exponential(matrix: Matrix) -> Matrix? {
+  magnitude = norm(matrix)
+  if not magnitude.is_finite() { return none }
+
+  // Once the norm is under 1/2, sixteen terms of the Taylor series give full precision.
+  halvings = max(magnitude.frexp().1 + 1, 0)
+  small = scaled(matrix, 1.0.ldexp(-halvings))
+
+  // The identity is left out until the end, so that it doesn't round away a slow mode.
+  var total = zeros(matrix.size, matrix.size), term = identity(matrix.size)
+  for order in 1..=16 {
+    term = scaled(product(small, term), 1.0 / F64(order))
+    total = plus(total, term)
+  }
+
+  for _ in 0..halvings { total = plus(product(total, total), scaled(total, 2.0)) }
+  total = plus(total, identity(matrix.size))
+  if norm(total).is_finite() { total } else { none }
+}
+
+pub fn scaled(matrix: Matrix, scale: F64) -> Matrix {
+  matrix.map(row => row.map(entry => scale * entry))
+}
+
+fn plus(take left: Matrix, right: Matrix) -> Matrix {
+  for i, edit row in left { add_scaled(edit row, right[i], 1.0) }
+  left
+}

@@ -25,7 +25,13 @@ pub type Model {
 
 pub data Shape { matrix: Text, rows: Size, columns: Size }
 
-pub type ModelError = empty | wrong_shape(Shape) | not_finite(Text) | unstable | too_slow(Size)
+pub type ModelError =
+  | empty
+  | wrong_shape(Shape)
+  | not_finite(Text)
+  | bad_period
+  | unstable
+  | too_slow(Size)
 
 pub ModelError is Shown {
   fn text(self) -> Text {
@@ -33,6 +39,7 @@ pub ModelError is Shown {
       :empty => "a model needs at least one state, one input and one output"
       :wrong_shape(shape) => "matrix {shape.matrix} has to be {shape.rows} by {shape.columns}"
       :not_finite(name) => "matrix {name} has an entry that isn't finite"
+      :bad_period => "the sample period has to be finite and above 0"
       :unstable => "the model is unstable"
       :too_slow(samples) =>
         "the model isn't stable, or needs more than max_horizon ({samples} samples) to settle"
@@ -54,6 +61,28 @@ pub fn Model.discrete(
   horizon = settling_samples(a, max_horizon)
   if d.is_empty() { d = matrix.zeros(outputs, inputs) }
   Model { a, b, c, d, states, inputs, outputs, horizon }
+}
+
+// Makes a model from the differential equation d(state)/dt = a * state + b * command. Each command
+// is held for `period`, which is in the same unit as t.
+pub fn Model.continuous(
+  period: F64,
+  a: Matrix,
+  b: Matrix,
+  take c: Matrix,
+  take d: Matrix = [],
+  max_horizon: Size = default_max_horizon,
+) -> Model fails ModelError {
+  if not (period.is_finite() and period > 0.0) { fail :bad_period }
+  check_matrices(a, b, c, d)
+
+  // A held command is a state that doesn't change, so one exponential gives both sampled matrices.
+  (states, inputs) = (a.size, b[0].size)
+  joined = List.filled_by(states, i => a[i] + b[i]) + matrix.zeros(inputs, states + inputs)
+  sampled = matrix.exponential(matrix.scaled(joined, period)) else fail :unstable
+  sampled_a: Matrix = sampled[..states].map(row => copy row[..states])
+  sampled_b: Matrix = sampled[..states].map(row => copy row[states..])
+  Model.discrete(sampled_a, sampled_b, c, d, max_horizon)
 }
 
 fn check_matrices(a: Matrix, b: Matrix, c: Matrix, d: Matrix) fails ModelError {

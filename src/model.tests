@@ -51,3 +51,26 @@ test "a malformed matrix is refused by name" {
     columns: 2,
   })
 }
+
+test "a sampled spring follows the textbook step response" {
+  period = each(0.05, 3.0)
+  spring = Model.continuous(period, [[0.0, 1.0], [-4.25, -1.0]], [[0.0], [4.25]], [[1.0, 0.0]])
+  for sample, position in spring.response([0.0, 0.0], [1.0])[0] {
+    t = period * F64(sample)
+    expect position.is_near(
+      1.0 - (-0.5 * t).exp() * ((2.0 * t).cos() + 0.25 * (2.0 * t).sin()),
+      1e-12,
+    )
+  }
+}
+
+test "a very fast mode doesn't blur a slow one" {
+  stiff = Model.continuous(0.1, [[-1e12, 0.0], [1.0, -1.0]], [[1e12], [0.0]], [[0.0, 1.0]])
+  expect stiff.response([0.0, 0.0], [1.0])[0][10].is_near(1.0 - (-1.0).exp(), 1e-10)
+}
+
+test "a continuous model needs a period, and has to be stable" {
+  expect Model.continuous(each(0.0, -1.0, F64.nan()), [[-1.0]], [[1.0]], [[1.0]]) fails :bad_period
+  expect Model.continuous(each(1.0, 1e300), [[1.0]], [[1.0]], [[1.0]]) fails :unstable
+  expect Model.continuous(1.0, [[0.0]], [[1.0]], [[1.0]], max_horizon: 9) fails :too_slow(9)
+}
