@@ -91,6 +91,7 @@ pub fn Governor.step(edit self, request: [F64], measured: [F64]) -> Decision fai
   outlooks = @limits.map(limit => Outlook {
     limit,
     margin: @margin(limit),
+    doubt: @misses[limit.output].doubt(),
     band_width: bounds.band_width(limit, @limits),
     forecast: forecasts[limit.output],
   })

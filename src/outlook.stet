@@ -3,7 +3,15 @@
 import ./limit { Breach, Limit }
 import ./predictor { Forecast, rounding_fraction }
 
-pub data Outlook { limit: Limit, margin: F64, band_width: F64, forecast: Forecast }
+pub data Outlook {
+  limit: Limit,
+  forecast: Forecast,
+  margin: F64,
+  // How far the forecast may be off because of a sensor's glitch.
+  doubt: F64,
+  // The distance to the limit on the output's other side, or infinity.
+  band_width: F64,
+}
 
 // A move normally keeps every margin. If that would leave an output in breach for good, a recovery
 // may go further.
@@ -72,19 +80,21 @@ pub fn Outlook.leeway(self, previous: [F64], request: [F64], mode: Mode) -> Leew
   Leeway { ceiling, target }
 }
 
-// `settled` is the excess that holding would leave for good.
+// `settled` is the excess that holding would leave for good. A move can't be taken back, so no
+// leeway is given for the part of a forecast that's in doubt.
 fn Outlook.recovery_ceiling(self, settled: F64, is_retreat: Bool) -> F64 {
   var ceiling = -@margin
 
   // Margins that overlap would block moves in both directions, so each stops at the band's middle.
-  middle = -@band_width / 2.0
-  if ceiling < middle <= 0.0 { ceiling = middle }
+  middle = -@band_width / 2.0 - @doubt
+  if middle > ceiling { ceiling = middle }
 
   // To get past a wrong-way start, a retreat may briefly double the breach that it's ending. If
   // that's only a breach of the margin, it still has to keep the limit.
   if is_retreat and settled > -@margin {
     doubled = if settled > @rounding() { 2.0 * settled } else { min(2.0 * settled + @margin, 0.0) }
-    if doubled > ceiling { ceiling = doubled }
+    trusted = doubled - 2.0 * @doubt
+    if trusted > ceiling { ceiling = trusted }
   }
 
   ceiling

@@ -14,7 +14,7 @@ pub fn outlook_of(limit: Limit, drift: [F64], gains: [F64], margin: F64 = 0.0) -
     rounding: 0.0,
   }
 
-  Outlook { limit, margin, band_width: F64.infinity(), forecast }
+  Outlook { limit, margin, doubt: 0.0, band_width: F64.infinity(), forecast }
 }
 
 // Starts at 0, peaks at twice the command, and settles at the command. Its limit is 10.

@@ -47,7 +47,7 @@ test "it can leave a margin too, by spending some of it" {
   _ = run(edit governor, edit plant, 20.0, 300)
 
   plant.disturbance = each(0.1, 0.9)
-  expect run(edit governor, edit plant, -50.0, 45).outputs.all(output => output <= 10.0)
+  expect run(edit governor, edit plant, -50.0, 48).outputs.all(output => output <= 10.0)
   expect governor.command() == [-50.0]
 }
 
@@ -59,4 +59,18 @@ test "from past its limit, the way out at most doubles the breach" {
   plant.disturbance = 1.0
   expect run(edit governor, edit plant, -50.0, 30).outputs.all(output => output <= 12.0)
   expect governor.command() == [-50.0]
+}
+
+test "a brief sensor glitch isn't taken for a breach to recover from" {
+  var plant = each(lag(), drum())
+  var governor = Governor.new(plant.model(), [top, floor], [0.0])
+  _ = run(edit governor, edit plant, -500.0, 300)
+
+  // The same glitch comes again while the margins are still wide.
+  reading = each(11.0, 30.0, 9.9e37)
+  for sample in 0..100 {
+    measured = if sample is 0..=2 | 20..=22 { reading } else { plant.measure()[0] }
+    plant.apply(governor.step([-500.0], [measured]).command)
+    expect 0.0 <= plant.measure()[0] <= 10.0
+  }
 }
