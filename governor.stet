@@ -83,6 +83,17 @@ pub fn Governor.command(self) -> List<F64> { @predictor.command }
 // Call this once in each sample, with the outputs as they were just measured, and send the
 // decision's command to the process. A call that fails changes nothing, so see `bypass`.
 pub fn Governor.step(edit self, request: [F64], measured: [F64]) -> Decision fails SignalError {
+  claim succeeds
+    == (is_valid(request, old @predictor.model.inputs)
+      and is_valid(measured, old @predictor.model.outputs))
+  claim if fails { identical(self, old self) }
+  claim if succeeds { identical(@command(), result.command) }
+  claim if succeeds {
+    decisions.lies_between((old self).command(), result.command, request)
+  }
+
+  claim if succeeds and result.limited_by is none { identical(result.command, request) }
+
   check_signal(:request, request, @predictor.model.inputs)
   check_signal(:measurement, measured, @predictor.model.outputs)
 
@@ -112,4 +123,8 @@ pub fn Governor.bypass(edit self, command: [F64]) fails SignalError {
 fn check_signal(signal: Signal, values: [F64], size: Size) fails SignalError {
   if values.size != size { fail :wrong_size(signal) }
   if not values.all(value => value.is_finite()) { fail :not_finite(signal) }
+}
+
+spec fn is_valid(values: [F64], size: Int) -> Bool {
+  values.size == size and every value in values { value.is_finite() }
 }

@@ -30,6 +30,30 @@ data Move { command: List<F64>, fraction: F64, stopped_by: Size }
 pub fn decide(outlooks: [Outlook], previous: [F64], request: [F64]) -> Decision {
   require previous.size == request.size
 
+  // A request that's predicted to be safe passes unchanged.
+  claim if outlooks.all(outlook => outlook.is_clear(request)) { result.limited_by is none }
+  claim if result.limited_by is none { identical(result.command, request) }
+
+  // Any other command is on the way to it, and names a limit that the request doesn't clear.
+  claim lies_between(previous, result.command, request)
+  claim if result.limited_by is some(breach) {
+    any outlook in outlooks {
+      identical(outlook.limit, breach.limit) and not outlook.is_clear(request)
+    }
+  }
+
+  // If holding would break a limit or a margin, the command isn't labeled safe.
+  claim (result.status is :unsafe(_)) == outlooks.any(outlook => outlook.breaks_limit(previous))
+  claim result.is_safe() == outlooks.all(
+    outlook => not outlook.breaks_limit(previous) and not outlook.breaks_margin(previous)
+  )
+
+  // A move that's labeled safe pushes no output into a margin.
+  claim if result.is_safe() {
+    identical(result.command, previous)
+      or outlooks.all(outlook => outlook.allows(previous, result.command, -outlook.margin))
+  }
+
   status = status_of_holding(outlooks, previous)
   move = choose_move(outlooks, previous, request, status is :safe)
     else return Decision { command: request, fraction: 1.0, limited_by: none, status }
@@ -38,18 +62,18 @@ pub fn decide(outlooks: [Outlook], previous: [F64], request: [F64]) -> Decision 
   Decision { command: move.command, fraction: move.fraction, limited_by, status }
 }
 
-// A process may rest right on a limit, so an excess that is only rounding raises no alarm.
 fn status_of_holding(outlooks: [Outlook], previous: [F64]) -> Status {
-  for outlook in outlooks {
-    if not outlook.stays_under(previous, outlook.rounding()) {
-      return :unsafe(outlook.worst_point(previous))
-    }
+  claim (result is :unsafe(_)) == outlooks.any(outlook => outlook.breaks_limit(previous))
+  claim if result is not :unsafe(_) {
+    (result is :marginal(_)) == outlooks.any(outlook => outlook.breaks_margin(previous))
   }
 
   for outlook in outlooks {
-    if not outlook.stays_under(previous, outlook.rounding() - outlook.margin) {
-      return :marginal(outlook.worst_point(previous))
-    }
+    if outlook.breaks_limit(previous) { return :unsafe(outlook.worst_point(previous)) }
+  }
+
+  for outlook in outlooks {
+    if outlook.breaks_margin(previous) { return :marginal(outlook.worst_point(previous)) }
   }
 
   :safe
@@ -64,9 +88,28 @@ fn choose_move(outlooks: [Outlook], previous: [F64], request: [F64], is_safe: Bo
 
 // Returns the largest move that every limit allows, or none if they allow the whole request.
 fn trim(outlooks: [Outlook], previous: [F64], request: [F64], mode: Mode) -> Move? {
+  require previous.size == request.size
+
+  claim if result is some(move) {
+    move.stopped_by < outlooks.size and not outlooks[move.stopped_by].is_clear(request)
+  }
+
+  claim if result is some(move) { lies_between(previous, move.command, request) }
+  claim if mode is :normal {
+    every outlook in outlooks {
+      match result {
+        none => outlook.allows(previous, request, -outlook.margin)
+        some(move) => identical(move.command, previous)
+          or outlook.allows(previous, move.command, -outlook.margin)
+      }
+    }
+  }
+
   leeways = outlooks.map(outlook => outlook.leeway(previous, request, mode))
   var fraction = 1.0, tightest: Size? = none
   for index, outlook in outlooks {
+    invariant if tightest is some(at) { at < outlooks.size and not outlooks[at].is_clear(request) }
+
     if outlook.allows(previous, request, leeways[index].ceiling) { continue }
     share = outlook.largest_fraction(previous, request, leeways[index])
     if tightest is none or share < fraction {
@@ -92,4 +135,13 @@ fn trim(outlooks: [Outlook], previous: [F64], request: [F64], mode: Mode) -> Mov
 fn blend(from: F64, to: F64, fraction: F64) -> F64 {
   ((1.0 - fraction) * from + fraction * to).max_ignoring_nan(min(from, to))
     .min_ignoring_nan(max(from, to))
+}
+
+// Each input lies between its two ends, provided that those are finite.
+pub spec fn lies_between(from: [F64], command: [F64], to: [F64]) -> Bool {
+  command.size == from.size and command.size == to.size and every i, level in command {
+    if from[i].is_finite() and to[i].is_finite() {
+      from[i] <= level <= to[i] or to[i] <= level <= from[i]
+    }
+  }
 }

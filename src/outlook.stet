@@ -39,17 +39,26 @@ fn Outlook.pushes(self, previous: [F64], command: [F64]) -> List<F64> {
   @forecast.effect(previous, command).map(change => @limit.outward(change))
 }
 
-pub fn Outlook.stays_under(self, command: [F64], ceiling: F64) -> Bool {
+fn Outlook.stays_under(self, command: [F64], ceiling: F64) -> Bool {
   @excesses(command).all(excess => excess <= ceiling)
 }
 
 // Whether a command is predicted to stay inside the limit by the whole margin.
 pub fn Outlook.is_clear(self, command: [F64]) -> Bool { @stays_under(command, -@margin) }
 
+// A process may rest right on a limit or a margin, so these two excuse what is only rounding.
+pub fn Outlook.breaks_limit(self, command: [F64]) -> Bool { not @stays_under(command, @rounding()) }
+
+pub fn Outlook.breaks_margin(self, command: [F64]) -> Bool {
+  not @stays_under(command, @rounding() - @margin)
+}
+
 // Whether a move keeps each excess under the ceiling, or else no worse than holding leaves it.
 // Without that second case, a breach that no command can reach in time would block every move,
 // including the one that ends it.
 pub fn Outlook.allows(self, previous: [F64], command: [F64], ceiling: F64) -> Bool {
+  claim if @is_clear(command) and (identical(ceiling, -@margin) or ceiling > -@margin) { result }
+
   pushes = @pushes(previous, command)
   for sample, excess in @excesses(command) {
     if not is_harmless(excess, pushes[sample], ceiling) { return false }
@@ -63,6 +72,8 @@ fn is_harmless(excess: F64, push: F64, ceiling: F64) -> Bool {
 }
 
 pub fn Outlook.leeway(self, previous: [F64], request: [F64], mode: Mode) -> Leeway {
+  claim identical(result.ceiling, -@margin) or (mode is :recovery and result.ceiling > -@margin)
+
   settled = @settled_excess(previous)
   is_retreat = @settled_excess(request) < settled
   ceiling = match mode {
@@ -124,6 +135,8 @@ pub fn Outlook.rounding(self) -> F64 {
 }
 
 pub fn Outlook.worst_point(self, command: [F64]) -> Breach {
+  claim identical(result.limit, @limit)
+
   path = @forecast.under(command)
   worst = path.find_max_by(value => @limit.excess(value)) else panic("a forecast is never empty")
   Breach { limit: @limit, margin: @margin, predicted: path[worst], samples_ahead: worst }
