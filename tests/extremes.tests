@@ -1,0 +1,50 @@
+import governor { Governor, Limit }
+import ./plants { Plant, drum, run, spring }
+
+type Event = step(F64, F64) | bypass(F64)
+
+test "no signal makes it panic, overshoot a request, or call a measured breach safe" (
+  events: List<Event>,
+  rings: Bool,
+) {
+  plant = if rings { spring() } else { drum() }
+  limits = [Limit.at_most("top", 0, 10.0), Limit.at_least("floor", 0, -10.0)]
+  var governor = Governor.new(plant.model(), limits, [0.0])
+  for event in events {
+    previous = governor.command()[0]
+    match event {
+      :bypass(command) => governor.bypass([command]) catch _ { expect not command.is_finite() }
+      :step(request, measured) => {
+        decision = governor.step([request], [measured]) catch _ {
+          expect not (request.is_finite() and measured.is_finite())
+          continue
+        }
+
+        expect min(previous, request) <= decision.command[0] <= max(previous, request)
+        expect 0.0 <= decision.fraction <= 1.0
+        if measured.abs() > 10.001 { expect not decision.is_safe() }
+      }
+    }
+  }
+}
+
+test "the output's units don't matter" {
+  unit = each(1e-20, 1e-6, 1e6, 1e20)
+  var plant = Plant { ..spring(), c: [[unit, 0.0]] }
+  var governor = Governor.new(plant.model(), [Limit.at_most("top", 0, 10.0 * unit)], [0.0])
+  pushed = run(edit governor, edit plant, each(11.0, 1e200), 300)
+  expect pushed.outputs.all(output => output <= 10.0 * unit)
+  expect pushed.decisions.all(decision => decision.is_safe())
+  expect governor.command()[0].is_near(10.0, 1e-6)
+}
+
+test "a limit on the command itself lets a valve open and close fully" {
+  var plant = Plant { ..spring(), c: [[0.0, 0.0]], d: [[1.0]] }
+  limits = [Limit.at_most("open", 0, 100.0), Limit.at_least("shut", 0, 0.0)]
+  var governor = Governor.new(plant.model(), limits, [0.0])
+  for request in [33.3, 100.0, 0.1, 0.0] {
+    expect run(edit governor, edit plant, request, 1).outputs == [request]
+  }
+
+  expect 99.999 < run(edit governor, edit plant, 150.0, 1).outputs[0] <= 100.0
+}
