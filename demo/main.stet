@@ -32,7 +32,7 @@ fn explain(decision: Decision) -> Text {
   match decision.status {
     :safe => action
     :marginal(_) => "{action}, marginal"
-    :unsafe(breach) => "{action}, UNSAFE: {breach}"
+    :unsafe(_) => "{action}, {decision.status}"
   }
 }
 

@@ -12,6 +12,16 @@ pub type Status =
   // An output passes a limit.
   | unsafe(Breach)
 
+pub Status is Shown {
+  fn text(self) -> Text {
+    match self {
+      :safe => "safe"
+      :marginal(breach) => "marginal for {breach}"
+      :unsafe(breach) => "unsafe for {breach}"
+    }
+  }
+}
+
 pub data Decision {
   // What to send to the process.
   command: List<F64>,

@@ -31,6 +31,7 @@ test "holding inside a margin or past a limit is reported, whatever is requested
 
   past = decide([outlook], [6.0], [request])
   expect past.status is :unsafe(breach) and breach.predicted == 12.0
+  expect "{past.status}" == "unsafe for top: 12 in 1 sample (limit 10, margin 2)"
   expect past.command == [min(request, 6.0)] and not past.is_safe()
 }
 
