@@ -45,3 +45,10 @@ test "a request whose prediction overflows isn't followed" {
   decision = decide([overshooting()], [1.0], [each(1.7e308, -1.7e308)])
   expect decision.command == [1.0] and decision.limited_by is not none
 }
+
+test "a trimmed command that fails the last check isn't sent" {
+  // This drift leaves no precision near the limit, and the outlook allows nothing for that.
+  coarse = outlook_of(Limit.at_most("top", 0, 10.0), [-1e17], [1.0])
+  decision = decide([coarse], [0.0], [2e17])
+  expect decision.command == [0.0] and decision.fraction == 0.0 and decision.limited_by is not none
+}
