@@ -1,4 +1,96 @@
 # governor
 
 A Stet package that sits between a controller and its process, and trims each command just enough
-to keep the predicted outputs within their limits.
+to keep the predicted outputs within their limits. It widens its margins when predictions miss, and
+names the limit behind every intervention.
+
+## Using it
+
+Add it with `stet add path/to/this/folder control/governor`, and call `step` once in each sample.
+
+```stet
+import control/governor { Governor, Limit, Model }
+
+fn main() {
+  // A pressure line that rings, sampled every 0.5 s. The matrices are a, b and c.
+  model = Model.continuous(0.5, [[0.0, 1.0], [-1.0, -0.6]], [[0.0], [1.0]], [[1.0, 0.0]])
+  limits = [Limit.at_most("relief valve", 0, 10.0, min_margin: 0.5)]  // Output 0 stays under 10.
+  var governor = Governor.new(model, limits, [0.0])  // The line is at rest, with a command of 0.
+
+  // A request and a measurement for each sample.
+  for (request, pressure) in [(2.0, 0.0), (8.5, 0.23), (8.5, F64.nan()), (8.5, 10.4)] {
+    decision = governor.step([request], [pressure]) catch e {
+      Console.print("hold: {e}")
+      governor.bypass(governor.command())  // The sample still passed, and the model has to know.
+      continue
+    }
+
+    Console.print("send {decision.command[0].to_fixed(2)}")
+    if decision.limited_by is some(cause) { Console.print("  trimmed for {cause}") }
+    if not decision.is_safe() { Console.print("  {decision.status}") }
+  }
+}
+```
+```text
+send 2.00
+send 6.98
+  trimmed for relief valve: 11.55 in 6 samples (limit 10, margin 0.5117)
+hold: the measurement has a value that isn't finite
+send 6.98
+  trimmed for relief valve: 18.35 in 5 samples (limit 10, margin 11.11)
+  unsafe for relief valve: 16.56 in 4 samples (limit 10, margin 11.11)
+```
+demo/main.stet runs a whole loop against a process that differs from its model.
+
+| Call | What it does |
+|-|-|
+| `Model.discrete(a, b, c, d)` | Makes a state-space model with any number of inputs and outputs. `d` is optional. It fails unless the model settles within `max_horizon` samples, a million by default. |
+| `Model.continuous(period, a, b, c, d)` | The same, from differential equations. |
+| `Limit.at_most(name, output, bound)`, `Limit.at_least` | Limits an output, with an optional `min_margin`. To limit a command, make it an output through `d`. |
+| `Governor.new(model, limits, command, options)` | Starts with the process at rest. `Options { margin_factor, window }` is optional. |
+| `step(request, measured)` | Returns a Decision: the `command` to send, the `fraction` of the change that it is, the limit that it was `limited_by`, and a `status`. |
+| `bypass(command)` | Records a sample in which you chose the command, as in a manual override. |
+| `command()`, `margins()` | The last command, and each limit's margin. |
+
+| Status | If the previous command were held |
+|-|-|
+| `:safe` | Every limit and margin would be kept, and the new command keeps them too. |
+| `:marginal(breach)` | An output would be within a margin. This is routine while an imperfect process rides a limit. |
+| `:unsafe(breach)` | An output would be past a limit. Raise an alarm. |
+
+## How it decides
+
+It predicts each output until the model has settled, with the command held, and shifts that
+prediction to match the latest measurement. It then sends the largest fraction of the change that
+stays inside every limit by its margin. All inputs move by the same fraction.
+
+A margin is the limit's `min_margin`, plus `margin_factor` (1.5) times the worst error of any
+prediction made in the last `window` samples. The default window is about seven of the model's
+slowest time constants, and at least 50 samples.
+
+- **It never backs off by itself,** since a command always lies on the way to the request. So it
+  doesn't replace a trip or a relief valve.
+- **Set `min_margin` to cover your model's error.** Nothing has missed before the first move.
+- **Limits are checked at the samples,** so sample well above the process's fastest ringing.
+
+In bench/main.stet, a decision takes about 25 µs for 2 states and a horizon of 600 samples, 0.6 ms
+for 20 states and 3,400 samples, and 50 ms for 2 states and a million samples.
+
+## What's proved
+
+These are proved of the choice of a command, given the predictions and margins:
+- A request that's predicted to keep every limit and margin passes unchanged.
+- Each input's command lies between its previous command and its request.
+- A command that isn't the request names a limit that the request doesn't clear by its margin.
+- The status is unsafe exactly when holding still is predicted to break a limit, and safe exactly
+  when that keeps every limit and margin. Both excuse rounding (see NOTES.md).
+
+It's also proved that `step` refuses just the signals that have the wrong size or aren't finite,
+and that a refusal changes nothing.
+
+It's checked on every call that a move labeled safe pushes no predicted output into a margin. If
+that check fails, the governor holds.
+
+The rest is only tested, partly against plain simulations of random processes: the predictions and
+their comparison with a limit, the margins, the test of stability, the sampling of continuous models,
+that the fraction is the largest, that the named limit is the tightest, and recovery from a breach.
