@@ -116,6 +116,9 @@ pub fn Governor.step(edit self, request: [F64], measured: [F64]) -> Decision fai
 // override or while a sensor is out. It keeps the model in time with the process, and checks no
 // limit.
 pub fn Governor.bypass(edit self, command: [F64]) fails SignalError {
+  claim succeeds == is_valid(command, old @predictor.model.inputs)
+  claim if fails { identical(self, old self) }
+
   check_signal(:command, command, @predictor.model.inputs)
   @predictor.advance(command)
 }

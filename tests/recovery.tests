@@ -74,3 +74,24 @@ test "a brief sensor glitch isn't taken for a breach to recover from" {
     expect 0.0 <= plant.measure()[0] <= 10.0
   }
 }
+
+test "only measured samples confirm a jump, however long the overrides around it" {
+  var plant = drum()
+  var governor = Governor.new(plant.model(), [top], [0.0], Options { window: each(1, 50) })
+  _ = run(edit governor, edit plant, 20.0, 300)
+  held = governor.command()
+
+  plant.disturbance = 1.0
+  (before, between) = (each(0, 2, 1000), each(0, 2, 1000))
+  for sample, bypassed in [before, between, between, between] {
+    for _ in 0..bypassed {
+      governor.bypass(held)
+      plant.apply(held)
+    }
+
+    _ = run(edit governor, edit plant, -50.0, 1)
+    if sample < 3 { expect governor.command() == held }
+  }
+
+  expect governor.command()[0] < held[0] - 0.1
+}

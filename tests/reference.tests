@@ -1,6 +1,6 @@
 // Checks the spec's rules on random plants, by simulating what each command would really do.
 
-import governor { Decision, Governor, Limit }
+import governor { Decision, Governor, Limit, Options }
 import random { Rng }
 import ./plants { Plant }
 
@@ -105,5 +105,69 @@ test "every decision follows the rules" (seed: u32, is_disturbed: Bool) {
     check_rules(plant, request, decision, governor.margins())
     expect is_disturbed or decision.is_safe()
     plant.apply(decision.command)
+  }
+}
+
+// What the model and the sensors said of each output, at a sample that was governed.
+data Reading { modeled: List<F64>, measured: List<F64> }
+
+// `samples` has an entry for every accepted sample so far, which is none if it was bypassed.
+fn due_margin(limit: Limit, samples: [Reading?], window: Size, factor: F64) -> F64 {
+  now = samples.size - 1
+  output = limit.output
+  var worst = 0.0
+  for made in max(now - window, 0)..=now {
+    then = samples[made] else continue
+    for checked in made..=now {
+      since = samples[checked] else continue
+      predicted = then.measured[output] + (since.modeled[output] - then.modeled[output])
+      worst = max(worst, (since.measured[output] - predicted).abs())
+    }
+  }
+
+  limit.min_margin + factor * worst
+}
+
+type Call = step | bypass | refused_step | refused_bypass
+
+// Streaks of calls fall on both sides of a window's length, and windows on both sides of a
+// glitch's.
+type Length = Int where 1 <= it <= 7
+type Streaks = List<(Call, Length)> where it.size <= 12
+
+test "a miss counts for its whole window and no longer, whoever chose the commands" (
+  seed: u32,
+  window: Length,
+  streaks: Streaks,
+) {
+  var rng = random.new(seed)
+  var plant = random_plant(edit rng), samples = List<Reading?>()
+  margin_factor = 1.0 + rng.float()
+  var governor =
+    Governor.new(plant.model(), limits, plant.command, Options { margin_factor, window })
+  for call in streaks.flat_map(((kind, length)) => List.filled(length, kind)) {
+    request = draw(edit rng, 2, 1.0)
+    match call {
+      :step => {
+        modeled = Plant { ..plant, disturbance: 0.0 }.measure()
+        plant.disturbance = draw(edit rng, 1, 0.3)[0]
+        decision = governor.step(request, plant.measure())
+        samples.push(Reading { modeled, measured: plant.measure() })
+        due = limits.map(limit => due_margin(limit, samples, window, margin_factor))
+        check_rules(plant, request, decision, due)
+        plant.apply(decision.command)
+      }
+      :bypass => {
+        governor.bypass(request)
+        samples.push(none)
+        plant.apply(request)
+      }
+      :refused_step => expect governor.step(request, [F64.nan(), 0.0]) fails :not_finite(_)
+      :refused_bypass => expect governor.bypass([0.0]) fails :wrong_size(_)
+    }
+
+    for i, margin in governor.margins() {
+      expect margin.is_near(due_margin(limits[i], samples, window, margin_factor), slack)
+    }
   }
 }
