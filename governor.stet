@@ -40,7 +40,7 @@ pub type Window = Size where it >= 1
 pub data Options {
   // A limit's margin is its min_margin, plus this many times its output's worst recent miss.
   margin_factor: MarginFactor = 1.5,
-  // How many samples count as recent. None chooses `default_window`.
+  // How many samples count as recent, governed or bypassed. None chooses `default_window`.
   window: Window? = none,
 }
 
@@ -113,13 +113,14 @@ pub fn Governor.step(edit self, request: [F64], measured: [F64]) -> Decision fai
 }
 
 // Call this in place of `step` for a sample in which you chose the command yourself, as in a manual
-// override or while a sensor is out. It keeps the model in time with the process, and checks no
-// limit.
+// override or while a sensor is out. It keeps the model in time with the process, makes earlier
+// misses one sample older, and checks no limit.
 pub fn Governor.bypass(edit self, command: [F64]) fails SignalError {
   claim succeeds == is_valid(command, old @predictor.model.inputs)
   claim if fails { identical(self, old self) }
 
   check_signal(:command, command, @predictor.model.inputs)
+  for edit misses in @misses { misses.skip() }
   @predictor.advance(command)
 }
 
