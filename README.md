@@ -68,9 +68,17 @@ A margin is the limit's `min_margin`, plus `margin_factor` (1.5) times the worst
 prediction made in the last `window` samples. The default window is about seven of the model's
 slowest time constants, and at least 50 samples.
 
+Every accepted sample counts toward the window, governed or bypassed, and a refused call doesn't. At
+sample n, a margin counts the predictions made at sample n - `window` or later, against the
+measurements taken since. A bypassed sample makes no prediction and no miss, so margins narrow during
+an override, and with nothing left to count they're just `min_margin`.
+
 - **It never backs off by itself,** since a command always lies on the way to the request. So it
   doesn't replace a trip or a relief valve.
-- **Set `min_margin` to cover your model's error.** Nothing has missed before the first move.
+- **Set `min_margin` to cover your model's error.** It has to cover the first move after a long
+  override, as it does at the start, since there's no recent miss to go by.
+- **The first reading is believed,** at the start and after a long override, so a glitch there can let
+  a harmful request through. If your sensor glitches, request `command()` for the first three samples.
 - **Limits are checked at the samples,** so sample well above the process's fastest ringing.
 
 In bench/main.stet, a decision takes about 25 µs for 2 states and a horizon of 600 samples, 0.6 ms
@@ -85,12 +93,13 @@ These are proved of the choice of a command, given the predictions and margins:
 - The status is unsafe exactly when holding still is predicted to break a limit, and safe exactly
   when that keeps every limit and margin. Both excuse rounding (see NOTES.md).
 
-It's also proved that `step` refuses just the signals that have the wrong size or aren't finite,
-and that a refusal changes nothing.
+It's also proved that `step` and `bypass` refuse just the signals that have the wrong size or aren't
+finite, and that a refusal changes nothing.
 
 It's checked on every call that a move labeled safe pushes no predicted output into a margin. If
 that check fails, the governor holds.
 
 The rest is only tested, partly against plain simulations of random processes: the predictions and
-their comparison with a limit, the margins, the test of stability, the sampling of continuous models,
-that the fraction is the largest, that the named limit is the tightest, and recovery from a breach.
+their comparison with a limit, the margins and how long a miss counts, the test of stability, the
+sampling of continuous models, that the fraction is the largest, that the named limit is the tightest,
+and recovery from a breach.

@@ -94,3 +94,12 @@ test "an oven's open door is forgotten after an hour by hand" {
   expect run(edit governed, edit oven, 140.0, 1).decisions[0].command == [140.0]
   expect governed.margins() == [0.0]
 }
+
+test "holding for three samples after a long override exposes a glitch, as the README advises" {
+  var governor = after_measuring([0.0])
+  override(edit governor, 1000)
+  (start, length) = (each(0..=3), each(1..=3))
+  readings = List.filled_by(4, sample => if start <= sample < start + length { -25.0 } else { 0.0 })
+  for reading in readings[..3] { _ = governor.step(governor.command(), [reading]) }
+  expect governor.step([50.0], [readings[3]]).command == [0.0]
+}
