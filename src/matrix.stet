@@ -29,12 +29,12 @@ pub fn add_scaled(edit totals: [F64], values: [F64], scale: F64) {
   for i, value in values { totals[i] += scale * value }
 }
 
-// Multiplies two square matrices of the same size.
+// Multiplies a square matrix by one with as many rows.
 pub fn product(left: Matrix, right: Matrix) -> Matrix {
   require left.size == right.size
 
   left.map(weights => {
-    var row = List.filled(right.size, 0.0)
+    var row = List.filled(right[0].size, 0.0)
     for i, weight in weights { add_scaled(edit row, right[i], weight) }
     row
   })

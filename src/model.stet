@@ -8,6 +8,9 @@ import ./matrix { Matrix, all_finite, dot }
 // A model has settled once any starting state has shrunk to this fraction of its size.
 const settled_fraction = 1e-12
 
+// A command's effect on a state is spent once it has no more than this fraction of it left to come.
+const spent_fraction = 1e-10
+
 // Each decision takes time and memory in proportion to the horizon.
 const default_max_horizon = 1_000_000
 
@@ -58,7 +61,7 @@ pub fn Model.discrete(
 ) -> Model fails ModelError {
   check_matrices(a, b, c, d)
   (states, inputs, outputs) = (a.size, b[0].size, c.size)
-  horizon = settling_samples(a, max_horizon)
+  horizon = settling_samples(a, b, max_horizon)
   if d.is_empty() { d = matrix.zeros(outputs, inputs) }
   Model { a, b, c, d, states, inputs, outputs, horizon }
 }
@@ -103,16 +106,35 @@ fn check_matrix(name: Str, entries: Matrix, rows: Size, columns: Size) fails Mod
 
 // Finds the first power of `a` that is negligible. Only a stable model has one. Repeated squaring
 // would be quicker, but its rounding makes stable models with clustered poles look unstable.
-fn settling_samples(a: Matrix, max_horizon: Size) -> Size fails ModelError {
-  var power = matrix.identity(a.size)
+//
+// What looks negligible may only be in small units, which `c` scales up again. So a pulse from each
+// input also has to be spent in each state, which is measured against that state's own response.
+fn settling_samples(a: Matrix, b: Matrix, max_horizon: Size) -> Size fails ModelError {
+  var power = matrix.identity(a.size), pulses = b, totals = matrix.zeros(b.size, b[0].size)
   for samples in 1..=max_horizon {
+    for state, edit row in totals {
+      for input, edit total in row { total += pulses[state][input].abs() }
+    }
+
+    pulses = matrix.product(a, pulses)
     power = matrix.product(a, power)
     remaining = matrix.norm(power)
-    if remaining <= settled_fraction { return samples }
+    if remaining <= settled_fraction and are_spent(pulses, totals, samples) { return samples }
     if not remaining.is_finite() { fail :unstable }
   }
 
   fail :too_slow(max_horizon)
+}
+
+// Whether the pulses would add little to their totals, even if they lasted for as long again.
+fn are_spent(pulses: Matrix, totals: Matrix, samples: Size) -> Bool {
+  for state, row in pulses {
+    for input, pulse in row {
+      if not (F64(samples) * pulse.abs() <= spent_fraction * totals[state][input]) { return false }
+    }
+  }
+
+  true
 }
 
 // The fraction of a transient that's left after each sample, on average.

@@ -74,3 +74,18 @@ test "a continuous model needs a period, and has to be stable" {
   expect Model.continuous(each(1.0, 1e300), [[1.0]], [[1.0]], [[1.0]]) fails :unstable
   expect Model.continuous(1.0, [[0.0]], [[1.0]], [[1.0]], max_horizon: 9) fails :too_slow(9)
 }
+
+test "a slow chain of lags is followed to its end, whatever its states' units" {
+  link = each(1e-3, 1e-30, 1e30)
+  a: Matrix = [[0.999, 0.0, 0.0], [link, 0.999, 0.0], [0.0, link, 0.999]]
+  chain = Model.discrete(a, [[0.001], [0.0], [0.0]], [[0.0, 0.0, 1e-6 / (link * link)]])
+  expect chain.output(0, chain.resting_state([1.0]), [1.0]).is_near(1.0, 1e-11)
+}
+
+test "a state that no command moves still has to be stable, and needn't be more" {
+  expect Model.discrete([[0.5, 0.0], [0.0, 1.5]], [[1.0], [0.0]], [[1.0, 1.0]]) fails :unstable
+
+  // The third state is the difference of two that are always equal.
+  a: Matrix = [[0.5, 0.0, 0.0], [0.0, 0.5, 0.0], [1.0, -1.0, 0.0]]
+  expect Model.discrete(a, [[1.0], [1.0], [0.0]], [[0.0, 0.0, 1.0]]).horizon == 42
+}

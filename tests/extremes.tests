@@ -1,4 +1,4 @@
-import governor { Governor, Limit }
+import governor { Governor, Limit, Model }
 import ./plants { Plant, drum, run, spring }
 
 type Event = step(F64, F64) | bypass(F64)
@@ -47,4 +47,26 @@ test "a limit on the command itself lets a valve open and close fully" {
   }
 
   expect 99.999 < run(edit governor, edit plant, 150.0, 1).outputs[0] <= 100.0
+}
+
+test "a state in tiny units doesn't hide an overshoot" {
+  tiny = each(1e-13, 1e-200)
+  model = Model.discrete([[0.0, 0.0], [tiny, 0.0]], [[1.0], [0.0]], [[0.0, 1.0 / tiny]])
+  expect model.horizon == 2
+
+  var governor = Governor.new(model, [Limit.at_most("top", 0, 10.0)], [0.0])
+  decision = governor.step([50.0], [0.0])
+  expect 9.999999 < decision.command[0] <= 10.0
+  expect decision.limited_by is some(breach) and breach.predicted.is_near(50.0, 1e-9)
+}
+
+test "nor does one that another input reaches sooner, in larger units" {
+  model = Model.discrete(
+    [[0.0, 0.0, 0.0], [1e-13, 0.0, 0.0], [0.0, 1e-13, 0.0]],
+    [[1.0, 0.0], [0.0, 1.0], [0.0, 1.0]],
+    [[0.0, 0.0, 1e26]],
+  )
+
+  var governor = Governor.new(model, [Limit.at_most("top", 0, 10.0)], [0.0, 0.0])
+  expect 9.999999 < governor.step([50.0, 0.0], [0.0]).command[0] <= 10.0
 }
