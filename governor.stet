@@ -8,7 +8,7 @@ import ./src/limit as bounds
 import ./src/misses { Misses }
 import ./src/model as models
 import ./src/outlook { Outlook }
-import ./src/predictor { Predictor }
+import ./src/predictor { Predictor, rounding_fraction }
 
 pub type Model = models.Model
 pub type ModelError = models.ModelError
@@ -74,8 +74,12 @@ pub fn Governor.new(
 pub fn Governor.margins(self) -> List<F64> { @limits.map(limit => @margin(limit)) }
 
 fn Governor.margin(self, limit: Limit) -> F64 {
-  limit.min_margin + @margin_factor * @misses[limit.output].worst()
+  limit.min_margin + @margin_factor * padded(@misses[limit.output].worst())
 }
+
+// A wild reading shifts a forecast by as much as its miss, and rounds away all the rest of it. So
+// the miss has to err on the large side, or a harmful request could seem to fit exactly.
+fn padded(miss: F64) -> F64 { miss * (1.0 + rounding_fraction) }
 
 // The command that the process was last given.
 pub fn Governor.command(self) -> List<F64> { @predictor.command }
@@ -98,11 +102,15 @@ pub fn Governor.step(edit self, request: [F64], measured: [F64]) -> Decision fai
   check_signal(:measurement, measured, @predictor.model.outputs)
 
   forecasts = @predictor.forecasts(measured)
-  for output, forecast in forecasts { @misses[output].record(forecast.offset, forecast.rounding) }
+  for output, forecast in forecasts {
+    rounding = min(forecast.rounding, bounds.max_rounding_of_output(output, @limits))
+    @misses[output].record(forecast.offset, rounding)
+  }
+
   outlooks = @limits.map(limit => Outlook {
     limit,
     margin: @margin(limit),
-    doubt: @misses[limit.output].doubt(),
+    doubt: padded(@misses[limit.output].doubt()),
     band_width: bounds.band_width(limit, @limits),
     forecast: forecasts[limit.output],
   })

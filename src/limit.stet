@@ -74,6 +74,27 @@ pub fn band_width(limit: Limit, limits: [Limit]) -> F64 {
   widths.min() else F64.infinity()
 }
 
+// How large the limit is, in its output's units.
+internal fn Limit.size(self) -> F64 { max(@bound.abs(), @min_margin) }
+
+// The most that may be put down to rounding at a limit, however large its output gets. A limit of 0
+// has no size of its own, so it goes by the distance to the one opposite, if there is one.
+pub fn max_rounding(limit: Limit, band_width: F64) -> F64 {
+  1e-6 * if limit.size() > 0.0 { limit.size() } else { band_width }
+}
+
+// The same for a miss, which has to satisfy every limit on its output.
+pub fn max_rounding_of_output(output: Size, limits: [Limit]) -> F64 {
+  var least = F64.infinity()
+  for limit in limits {
+    if limit.output == output {
+      least = min(least, max_rounding(limit, band_width(limit, limits)))
+    }
+  }
+
+  least
+}
+
 fn Limit.is_opposite(self, other: Limit) -> Bool { @output == other.output and @side != other.side }
 
 // The worst point of a prediction that passes a limit, or comes within its margin.

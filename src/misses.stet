@@ -16,10 +16,8 @@ pub type Misses {
   readings: Deque<Reading> = Deque(),
 }
 
-data Reading { sample: Int, offset: Offset }
-
-// An offset is only known to within rounding.
-data Offset { low: F64, high: F64 }
+// An offset is only known to within its rounding.
+data Reading { sample: Int, offset: F64, rounding: F64 }
 
 // Counts the predictions that were made in the last `window` samples.
 pub fn Misses.new(window: Size) -> Misses { Misses { window } }
@@ -28,10 +26,7 @@ pub fn Misses.new(window: Size) -> Misses { Misses { window } }
 pub fn Misses.record(edit self, offset: F64, rounding: F64) {
   @now += 1
   if @readings.size > max(@window, longest_glitch) { @readings.pop_front() }
-  @readings.push_back(Reading {
-    sample: @now,
-    offset: Offset { low: offset - rounding, high: offset + rounding },
-  })
+  @readings.push_back(Reading { sample: @now, offset, rounding })
 }
 
 // Moves on to a sample that wasn't measured. It makes no prediction and no miss.
@@ -47,17 +42,17 @@ pub fn Misses.worst(self) -> F64 {
 // nothing, so this counts readings, however old they are.
 pub fn Misses.doubt(self) -> F64 { @spread_from(max(@readings.size - longest_glitch - 1, 0)) }
 
-// This is 0 if rounding explains all of the spread, and otherwise errs on the large side.
+// This is 0 if rounding explains all of the spread, as it does if one value fits every reading.
 fn Misses.spread_from(self, first: Size) -> F64 {
   var lowest = F64.infinity(), highest = -F64.infinity()
-  var common = Offset { low: -F64.infinity(), high: F64.infinity() }
+  var fits_from = -F64.infinity(), fits_to = F64.infinity()
   for at in first..@readings.size {
-    offset = @readings[at].offset
-    if offset.low < lowest { lowest = offset.low }
-    if offset.high > highest { highest = offset.high }
-    if offset.low > common.low { common.low = offset.low }
-    if offset.high < common.high { common.high = offset.high }
+    Reading { offset, rounding, .. } = @readings[at]
+    if offset < lowest { lowest = offset }
+    if offset > highest { highest = offset }
+    if offset - rounding > fits_from { fits_from = offset - rounding }
+    if offset + rounding < fits_to { fits_to = offset + rounding }
   }
 
-  if common.low <= common.high { 0.0 } else { highest - lowest }
+  if fits_from <= fits_to { 0.0 } else { highest - lowest }
 }

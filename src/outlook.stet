@@ -1,6 +1,6 @@
 // What one limit has to say about the commands that could be sent at this sample.
 
-import ./limit { Breach, Limit }
+import ./limit { Breach, Limit, max_rounding }
 import ./predictor { Forecast, rounding_fraction }
 
 pub data Outlook {
@@ -31,7 +31,7 @@ fn Outlook.settled_excess(self, command: [F64]) -> F64 {
 }
 
 pub fn Outlook.settles_clear(self, command: [F64]) -> Bool {
-  @settled_excess(command) <= @rounding() - @margin
+  @settled_excess(command) <= @tolerance() - @margin
 }
 
 // How much a move adds to each excess.
@@ -47,10 +47,12 @@ fn Outlook.stays_under(self, command: [F64], ceiling: F64) -> Bool {
 pub fn Outlook.is_clear(self, command: [F64]) -> Bool { @stays_under(command, -@margin) }
 
 // A process may rest right on a limit or a margin, so these two excuse what is only rounding.
-pub fn Outlook.breaks_limit(self, command: [F64]) -> Bool { not @stays_under(command, @rounding()) }
+pub fn Outlook.breaks_limit(self, command: [F64]) -> Bool {
+  not @stays_under(command, @tolerance())
+}
 
 pub fn Outlook.breaks_margin(self, command: [F64]) -> Bool {
-  not @stays_under(command, @rounding() - @margin)
+  not @stays_under(command, @tolerance() - @margin)
 }
 
 // Whether a move keeps each excess under the ceiling, or else no worse than holding leaves it.
@@ -83,7 +85,7 @@ pub fn Outlook.leeway(self, previous: [F64], request: [F64], mode: Mode) -> Leew
 
   // Some outputs first move the wrong way. One that has settled on the usual target could never
   // leave it, so a retreat may use half of the room that's left.
-  target = ceiling - @rounding()
+  target = ceiling - @shortfall()
   if is_retreat and settled < ceiling {
     return Leeway { ceiling, target: max(target, (settled + ceiling) / 2.0) }
   }
@@ -103,7 +105,7 @@ fn Outlook.recovery_ceiling(self, settled: F64, is_retreat: Bool) -> F64 {
   // To get past a wrong-way start, a retreat may briefly double the breach that it's ending. If
   // that's only a breach of the margin, it still has to keep the limit.
   if is_retreat and settled > -@margin {
-    doubled = if settled > @rounding() { 2.0 * settled } else { min(2.0 * settled + @margin, 0.0) }
+    doubled = if settled > @tolerance() { 2.0 * settled } else { min(2.0 * settled + @margin, 0.0) }
     trusted = doubled - 2.0 * @doubt
     if trusted > ceiling { ceiling = trusted }
   }
@@ -130,9 +132,13 @@ pub fn Outlook.largest_fraction(self, previous: [F64], request: [F64], leeway: L
 }
 
 // How much of an excess may be rounding.
-pub fn Outlook.rounding(self) -> F64 {
-  @forecast.rounding + rounding_fraction * (@limit.bound.abs() + @limit.min_margin)
-}
+fn Outlook.rounding(self) -> F64 { @forecast.rounding + rounding_fraction * @limit.size() }
+
+// How much of a breach is excused. Rounding that's large beside the limit could hide a real one.
+pub fn Outlook.tolerance(self) -> F64 { min(@rounding(), max_rounding(@limit, @band_width)) }
+
+// How far short of its ceiling a trimmed move stops.
+pub fn Outlook.shortfall(self) -> F64 { @rounding() + @forecast.residue }
 
 pub fn Outlook.worst_point(self, command: [F64]) -> Breach {
   claim identical(result.limit, @limit)

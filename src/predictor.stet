@@ -27,8 +27,11 @@ pub data Forecast {
   drift: List<F64>,
   step_responses: Frozen<List<List<F64>>>,
   offset: F64,
-  // How much of a prediction or of the offset may be rounding.
+  // How much of a prediction or of the offset may be rounding, going by their present sizes.
   rounding: F64,
+  // How much rounding may be left over from when the output was larger. This is a reason to keep
+  // away from a limit, and never an excuse, since it can be far more than is really left.
+  residue: F64,
 }
 
 // Starts with the process at rest under `command`.
@@ -50,11 +53,13 @@ pub fn Predictor.forecasts(self, measured: [F64]) -> List<Forecast> {
   drifts = @model.response(@state, List.filled(@model.inputs, 0.0))
   List.filled_by(measured.size, output => {
     offset = measured[output] - @model.output(output, @state, @command)
+    scale = @model.output_scale(output, @state, @command)
     Forecast {
       drift: drifts[output].map(value => value + offset),
       step_responses: @step_responses[output],
       offset,
-      rounding: rounding_of(drifts[output], offset.abs() + @scales[output]),
+      rounding: rounding_of(drifts[output], offset.abs() + scale),
+      residue: rounding_of([], @scales[output]),
     }
   })
 }

@@ -12,6 +12,7 @@ pub fn outlook_of(limit: Limit, drift: [F64], gains: [F64], margin: F64 = 0.0) -
     step_responses: Frozen.of(step_responses),
     offset: 0.0,
     rounding: 0.0,
+    residue: 0.0,
   }
 
   Outlook { limit, margin, doubt: 0.0, band_width: F64.infinity(), forecast }

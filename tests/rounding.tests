@@ -1,0 +1,61 @@
+// What's put down to rounding mustn't grow into a real breach, a real miss or a real trim.
+
+import governor { Governor, Limit, Model }
+import ./plants { Plant, lag, run }
+
+// Output 0 is fast, and either rings or doesn't. Output 1 is very slow. Both settle at the command.
+fn fast_and_slow(rings: Bool) -> Model {
+  if not rings {
+    return Model.discrete([[0.1, 0.0], [0.0, 0.999]], [[0.9], [0.001]], [[1.0, 0.0], [0.0, 1.0]])
+  }
+
+  Model.discrete(
+    [[1.0, -0.3, 0.0], [1.0, 0.0, 0.0], [0.0, 0.0, 0.999]],
+    [[0.3], [0.0], [0.001]],
+    [[1.0, 0.0, 0.0], [0.0, 0.0, 1.0]],
+  )
+}
+
+// Output 0 was huge for a moment, and has since come back to 0.
+fn after_a_spike(limit: Limit, rings: Bool, spike: F64 = 1e10) -> Governor {
+  var governor = Governor.new(fast_and_slow(rings), [limit], [0.0])
+  governor.bypass([spike])
+  for _ in 0..if rings { 150 } else { 50 } { governor.bypass([0.0]) }
+  governor
+}
+
+test "a spike that has passed excuses no breach" {
+  limit = Limit.at_most("top", 0, each(10.0, 0.0))
+  var governor = after_a_spike(limit, each(false, true), each(1e10, -1e30))
+  expect governor.step([0.0], [15.0, 0.0]).status is :unsafe(breach) and breach.limit == limit
+  expect after_a_spike(limit, false).step([0.0], [limit.bound + 1e-6, 0.0]).status is :unsafe(_)
+}
+
+test "nor does it excuse a miss" {
+  var governor = after_a_spike(Limit.at_most("top", 0, each(10.0, 0.0)), each(false, true))
+  for measured in [-5.0, -4.0] { _ = governor.step([0.0], [measured, 0.0]) }
+  expect governor.margins()[0].is_near(1.5, 1e-6)
+}
+
+test "an output that's huge right now excuses no breach to come" {
+  var plant = Plant { ..lag(), state: [-1e10], command: [-1e10] }
+  var governor = Governor.new(plant.model(), [Limit.at_most("top", 0, 10.0)], plant.command)
+  governor.bypass([15.0])
+  plant.apply([15.0])
+  expect run(edit governor, edit plant, 15.0, 1).decisions[0].status is :unsafe(_)
+}
+
+test "a limit of 0 takes its size from the limit opposite" {
+  var plant = Plant { ..lag(), state: [1e10], command: [1e10] }
+  limits = [Limit.at_least("floor", 0, 0.0), Limit.at_most("top", 0, 10.0)]
+  var governor = Governor.new(plant.model(), limits, plant.command)
+  governor.bypass([-5.0])
+  plant.apply([-5.0])
+  expect run(edit governor, edit plant, -5.0, 1).decisions[0].status is :unsafe(breach)
+    and breach.limit.name == "floor"
+}
+
+test "a limit and a margin near the largest float don't excuse everything" {
+  limit = Limit.at_most("top", 0, 1e308, min_margin: 1e308)
+  expect Governor.new(lag().model(), [limit], [0.0]).step([0.0], [1.5e308]).status is :unsafe(_)
+}
