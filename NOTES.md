@@ -27,7 +27,8 @@
 - Rounding is a billionth of an output's present size and its limit's size, which is the larger of the
   bound's magnitude and `min_margin`. A breach or a miss that small isn't counted, unless it's over a
   millionth of the limit's size. A limit whose size is 0 uses the distance to the one opposite.
-- A trimmed command stops short by rounding, and by a billionth of the output's recent size.
+- A trimmed command stops short by rounding, and by a billionth of the output's recent size, up to
+  that same millionth.
 - A prediction starts at the current sample, so a measurement past a limit is unsafe at once.
 - If an output's margins have grown to overlap, it may still be moved toward the middle of its limits.
 - A jump in a measurement widens the margins at once, if the measurement before it is in the window.

@@ -21,6 +21,15 @@ pub fn dot(weights: [F64], values: [F64]) -> F64 {
   total
 }
 
+// What `dot` would be if none of its terms canceled.
+pub fn magnitude(weights: [F64], values: [F64]) -> F64 {
+  require weights.size == values.size
+
+  var total = 0.0
+  for i, weight in weights { total += (weight * values[i]).abs() }
+  total
+}
+
 pub fn add_scaled(edit totals: [F64], values: [F64], scale: F64) {
   require totals.size == values.size
 
@@ -49,11 +58,11 @@ pub fn norm(matrix: Matrix) -> F64 {
 
 // e to the power of a square matrix, by scaling and squaring. It's none if that overflows.
 pub fn exponential(matrix: Matrix) -> Matrix? {
-  magnitude = norm(matrix)
-  if not magnitude.is_finite() { return none }
+  size = norm(matrix)
+  if not size.is_finite() { return none }
 
   // Once the norm is under 1/2, sixteen terms of the Taylor series give full precision.
-  halvings = max(magnitude.frexp().1 + 1, 0)
+  halvings = max(size.frexp().1 + 1, 0)
   small = scaled(matrix, 1.0.ldexp(-halvings))
 
   // The identity is left out until the end, so that it doesn't round away a slow mode.

@@ -3,7 +3,7 @@
 //     next state = a * state + b * command
 //     outputs    = c * state + d * command
 
-import ./matrix { Matrix, all_finite, dot }
+import ./matrix { Matrix, all_finite, dot, magnitude }
 
 // A model has settled once any starting state has shrunk to this fraction of its size.
 const settled_fraction = 1e-12
@@ -138,7 +138,7 @@ fn are_spent(pulses: Matrix, totals: Matrix, samples: Size) -> Bool {
 }
 
 // The fraction of a transient that's left after each sample, on average.
-internal fn Model.decay(self) -> F64 { settled_fraction.pow(1.0 / F64(@horizon)) }
+fn Model.decay(self) -> F64 { settled_fraction.pow(1.0 / F64(@horizon)) }
 
 internal fn Model.output(self, output: Size, state: [F64], command: [F64]) -> F64 {
   dot(@c[output], state) + dot(@d[output], command)
@@ -146,14 +146,21 @@ internal fn Model.output(self, output: Size, state: [F64], command: [F64]) -> F6
 
 // The size of the terms that make up an output. They set its rounding error, even if they cancel.
 internal fn Model.output_scale(self, output: Size, state: [F64], command: [F64]) -> F64 {
-  var scale = 0.0
-  for i, weight in @c[output] { scale += (weight * state[i]).abs() }
-  for i, weight in @d[output] { scale += (weight * command[i]).abs() }
-  scale
+  magnitude(@c[output], state) + magnitude(@d[output], command)
 }
 
 internal fn Model.next_state(self, state: [F64], command: [F64]) -> List<F64> {
   List.filled_by(@states, i => dot(@a[i], state) + dot(@b[i], command))
+}
+
+// How large each state has lately been, once the model has moved on to `state`. The old sizes fade
+// with the slowest transient, or sooner if little of them carries over, as in a fast lag.
+internal fn Model.next_scales(self, scales: [F64], state: [F64]) -> List<F64> {
+  decay = @decay()
+  List.filled_by(
+    @states,
+    i => max(min(decay * scales[i], magnitude(@a[i], scales)), state[i].abs()),
+  )
 }
 
 // The state that the model comes to rest in under a constant command.

@@ -138,7 +138,9 @@ fn Outlook.rounding(self) -> F64 { @forecast.rounding + rounding_fraction * @lim
 pub fn Outlook.tolerance(self) -> F64 { min(@rounding(), max_rounding(@limit, @band_width)) }
 
 // How far short of its ceiling a trimmed move stops.
-pub fn Outlook.shortfall(self) -> F64 { @rounding() + @forecast.residue }
+pub fn Outlook.shortfall(self) -> F64 {
+  @rounding() + min(@forecast.residue, max_rounding(@limit, @band_width))
+}
 
 pub fn Outlook.worst_point(self, command: [F64]) -> Breach {
   claim identical(result.limit, @limit)

@@ -14,8 +14,8 @@ pub type Predictor {
   // For each output, how it responds to a unit step in each input.
   step_responses: List<Frozen<List<List<F64>>>>,
   state: List<F64>,
-  // How large each output has lately been. Rounding errors fade no faster than the model's own
-  // transients do, so they outlast an output that's driven quickly to zero.
+  // How large each state has lately been. Rounding errors fade no faster than the model's own
+  // transients do, so they outlast a state that's driven quickly to zero.
   scales: List<F64>,
   // The command that the process was last given.
   pub readonly command: List<F64>,
@@ -42,7 +42,7 @@ pub fn Predictor.new(take model: Model, command: [F64]) -> Predictor {
     List.filled_by(model.outputs, output => Frozen.of(by_input.map(paths => paths[output])))
 
   state = model.resting_state(command)
-  scales = List.filled_by(model.outputs, output => model.output_scale(output, state, command))
+  scales = state.map(value => value.abs())
   Predictor { model, step_responses, state, scales, command }
 }
 
@@ -59,7 +59,7 @@ pub fn Predictor.forecasts(self, measured: [F64]) -> List<Forecast> {
       step_responses: @step_responses[output],
       offset,
       rounding: rounding_of(drifts[output], offset.abs() + scale),
-      residue: rounding_of([], @scales[output]),
+      residue: rounding_of([], @model.output_scale(output, @scales, @command)),
     }
   })
 }
@@ -77,9 +77,7 @@ pub fn Predictor.advance(edit self, command: [F64]) {
 
   @state = @model.next_state(@state, command)
   @command = command
-  for output, edit scale in @scales {
-    scale = max(scale * @model.decay(), @model.output_scale(output, @state, command))
-  }
+  @scales = @model.next_scales(@scales, @state)
 }
 
 // The output at each sample from now to the horizon, by when it has settled.

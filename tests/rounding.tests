@@ -59,3 +59,29 @@ test "a limit and a margin near the largest float don't excuse everything" {
   limit = Limit.at_most("top", 0, 1e308, min_margin: 1e308)
   expect Governor.new(lag().model(), [limit], [0.0]).step([0.0], [1.5e308]).status is :unsafe(_)
 }
+
+test "a spike that has passed doesn't trim later requests" {
+  (bound, rings) = each((10.0, false), (10.0, true), (0.0, false))
+  limit = Limit.at_most("top", 0, bound)
+  var calm = Governor.new(fast_and_slow(rings), [limit], [0.0])
+  due = calm.step([50.0], [-5.0, 0.0]).command[0]
+  expect due > 4.0
+  expect after_a_spike(limit, rings).step([50.0], [-5.0, 0.0]).command[0].is_near(due, 2e-5)
+}
+
+test "an output that's driven straight onto a limit of 0 raises no alarm, even through a delay" {
+  pole = each(0.3, 0.8, 0.97)
+  var plant = Plant {
+    a: [[pole, 0.0, 0.0], [1.0, 0.0, 0.0], [0.0, 1.0, 0.0]],
+    b: [[1.0 - pole], [0.0], [0.0]],
+    c: [each([1.0, 0.0, 0.0], [0.0, 0.0, 1.0])],
+    state: [0.0, 0.0, 0.0],
+  }
+
+  var governor = Governor.new(plant.model(), [Limit.at_least("floor", 0, 0.0)], [0.0])
+  _ = run(edit governor, edit plant, 7.3, 30)
+  for _ in 0..100 {
+    down = run(edit governor, edit plant, -1000.0, 1)
+    expect down.decisions[0].is_safe() and down.outputs[0] >= 0.0
+  }
+}
