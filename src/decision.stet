@@ -68,7 +68,8 @@ pub fn decide(outlooks: [Outlook], previous: [F64], request: [F64]) -> Decision 
   move = choose_move(outlooks, previous, request, status is :safe)
     else return Decision { command: request, fraction: 1.0, limited_by: none, status }
 
-  limited_by = outlooks[move.stopped_by].worst_point(request)
+  tightest = outlooks[move.stopped_by]
+  limited_by = tightest.worst_point(tightest.forecast.under(request))
   Decision { command: move.command, fraction: move.fraction, limited_by, status }
 }
 
@@ -79,11 +80,15 @@ fn status_of_holding(outlooks: [Outlook], previous: [F64]) -> Status {
   }
 
   for outlook in outlooks {
-    if outlook.breaks_limit(previous) { return :unsafe(outlook.worst_point(previous)) }
+    if outlook.breaks_limit(previous) {
+      return :unsafe(outlook.worst_point(outlook.forecast.holding(previous)))
+    }
   }
 
   for outlook in outlooks {
-    if outlook.breaks_margin(previous) { return :marginal(outlook.worst_point(previous)) }
+    if outlook.breaks_margin(previous) {
+      return :marginal(outlook.worst_point(outlook.forecast.holding(previous)))
+    }
   }
 
   :safe

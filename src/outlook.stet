@@ -39,20 +39,23 @@ fn Outlook.pushes(self, previous: [F64], command: [F64]) -> List<F64> {
   @forecast.effect(previous, command).map(change => @limit.outward(change))
 }
 
-fn Outlook.stays_under(self, command: [F64], ceiling: F64) -> Bool {
-  @excesses(command).all(excess => excess <= ceiling)
+fn Outlook.stays_under(self, path: [F64], ceiling: F64) -> Bool {
+  path.all(value => @limit.excess(value) <= ceiling)
 }
 
 // Whether a command is predicted to stay inside the limit by the whole margin.
-pub fn Outlook.is_clear(self, command: [F64]) -> Bool { @stays_under(command, -@margin) }
-
-// A process may rest right on a limit or a margin, so these two excuse what is only rounding.
-pub fn Outlook.breaks_limit(self, command: [F64]) -> Bool {
-  not @stays_under(command, @tolerance())
+pub fn Outlook.is_clear(self, command: [F64]) -> Bool {
+  @stays_under(@forecast.under(command), -@margin)
 }
 
-pub fn Outlook.breaks_margin(self, command: [F64]) -> Bool {
-  not @stays_under(command, @tolerance() - @margin)
+// These two are about holding still. A process may rest right on a limit or a margin, so they
+// excuse what is only rounding.
+pub fn Outlook.breaks_limit(self, previous: [F64]) -> Bool {
+  not @stays_under(@forecast.holding(previous), @tolerance())
+}
+
+pub fn Outlook.breaks_margin(self, previous: [F64]) -> Bool {
+  not @stays_under(@forecast.holding(previous), @tolerance() - @margin)
 }
 
 // Whether a move keeps each excess under the ceiling, or else no worse than holding leaves it.
@@ -142,10 +145,9 @@ pub fn Outlook.shortfall(self) -> F64 {
   @rounding() + min(@forecast.residue, max_rounding(@limit, @band_width))
 }
 
-pub fn Outlook.worst_point(self, command: [F64]) -> Breach {
+pub fn Outlook.worst_point(self, path: [F64]) -> Breach {
   claim identical(result.limit, @limit)
 
-  path = @forecast.under(command)
   worst = path.find_max_by(value => @limit.excess(value)) else panic("a forecast is never empty")
   Breach { limit: @limit, margin: @margin, predicted: path[worst], samples_ahead: worst }
 }

@@ -6,7 +6,7 @@ test "the peak decides how much of a request fits" {
   expect outlook.largest_fraction([0.0], [8.0], Leeway { ceiling: -2.0, target: -2.0 }) == 0.5
   expect outlook.largest_fraction([0.0], [8.0], Leeway { ceiling: -2.0, target: -6.0 }) == 0.25
   expect outlook.largest_fraction([0.0], [4.0], Leeway { ceiling: -2.0, target: -6.0 }) == 1.0
-  expect outlook.worst_point([8.0])
+  expect outlook.worst_point(outlook.forecast.under([8.0]))
     == Breach { limit: outlook.limit, margin: 2.0, predicted: 16.0, samples_ahead: 1 }
 }
 

@@ -26,6 +26,7 @@ pub data Forecast {
   // The output at each sample, starting with this one, if the command were zero.
   drift: List<F64>,
   step_responses: Frozen<List<List<F64>>>,
+  measured: F64,
   offset: F64,
   // How much of a prediction or of the offset may be rounding, going by their present sizes.
   rounding: F64,
@@ -57,6 +58,7 @@ pub fn Predictor.forecasts(self, measured: [F64]) -> List<Forecast> {
     Forecast {
       drift: drifts[output].map(value => value + offset),
       step_responses: @step_responses[output],
+      measured: measured[output],
       offset,
       rounding: rounding_of(drifts[output], offset.abs() + scale),
       residue: rounding_of([], @model.output_scale(output, @scales, @command)),
@@ -84,6 +86,14 @@ pub fn Predictor.advance(edit self, command: [F64]) {
 pub fn Forecast.under(self, command: [F64]) -> List<F64> {
   var path = copy @drift
   for input, level in command { add_scaled(edit path, @step_responses[input], level) }
+  path
+}
+
+// The same, for the command that the process already has. That path starts at the measurement,
+// which is put back in case a much larger model or offset has rounded it away.
+pub fn Forecast.holding(self, previous: [F64]) -> List<F64> {
+  var path = @under(previous)
+  path[0] = @measured
   path
 }
 

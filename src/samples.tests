@@ -10,6 +10,7 @@ pub fn outlook_of(limit: Limit, drift: [F64], gains: [F64], margin: F64 = 0.0) -
   forecast = Forecast {
     drift,
     step_responses: Frozen.of(step_responses),
+    measured: drift[0],
     offset: 0.0,
     rounding: 0.0,
     residue: 0.0,

@@ -85,3 +85,12 @@ test "an output that's driven straight onto a limit of 0 raises no alarm, even t
     expect down.decisions[0].is_safe() and down.outputs[0] >= 0.0
   }
 }
+
+test "a measured breach is reported, even if the model is so far off that it would be rounded away" {
+  var plant = Plant { ..lag(), d: [[each(0.0, 1.0)]] }
+  var governor = Governor.new(plant.model(), [Limit.at_most("top", 0, 10.0)], [0.0])
+  governor.bypass([1e20])
+  governor.bypass([each(0.0, -1e20)])
+  expect governor.step(governor.command(), [15.0]).status is :unsafe(breach)
+    and breach.predicted >= 15.0
+}
