@@ -163,10 +163,11 @@ internal fn Model.next_scales(self, scales: [F64], state: [F64]) -> List<F64> {
   )
 }
 
-// The state that the model comes to rest in under a constant command.
+// The state that the model comes to rest in under a constant command. One horizon would leave it a
+// trillionth short, which would pass for an offset.
 internal fn Model.resting_state(self, command: [F64]) -> List<F64> {
   var state = List.filled(@states, 0.0)
-  for _ in 0..@horizon { state = @next_state(state, command) }
+  for _ in 0..2 * @horizon { state = @next_state(state, command) }
   state
 }
 

@@ -51,7 +51,11 @@ pub fn Predictor.new(take model: Model, command: [F64]) -> Predictor {
 pub fn Predictor.forecasts(self, measured: [F64]) -> List<Forecast> {
   require measured.size == @model.outputs
 
-  drifts = @model.response(@state, List.filled(@model.inputs, 0.0))
+  var drifts = @model.response(@state, List.filled(@model.inputs, 0.0))
+
+  // The last sample stands for all later time. What's left of a huge state there is negligible
+  // beside that state, but could still hide a breach.
+  for edit drift in drifts { drift[@model.horizon] = 0.0 }
   List.filled_by(measured.size, output => {
     offset = measured[output] - @model.output(output, @state, @command)
     scale = @model.output_scale(output, @state, @command)

@@ -94,3 +94,12 @@ test "a measured breach is reported, even if the model is so far off that it wou
   expect governor.step(governor.command(), [15.0]).status is :unsafe(breach)
     and breach.predicted >= 15.0
 }
+
+test "an output that comes from very far away is still followed to where it settles" {
+  (start, request) = each((-1e10, 10.005), (-1e13, 15.0))
+  plant = Plant { ..lag(), state: [start], command: [start] }
+  var governor = Governor.new(plant.model(), [Limit.at_most("top", 0, 10.0)], plant.command)
+  decision = governor.step([request], plant.measure())
+  expect decision.command[0] <= 10.0
+  expect decision.limited_by is some(breach) and breach.predicted.is_near(request, start * -1e-15)
+}
