@@ -1,11 +1,9 @@
-// Checks the spec's rules on random plants, by simulating what each command would really do.
+// Checks the spec's rules on random plants of one shape, under any mix of calls.
 
-import governor { Decision, Governor, Limit, Options }
+import governor { Governor, Limit, Options }
 import random { Rng }
 import ./plants { Plant }
-
-// This is far more than rounding, and far less than any real mistake.
-const slack = 1e-6
+import ./rules { Judge, slack }
 
 fn draw(edit rng: Rng, count: Size, size: F64) -> List<F64> {
   List.filled_by(count, _ => size * (2.0 * rng.float() - 1.0))
@@ -31,67 +29,7 @@ const limits: List<Limit> = [
   Limit.at_most("second high", 1, 1.5, min_margin: 0.1),
 ]
 
-// The least room that each limit would have from now on, if the command were held.
-fn rooms(plant: Plant, command: [F64]) -> List<F64> {
-  var future = Plant { ..plant, command }, least = List.filled(limits.size, F64.infinity())
-  for _ in 0..150 {
-    outputs = future.measure()
-    for i, limit in limits {
-      gap = limit.bound - outputs[limit.output]
-      least[i] = min(least[i], if limit.side is :upper { gap } else { -gap })
-    }
-
-    future.apply(command)
-  }
-
-  least
-}
-
-fn part_way(plant: Plant, request: [F64], fraction: F64) -> List<F64> {
-  List.filled_by(request.size, i => plant.command[i] + fraction * (request[i] - plant.command[i]))
-}
-
-// How much room the tightest limit has beyond its margin.
-fn spare(rooms: [F64], margins: [F64]) -> F64 {
-  List.filled_by(rooms.size, i => rooms[i] - margins[i]).min() else panic("there are limits")
-}
-
-fn check_rules(plant: Plant, request: [F64], decision: Decision, margins: [F64]) {
-  held = rooms(plant, plant.command)
-  asked = rooms(plant, request)
-  sent = rooms(plant, decision.command)
-
-  if spare(asked, margins) > slack { expect decision.command == request }
-  expect (decision.limited_by is none) == (decision.command == request)
-
-  expect 0.0 <= decision.fraction <= 1.0
-  for i, level in part_way(plant, request, decision.fraction) {
-    expect decision.command[i].is_near(level, 1e-12)
-  }
-
-  match decision.status {
-    :safe => expect spare(held, margins) > -slack and spare(sent, margins) > -slack
-    :marginal(_) => expect spare(held, margins) < 0.0 and held.all(room => room > -slack)
-    :unsafe(breach) => expect limits.find(breach.limit) is some(i) and held[i] < 0.0
-  }
-
-  for i, room in held {
-    if room >= 0.0 { expect sent[i] > -slack }
-  }
-
-  breach = decision.limited_by else return
-  named = limits.find(breach.limit) else panic("an unknown limit was named")
-  expect asked[named] < margins[named] + slack
-  expect (breach.predicted - breach.limit.bound).abs().is_near(asked[named].abs(), slack)
-  if decision.is_safe() { expect sent[named].is_near(margins[named], slack) }
-
-  // If any fraction is safe, then the one that was sent is safe, and no smaller.
-  for fraction in [0.1, 0.3, 0.6, 0.9, min(decision.fraction + 0.001, 1.0)] {
-    if spare(rooms(plant, part_way(plant, request, fraction)), margins) > 0.0 {
-      expect decision.fraction > fraction - 0.0005 and spare(sent, margins) > -slack
-    }
-  }
-}
+const judge = Judge { limits, lookahead: 150 }
 
 test "every decision follows the rules" (seed: u32, is_disturbed: Bool) {
   var rng = random.new(seed)
@@ -102,7 +40,7 @@ test "every decision follows the rules" (seed: u32, is_disturbed: Bool) {
     if is_disturbed and rng.chance(0.15) { plant.disturbance = draw(edit rng, 1, 0.7)[0] }
 
     decision = governor.step(request, plant.measure())
-    check_rules(plant, request, decision, governor.margins())
+    judge.check_rules(plant, request, decision, governor.margins())
     expect is_disturbed or decision.is_safe()
     plant.apply(decision.command)
   }
@@ -154,7 +92,7 @@ test "a miss counts for its whole window and no longer, whoever chose the comman
         decision = governor.step(request, plant.measure())
         samples.push(Reading { modeled, measured: plant.measure() })
         due = limits.map(limit => due_margin(limit, samples, window, margin_factor))
-        check_rules(plant, request, decision, due)
+        judge.check_rules(plant, request, decision, due)
         plant.apply(decision.command)
       }
       :bypass => {

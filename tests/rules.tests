@@ -1,0 +1,123 @@
+// Judges a decision by the spec's rules, by simulating what each command would really do.
+
+import governor { Breach, Decision, Limit }
+import ./plants { Plant }
+
+// This is far more than rounding, and far less than any real mistake.
+pub const slack = 1e-6
+
+// `lookahead` is how many samples the plant takes to settle. It doesn't come from the package.
+pub data Judge { limits: List<Limit>, lookahead: Size }
+
+// The room that a limit would have at each sample from now on.
+type Rooms = List<F64>
+
+fn room(limit: Limit, value: F64) -> F64 {
+  if limit.side is :upper { limit.bound - value } else { value - limit.bound }
+}
+
+fn least(values: [F64]) -> F64 { values.min() else F64.infinity() }
+
+fn settled(rooms: Rooms) -> F64 { rooms[rooms.size - 1] }
+
+// Returns the rooms of each limit, if the command were held.
+fn Judge.rooms(self, plant: Plant, command: [F64]) -> List<Rooms> {
+  var future = Plant { ..plant, command }, rooms = List.filled(@limits.size, List<F64>())
+  for _ in 0..@lookahead {
+    outputs = future.measure()
+    for i, limit in @limits { rooms[i].push(room(limit, outputs[limit.output])) }
+    future.apply(command)
+  }
+
+  rooms
+}
+
+fn part_way(plant: Plant, request: [F64], fraction: F64) -> List<F64> {
+  List.filled_by(request.size, i => plant.command[i] + fraction * (request[i] - plant.command[i]))
+}
+
+// How much room the tightest limit has beyond its margin.
+fn spare(rooms: [Rooms], margins: [F64]) -> F64 {
+  least(List.filled_by(rooms.size, i => least(rooms[i]) - margins[i]))
+}
+
+// Checks that a breach gives its limit's margin and worst point, and returns the limit's position.
+fn Judge.check_breach(self, breach: Breach, rooms: [Rooms], margins: [F64]) -> Size {
+  named = @limits.find(breach.limit) else panic("an unknown limit was named")
+  worst = least(rooms[named])
+  expect breach.margin.is_near(margins[named], slack)
+  expect room(breach.limit, breach.predicted).is_near(worst, slack)
+  expect rooms[named][min(breach.samples_ahead, @lookahead - 1)].is_near(worst, slack)
+  named
+}
+
+pub fn Judge.check_rules(self, plant: Plant, request: [F64], decision: Decision, margins: [F64]) {
+  held = @rooms(plant, plant.command)
+  asked = @rooms(plant, request)
+  sent = @rooms(plant, decision.command)
+
+  if spare(asked, margins) > slack { expect decision.command == request }
+  expect (decision.limited_by is none) == (decision.command == request)
+
+  expect 0.0 <= decision.fraction <= 1.0
+  for i, level in part_way(plant, request, decision.fraction) {
+    expect decision.command[i].is_near(level, 1e-12)
+  }
+
+  @check_status(decision, held, margins)
+  if decision.is_safe() { expect spare(sent, margins) > -slack }
+  check_harm(held, sent, margins)
+
+  breach = decision.limited_by else return
+  named = @check_breach(breach, asked, margins)
+  expect least(asked[named]) < margins[named] + slack
+  if decision.is_safe() { expect least(sent[named]).is_near(margins[named], slack) }
+
+  // Whatever the status, any more of the request would start or deepen a breach of that limit.
+  expect List
+    .filled_by(@lookahead, at => {
+      sent[named][at] < margins[named] + slack and asked[named][at] < held[named][at]
+    })
+    .has(true)
+
+  // If any fraction is safe, then the one that was sent is safe, and no smaller.
+  for fraction in [0.1, 0.3, 0.6, 0.9, min(decision.fraction + 0.001, 1.0)] {
+    if spare(@rooms(plant, part_way(plant, request, fraction)), margins) > 0.0 {
+      expect decision.fraction > fraction - 0.0005 and spare(sent, margins) > -slack
+    }
+  }
+}
+
+fn Judge.check_status(self, decision: Decision, held: [Rooms], margins: [F64]) {
+  match decision.status {
+    :safe => expect spare(held, margins) > -slack
+    :marginal(breach) => {
+      named = @check_breach(breach, held, margins)
+      expect least(held[named]) < margins[named] and spare(held[..named], margins) > -slack
+      expect held.all(rooms => least(rooms) > -slack)
+    }
+    :unsafe(breach) => {
+      named = @check_breach(breach, held, margins)
+      expect least(held[named]) < 0.0 and held[..named].all(rooms => least(rooms) > -slack)
+    }
+  }
+}
+
+// A move starts and deepens no breach, unless holding would never end one. Even then, it breaks no
+// limit that holding would keep, and at most doubles a breach that it's ending.
+fn check_harm(held: [Rooms], sent: [Rooms], margins: [F64]) {
+  would_clear =
+    List.filled_by(held.size, i => settled(held[i]) > margins[i] + slack).all(clears => clears)
+  for i, rooms in held {
+    is_retreat = settled(sent[i]) > settled(rooms)
+    floor = if would_clear {
+      margins[i]
+    } else if is_retreat {
+      min(2.0 * settled(rooms), 0.0)
+    } else {
+      0.0
+    }
+
+    for at, before in rooms { expect sent[i][at] > min(before, floor) - slack }
+  }
+}
