@@ -1,6 +1,7 @@
 // Simulated processes. They share no code with the package, so they can judge its predictions.
 
 import governor { Decision, Governor, Model }
+import random { Rng }
 
 pub data Plant {
   a: List<List<F64>>,
@@ -60,4 +61,9 @@ pub fn run(edit governor: Governor, edit plant: Plant, request: F64, samples: Si
   }
 
   Run { decisions, outputs }
+}
+
+// Random numbers from -size to size.
+pub fn draw(edit rng: Rng, count: Size, size: F64) -> List<F64> {
+  List.filled_by(count, _ => size * (2.0 * rng.float() - 1.0))
 }

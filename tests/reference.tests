@@ -2,12 +2,8 @@
 
 import governor { Governor, Limit, Options }
 import random { Rng }
-import ./plants { Plant }
+import ./plants { Plant, draw }
 import ./rules { Judge, slack }
-
-fn draw(edit rng: Rng, count: Size, size: F64) -> List<F64> {
-  List.filled_by(count, _ => size * (2.0 * rng.float() - 1.0))
-}
 
 // It has a ringing pair of poles and a real one, two inputs and two outputs.
 fn random_plant(edit rng: Rng) -> Plant {
