@@ -55,6 +55,8 @@ pub type Governor {
   misses: List<Misses>,
   margin_factor: MarginFactor,
 }
+  claim @misses.size == @predictor.model.outputs
+  claim bounds.are_enforceable(@limits, @misses.size)
 
 // Starts governing a process that is at rest under `command`.
 pub fn Governor.new(

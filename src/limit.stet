@@ -1,5 +1,7 @@
 // A limit on an output, and the report that a prediction breaks one.
 
+import ./terms { past }
+
 pub type Side = upper | lower
 
 pub data Limit {
@@ -23,7 +25,10 @@ pub fn Limit.at_least(name: Str, output: Size, bound: F64, min_margin: F64 = 0.0
 // How far a value is past the bound. It's negative inside the limit. A prediction that overflowed
 // says nothing about the process, so it counts as past every bound.
 internal fn Limit.excess(self, value: F64) -> F64 {
-  if value.is_finite() { @outward(value - @bound) } else { F64.infinity() }
+  claim identical(result, if value.is_finite() { past(self, value) } else { F64.infinity() })
+
+  if not value.is_finite() { return F64.infinity() }
+  if @side is :upper { value - @bound } else { @bound - value }
 }
 
 // Measures a change in the output in the direction that this limit guards against.
@@ -50,7 +55,11 @@ pub LimitError is Shown {
 }
 
 pub fn check_limits(limits: [Limit], outputs: Size) fails LimitError {
-  for limit in limits {
+  claim if succeeds { are_enforceable(limits, outputs) }
+
+  for at, limit in limits {
+    invariant every done in limits[..at] { is_enforceable(done) and done.output < outputs }
+
     if limit.output >= outputs { fail :no_such_output(limit.name) }
     if not limit.bound.is_finite() { fail :bad_bound(limit.name) }
     if not (limit.min_margin.is_finite() and limit.min_margin >= 0.0) {
@@ -58,8 +67,12 @@ pub fn check_limits(limits: [Limit], outputs: Size) fails LimitError {
     }
   }
 
-  for limit in limits {
-    for other in limits {
+  for at, limit in limits {
+    invariant every done in limits[..at] { crosses_none(done, limits) }
+
+    for other_at, other in limits {
+      invariant crosses_none(limit, limits[..other_at])
+
       if limit.is_opposite(other)
           and -limit.excess(other.bound) < limit.min_margin + other.min_margin {
         fail :no_room(limit.name)
@@ -68,8 +81,28 @@ pub fn check_limits(limits: [Limit], outputs: Size) fails LimitError {
   }
 }
 
+pub spec fn are_enforceable(limits: [Limit], outputs: Int) -> Bool {
+  every limit in limits {
+    is_enforceable(limit) and limit.output < outputs and crosses_none(limit, limits)
+  }
+}
+
+spec fn is_enforceable(limit: Limit) -> Bool {
+  limit.bound.is_finite() and limit.min_margin.is_finite() and limit.min_margin >= 0.0
+}
+
+spec fn crosses_none(limit: Limit, others: [Limit]) -> Bool {
+  every other in others {
+    if other.output == limit.output and other.side != limit.side { past(limit, other.bound) <= 0.0 }
+  }
+}
+
 // The distance to the nearest limit on the other side of the same output, or infinity.
 pub fn band_width(limit: Limit, limits: [Limit]) -> F64 {
+  claim if crosses_none(limit, limits) and every other in limits { is_enforceable(other) } {
+    result >= 0.0
+  }
+
   widths = limits.filter(other => limit.is_opposite(other)).map(other => -limit.excess(other.bound))
   widths.min() else F64.infinity()
 }

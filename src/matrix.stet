@@ -33,6 +33,13 @@ pub fn magnitude(weights: [F64], values: [F64]) -> F64 {
 pub fn add_scaled(edit totals: [F64], values: [F64], scale: F64) {
   require totals.size == values.size
 
+  claim every i, total in totals {
+    identical(
+      total,
+      if scale == 0.0 { (old totals)[i] } else { (old totals)[i] + scale * values[i] },
+    )
+  }
+
   // Models with delays are mostly zeros.
   if scale == 0.0 { return }
   for i, value in values { totals[i] += scale * value }

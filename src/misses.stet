@@ -5,6 +5,8 @@
 // recent offsets is then the worst miss at any distance ahead, and catches a slow drift that looks
 // harmless from one sample to the next.
 
+import ./predictor { Rounding }
+
 // A jump in the measurements is believed once it has outlasted this many measured samples.
 const longest_glitch = 3
 
@@ -17,13 +19,13 @@ pub type Misses {
 }
 
 // An offset is only known to within its rounding.
-data Reading { sample: Int, offset: F64, rounding: F64 }
+data Reading { sample: Int, offset: F64, rounding: Rounding }
 
 // Counts the predictions that were made in the last `window` samples.
 pub fn Misses.new(window: Size) -> Misses { Misses { window } }
 
 // Moves on to a sample that was measured.
-pub fn Misses.record(edit self, offset: F64, rounding: F64) {
+pub fn Misses.record(edit self, offset: F64, rounding: Rounding) {
   @now += 1
   if @readings.size > max(@window, longest_glitch) { @readings.pop_front() }
   @readings.push_back(Reading { sample: @now, offset, rounding })
@@ -44,9 +46,13 @@ pub fn Misses.doubt(self) -> F64 { @spread_from(max(@readings.size - longest_gli
 
 // This is 0 if rounding explains all of the spread, as it does if one value fits every reading.
 fn Misses.spread_from(self, first: Size) -> F64 {
+  claim result >= 0.0
+
   var lowest = F64.infinity(), highest = -F64.infinity()
   var fits_from = -F64.infinity(), fits_to = F64.infinity()
   for at in first..@readings.size {
+    invariant lowest <= fits_to and fits_from <= highest
+
     Reading { offset, rounding, .. } = @readings[at]
     if offset < lowest { lowest = offset }
     if offset > highest { highest = offset }

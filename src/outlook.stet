@@ -2,6 +2,7 @@
 
 import ./limit { Breach, Limit, max_rounding }
 import ./predictor { Forecast, rounding_fraction }
+import ./terms { clears, excused, holds_within, is_within, size_of }
 
 pub data Outlook {
   limit: Limit,
@@ -12,6 +13,11 @@ pub data Outlook {
   // The distance to the limit on the output's other side, or infinity.
   band_width: F64,
 }
+  where limit.bound.is_finite()
+    and limit.min_margin.is_finite()
+    and 0.0 <= limit.min_margin <= margin
+    and doubt >= 0.0
+    and band_width >= 0.0
 
 // A move normally keeps every margin. If that would leave an output in breach for good, a recovery
 // may go further.
@@ -40,21 +46,31 @@ fn Outlook.pushes(self, previous: [F64], command: [F64]) -> List<F64> {
 }
 
 fn Outlook.stays_under(self, path: [F64], ceiling: F64) -> Bool {
+  claim if ceiling < F64.infinity() {
+    result == every value in path { is_within(@limit, value, ceiling) }
+  }
+
   path.all(value => @limit.excess(value) <= ceiling)
 }
 
 // Whether a command is predicted to stay inside the limit by the whole margin.
 pub fn Outlook.is_clear(self, command: [F64]) -> Bool {
+  claim result == clears(self, command)
+
   @stays_under(@forecast.under(command), -@margin)
 }
 
 // These two are about holding still. A process may rest right on a limit or a margin, so they
 // excuse what is only rounding.
 pub fn Outlook.breaks_limit(self, previous: [F64]) -> Bool {
+  claim result == not holds_within(self, previous, excused(self))
+
   not @stays_under(@forecast.holding(previous), @tolerance())
 }
 
 pub fn Outlook.breaks_margin(self, previous: [F64]) -> Bool {
+  claim result == not holds_within(self, previous, excused(self) - @margin)
+
   not @stays_under(@forecast.holding(previous), @tolerance() - @margin)
 }
 
@@ -138,7 +154,20 @@ pub fn Outlook.largest_fraction(self, previous: [F64], request: [F64], leeway: L
 fn Outlook.rounding(self) -> F64 { @forecast.rounding + rounding_fraction * @limit.size() }
 
 // How much of a breach is excused. Rounding that's large beside the limit could hide a real one.
-pub fn Outlook.tolerance(self) -> F64 { min(@rounding(), max_rounding(@limit, @band_width)) }
+pub fn Outlook.tolerance(self) -> F64 {
+  claim identical(result, excused(self)) and result.is_finite() and result >= 0.0
+  claim if size_of(@limit) > 0.0 { result <= 1e-6 * size_of(@limit) }
+
+  spec size = size_of(@limit)
+  prove size.is_finite() and size >= 0.0
+  prove if size > 0.0 {
+    max_rounding(@limit, @band_width).is_finite()
+  } else {
+    1e-9 * size == 0.0 and @rounding() == @forecast.rounding
+  }
+
+  min(@rounding(), max_rounding(@limit, @band_width))
+}
 
 // How far short of its ceiling a trimmed move stops.
 pub fn Outlook.shortfall(self) -> F64 {

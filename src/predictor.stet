@@ -5,9 +5,12 @@
 
 import ./matrix { add_scaled }
 import ./model { Model }
+import ./terms { added, held, predicted }
 
 // Differences below this fraction of an output's scale are put down to floating-point rounding.
 pub const rounding_fraction = 1e-9
+
+pub type Rounding = F64 where it.is_finite() and it >= 0.0
 
 pub type Predictor {
   pub readonly model: Model,
@@ -29,10 +32,10 @@ pub data Forecast {
   measured: F64,
   offset: F64,
   // How much of a prediction or of the offset may be rounding, going by their present sizes.
-  rounding: F64,
+  rounding: Rounding,
   // How much rounding may be left over from when the output was larger. This is a reason to keep
   // away from a limit, and never an excuse, since it can be far more than is really left.
-  residue: F64,
+  residue: Rounding,
 }
 
 // Starts with the process at rest under `command`.
@@ -71,7 +74,7 @@ pub fn Predictor.forecasts(self, measured: [F64]) -> List<Forecast> {
 }
 
 // The drift counts too, since a command can cancel it. A scale that overflowed excuses nothing.
-fn rounding_of(drift: [F64], scale: F64) -> F64 {
+fn rounding_of(drift: [F64], scale: F64) -> Rounding {
   var largest = scale
   for value in drift { largest = max(largest, value.abs()) }
   if largest.is_finite() { rounding_fraction * largest + F64.smallest_normal() } else { 0.0 }
@@ -88,14 +91,28 @@ pub fn Predictor.advance(edit self, command: [F64]) {
 
 // The output at each sample from now to the horizon, by when it has settled.
 pub fn Forecast.under(self, command: [F64]) -> List<F64> {
+  claim result.size == @drift.size
+  claim every sample, value in result { identical(value, predicted(self, command, sample)) }
+
   var path = copy @drift
-  for input, level in command { add_scaled(edit path, @step_responses[input], level) }
+  for input, level in command {
+    invariant path.size == @drift.size
+    invariant every sample, value in path {
+      identical(value, predicted(self, command[..input], sample))
+    }
+
+    add_scaled(edit path, @step_responses[input], level)
+  }
+
   path
 }
 
 // The same, for the command that the process already has. That path starts at the measurement,
 // which is put back in case a much larger model or offset has rounded it away.
 pub fn Forecast.holding(self, previous: [F64]) -> List<F64> {
+  claim result.size == @drift.size > 0
+  claim every sample, value in result { identical(value, held(self, previous, sample)) }
+
   var path = @under(previous)
   path[0] = @measured
   path
@@ -104,8 +121,16 @@ pub fn Forecast.holding(self, previous: [F64]) -> List<F64> {
 // What a change of command adds to the output at each sample. Subtracting one path from another
 // wouldn't do, since a wild measurement makes both so large that the change is rounded away.
 pub fn Forecast.effect(self, from: [F64], to: [F64]) -> List<F64> {
+  claim result.size == @drift.size
+  claim every sample, value in result { identical(value, added(self, from, to, sample)) }
+
   var path = List.filled(@drift.size, 0.0)
   for input, level in to {
+    invariant path.size == @drift.size
+    invariant every sample, value in path {
+      identical(value, added(self, from, to[..input], sample))
+    }
+
     add_scaled(edit path, @step_responses[input], level - from[input])
   }
 

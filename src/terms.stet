@@ -1,0 +1,69 @@
+// The terms that the claims are written in. They call none of the code that they judge.
+
+import ./limit { Limit }
+import ./outlook { Outlook }
+import ./predictor { Forecast }
+
+// How far a value is past a limit. It's negative inside the limit.
+pub spec fn past(limit: Limit, value: F64) -> F64 {
+  match limit.side {
+    :upper => value - limit.bound
+    :lower => limit.bound - value
+  }
+}
+
+// Whether a value is no further past a limit than the allowance. A negative allowance is a margin.
+pub spec fn is_within(limit: Limit, value: F64, allowance: F64) -> Bool {
+  value.is_finite() and past(limit, value) <= allowance
+}
+
+pub spec fn size_of(limit: Limit) -> F64 { max(limit.bound.abs(), limit.min_margin) }
+
+// The output at a coming sample, if `command` is held: its drift, plus each input's step response.
+pub spec fn predicted(forecast: Forecast, command: [F64], sample: Int) -> F64 {
+  level = command.last() else return forecast.drift.get(sample) else 0.0
+  input = command.size - 1
+  plus_response(predicted(forecast, command[..input], sample), forecast, input, level, sample)
+}
+
+// The same for the command that the process already has, which starts from the measurement.
+pub spec fn held(forecast: Forecast, previous: [F64], sample: Int) -> F64 {
+  if sample == 0 { forecast.measured } else { predicted(forecast, previous, sample) }
+}
+
+// What a change of command adds to the output at a coming sample.
+pub spec fn added(forecast: Forecast, from: [F64], to: [F64], sample: Int) -> F64 {
+  level = to.last() else return 0.0
+  input = to.size - 1
+  change = level - (from.get(input) else 0.0)
+  plus_response(added(forecast, from, to[..input], sample), forecast, input, change, sample)
+}
+
+spec fn plus_response(total: F64, forecast: Forecast, input: Int, step: F64, sample: Int) -> F64 {
+  if step == 0.0 { return total }
+  response = forecast.step_responses.get(input) else return total
+  total + step * (response.get(sample) else 0.0)
+}
+
+// Whether a command is predicted to stay inside a limit by its whole margin, at every sample.
+pub spec fn clears(outlook: Outlook, command: [F64]) -> Bool {
+  every sample in 0..outlook.forecast.drift.size {
+    is_within(outlook.limit, predicted(outlook.forecast, command, sample), -outlook.margin)
+  }
+}
+
+// Whether holding still is predicted to stay within the allowance, at every sample.
+pub spec fn holds_within(outlook: Outlook, previous: [F64], allowance: F64) -> Bool {
+  every sample in 0..outlook.forecast.drift.size {
+    is_within(outlook.limit, held(outlook.forecast, previous, sample), allowance)
+  }
+}
+
+// How much of a breach is put down to rounding, as NOTES.md gives it.
+pub spec fn excused(outlook: Outlook) -> F64 {
+  size = size_of(outlook.limit)
+  min(
+    outlook.forecast.rounding + 1e-9 * size,
+    1e-6 * if size > 0.0 { size } else { outlook.band_width },
+  )
+}
