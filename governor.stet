@@ -8,7 +8,9 @@ import ./src/limit as bounds
 import ./src/misses { Misses }
 import ./src/model as models
 import ./src/outlook { Outlook }
-import ./src/predictor { Predictor, rounding_fraction }
+import ./src/predictor { Forecast, Predictor, rounding_fraction }
+import ./src/rules
+import ./src/terms
 
 pub type Model = models.Model
 pub type ModelError = models.ModelError
@@ -94,11 +96,20 @@ pub fn Governor.step(edit self, request: [F64], measured: [F64]) -> Decision fai
       and is_valid(measured, old @predictor.model.outputs))
   claim if fails { identical(self, old self) }
   claim if succeeds { identical(@command(), result.command) }
+
+  spec previous = (old self).command()
   claim if succeeds {
-    decisions.lies_between((old self).command(), result.command, request)
+    judged = @outlooks((old @predictor).forecasts(measured))
+    rules.passes_what_is_safe(judged, request, result)
+      and rules.lies_between(previous, result.command, request)
+      and rules.reports_holding(judged, previous, result.status)
+      and rules.names_its_cause(judged, request, result)
   }
 
-  claim if succeeds and result.limited_by is none { identical(result.command, request) }
+  // Whatever the model says, and whatever came before, a measured breach raises the alarm.
+  claim if succeeds and result.status is not :unsafe(_) {
+    every limit in @limits { rules.is_nearly_kept(limit, measured[limit.output]) }
+  }
 
   check_signal(:request, request, @predictor.model.inputs)
   check_signal(:measurement, measured, @predictor.model.outputs)
@@ -109,17 +120,37 @@ pub fn Governor.step(edit self, request: [F64], measured: [F64]) -> Decision fai
     @misses[output].record(forecast.offset, rounding)
   }
 
-  outlooks = @limits.map(limit => Outlook {
+  outlooks = @outlooks(forecasts)
+  decision = decisions.decide(outlooks, @predictor.command, request)
+  prove every at, limit in @limits {
+    decision.status is :unsafe(_) or rules.is_nearly_kept(limit, measured[limit.output])
+  } by {
+    rules.hides_no_breach(outlooks, previous, decision.status)
+    prove identical(terms.held(outlooks[at].forecast, previous, 0), measured[limit.output])
+  }
+
+  @predictor.advance(decision.command)
+  decision
+}
+
+fn Governor.outlooks(self, forecasts: [Forecast]) -> List<Outlook> {
+  require forecasts.size == @misses.size
+
+  // Every limit is judged, on its own output and by the margin that `margins` reports.
+  claim result.size == @limits.size
+  claim every at, outlook in result {
+    identical(outlook.limit, @limits[at])
+      and identical(outlook.forecast, forecasts[outlook.limit.output])
+      and identical(outlook.margin, @margins()[at])
+  }
+
+  @limits.map(limit => Outlook {
     limit,
     margin: @margin(limit),
     doubt: padded(@misses[limit.output].doubt()),
     band_width: bounds.band_width(limit, @limits),
     forecast: forecasts[limit.output],
   })
-
-  decision = decisions.decide(outlooks, @predictor.command, request)
-  @predictor.advance(decision.command)
-  decision
 }
 
 // Call this in place of `step` for a sample in which you chose the command yourself, as in a manual

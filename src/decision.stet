@@ -2,6 +2,8 @@
 
 import ./limit { Breach }
 import ./outlook { Mode, Outlook }
+import ./rules { lies_between }
+import ./terms { clears }
 
 // What is predicted if the previous command is held.
 pub type Status =
@@ -40,23 +42,10 @@ data Move { command: List<F64>, fraction: F64, stopped_by: Size }
 pub fn decide(outlooks: [Outlook], previous: [F64], request: [F64]) -> Decision {
   require previous.size == request.size
 
-  // A request that's predicted to be safe passes unchanged.
-  claim if outlooks.all(outlook => outlook.is_clear(request)) { result.limited_by is none }
-  claim if result.limited_by is none { identical(result.command, request) }
-
-  // Any other command is on the way to it, and names a limit that the request doesn't clear.
+  claim rules.passes_what_is_safe(outlooks, request, result)
   claim lies_between(previous, result.command, request)
-  claim if result.limited_by is some(breach) {
-    any outlook in outlooks {
-      identical(outlook.limit, breach.limit) and not outlook.is_clear(request)
-    }
-  }
-
-  // If holding would break a limit or a margin, the command isn't labeled safe.
-  claim (result.status is :unsafe(_)) == outlooks.any(outlook => outlook.breaks_limit(previous))
-  claim result.is_safe() == outlooks.all(
-    outlook => not outlook.breaks_limit(previous) and not outlook.breaks_margin(previous)
-  )
+  claim rules.reports_holding(outlooks, previous, result.status)
+  claim rules.names_its_cause(outlooks, request, result)
 
   // A move that's labeled safe pushes no output into a margin.
   claim if result.is_safe() {
@@ -74,10 +63,7 @@ pub fn decide(outlooks: [Outlook], previous: [F64], request: [F64]) -> Decision 
 }
 
 fn status_of_holding(outlooks: [Outlook], previous: [F64]) -> Status {
-  claim (result is :unsafe(_)) == outlooks.any(outlook => outlook.breaks_limit(previous))
-  claim if result is not :unsafe(_) {
-    (result is :marginal(_)) == outlooks.any(outlook => outlook.breaks_margin(previous))
-  }
+  claim rules.reports_holding(outlooks, previous, result)
 
   for outlook in outlooks {
     if outlook.breaks_limit(previous) {
@@ -106,7 +92,7 @@ fn trim(outlooks: [Outlook], previous: [F64], request: [F64], mode: Mode) -> Mov
   require previous.size == request.size
 
   claim if result is some(move) {
-    move.stopped_by < outlooks.size and not outlooks[move.stopped_by].is_clear(request)
+    move.stopped_by < outlooks.size and not clears(outlooks[move.stopped_by], request)
   }
 
   claim if result is some(move) { lies_between(previous, move.command, request) }
@@ -123,7 +109,7 @@ fn trim(outlooks: [Outlook], previous: [F64], request: [F64], mode: Mode) -> Mov
   leeways = outlooks.map(outlook => outlook.leeway(previous, request, mode))
   var fraction = 1.0, tightest: Size? = none
   for index, outlook in outlooks {
-    invariant if tightest is some(at) { at < outlooks.size and not outlooks[at].is_clear(request) }
+    invariant if tightest is some(at) { at < outlooks.size and not clears(outlooks[at], request) }
 
     if outlook.allows(previous, request, leeways[index].ceiling) { continue }
     share = outlook.largest_fraction(previous, request, leeways[index])
@@ -150,13 +136,4 @@ fn trim(outlooks: [Outlook], previous: [F64], request: [F64], mode: Mode) -> Mov
 fn blend(from: F64, to: F64, fraction: F64) -> F64 {
   ((1.0 - fraction) * from + fraction * to).max_ignoring_nan(min(from, to))
     .min_ignoring_nan(max(from, to))
-}
-
-// Each input lies between its two ends, provided that those are finite.
-pub spec fn lies_between(from: [F64], command: [F64], to: [F64]) -> Bool {
-  command.size == from.size and command.size == to.size and every i, level in command {
-    if from[i].is_finite() and to[i].is_finite() {
-      from[i] <= level <= to[i] or to[i] <= level <= from[i]
-    }
-  }
 }

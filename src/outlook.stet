@@ -2,7 +2,8 @@
 
 import ./limit { Breach, Limit, max_rounding }
 import ./predictor { Forecast, rounding_fraction }
-import ./terms { clears, excused, holds_within, is_within, size_of }
+import ./rules { is_about }
+import ./terms { clears, excused, holds_within, is_within, predicted, size_of }
 
 pub data Outlook {
   limit: Limit,
@@ -29,6 +30,11 @@ pub data Leeway { ceiling: F64, target: F64 }
 
 // How far past the bound the output is at each coming sample, if `command` is held.
 pub fn Outlook.excesses(self, command: [F64]) -> List<F64> {
+  claim result.size == @forecast.drift.size
+  claim every sample, excess in result {
+    identical(excess, @limit.excess(predicted(@forecast, command, sample)))
+  }
+
   @forecast.under(command).map(value => @limit.excess(value))
 }
 
@@ -78,7 +84,7 @@ pub fn Outlook.breaks_margin(self, previous: [F64]) -> Bool {
 // Without that second case, a breach that no command can reach in time would block every move,
 // including the one that ends it.
 pub fn Outlook.allows(self, previous: [F64], command: [F64], ceiling: F64) -> Bool {
-  claim if @is_clear(command) and (identical(ceiling, -@margin) or ceiling > -@margin) { result }
+  claim if clears(self, command) and (identical(ceiling, -@margin) or ceiling > -@margin) { result }
 
   pushes = @pushes(previous, command)
   for sample, excess in @excesses(command) {
@@ -175,7 +181,7 @@ pub fn Outlook.shortfall(self) -> F64 {
 }
 
 pub fn Outlook.worst_point(self, path: [F64]) -> Breach {
-  claim identical(result.limit, @limit)
+  claim is_about(result, self)
 
   worst = path.find_max_by(value => @limit.excess(value)) else panic("a forecast is never empty")
   Breach { limit: @limit, margin: @margin, predicted: path[worst], samples_ahead: worst }

@@ -54,6 +54,11 @@ pub fn Predictor.new(take model: Model, command: [F64]) -> Predictor {
 pub fn Predictor.forecasts(self, measured: [F64]) -> List<Forecast> {
   require measured.size == @model.outputs
 
+  claim result.size == measured.size
+  claim every output, forecast in result {
+    identical(forecast.measured, measured[output]) and forecast.drift.size > 0
+  }
+
   var drifts = @model.response(@state, List.filled(@model.inputs, 0.0))
 
   // The last sample stands for all later time. What's left of a huge state there is negligible

@@ -1,0 +1,68 @@
+// The rules about a decision, numbered as in NOTES.md, which `decide` and `Governor.step` claim.
+
+import ./decision { Decision, Status }
+import ./limit { Breach, Limit }
+import ./outlook { Outlook }
+import ./terms { clears, excused, held, holds_within, is_within, size_of }
+
+// Rule 1.
+pub spec fn passes_what_is_safe(outlooks: [Outlook], request: [F64], decision: Decision) -> Bool {
+  if every outlook in outlooks { clears(outlook, request) } { decision.limited_by is none }
+}
+
+// Rule 2. Each input lies between its two ends, provided that those are finite.
+pub spec fn lies_between(from: [F64], command: [F64], to: [F64]) -> Bool {
+  command.size == from.size and command.size == to.size and every i, level in command {
+    if from[i].is_finite() and to[i].is_finite() {
+      from[i] <= level <= to[i] or to[i] <= level <= from[i]
+    }
+  }
+}
+
+// Rule 3, for holding still. The status hides no breach, and names one that's really predicted.
+pub spec fn reports_holding(outlooks: [Outlook], previous: [F64], status: Status) -> Bool {
+  keeps_limits = every outlook in outlooks { holds_within(outlook, previous, excused(outlook)) }
+  match status {
+    :safe => keeps_limits and every outlook in outlooks {
+      holds_within(outlook, previous, excused(outlook) - outlook.margin)
+    }
+    :marginal(breach) => keeps_limits and any outlook in outlooks {
+      is_about(breach, outlook)
+        and not holds_within(outlook, previous, excused(outlook) - outlook.margin)
+    }
+    :unsafe(breach) => any outlook in outlooks {
+      is_about(breach, outlook) and not holds_within(outlook, previous, excused(outlook))
+    }
+  }
+}
+
+// Whatever rounding is taken to be, it never excuses more than a millionth of a limit's size.
+pub spec fn is_nearly_kept(limit: Limit, value: F64) -> Bool {
+  if size_of(limit) > 0.0 { is_within(limit, value, 1e-6 * size_of(limit)) }
+}
+
+// So unless the status is unsafe, every measurement and every prediction nearly keeps its limits.
+pub proof fn hides_no_breach(outlooks: [Outlook], previous: [F64], status: Status) {
+  require reports_holding(outlooks, previous, status)
+
+  claim every outlook in outlooks {
+    every sample in 0..outlook.forecast.drift.size {
+      status is :unsafe(_)
+        or is_nearly_kept(outlook.limit, held(outlook.forecast, previous, sample))
+    }
+  }
+}
+
+// Rule 5.
+pub spec fn names_its_cause(outlooks: [Outlook], request: [F64], decision: Decision) -> Bool {
+  match decision.limited_by {
+    none => identical(decision.command, request)
+    some(breach) => any outlook in outlooks {
+      is_about(breach, outlook) and not clears(outlook, request)
+    }
+  }
+}
+
+pub spec fn is_about(breach: Breach, outlook: Outlook) -> Bool {
+  identical(breach.limit, outlook.limit) and identical(breach.margin, outlook.margin)
+}
