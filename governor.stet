@@ -103,7 +103,9 @@ pub fn Governor.step(edit self, request: [F64], measured: [F64]) -> Decision fai
     rules.passes_what_is_safe(judged, request, result)
       and rules.lies_between(previous, result.command, request)
       and rules.reports_holding(judged, previous, result.status)
+      and rules.moves_safely(judged, previous, result)
       and rules.names_its_cause(judged, request, result)
+      and rules.starts_no_breach(judged, previous, result.command)
   }
 
   // Whatever the model says, and whatever came before, a measured breach raises the alarm.

@@ -3,7 +3,7 @@
 import ./limit { Breach }
 import ./outlook { Mode, Outlook }
 import ./rules { lies_between }
-import ./terms { clears }
+import ./terms { clears, spares }
 
 // What is predicted if the previous command is held.
 pub type Status =
@@ -46,12 +46,8 @@ pub fn decide(outlooks: [Outlook], previous: [F64], request: [F64]) -> Decision 
   claim lies_between(previous, result.command, request)
   claim rules.reports_holding(outlooks, previous, result.status)
   claim rules.names_its_cause(outlooks, request, result)
-
-  // A move that's labeled safe pushes no output into a margin.
-  claim if result.is_safe() {
-    identical(result.command, previous)
-      or outlooks.all(outlook => outlook.allows(previous, result.command, -outlook.margin))
-  }
+  claim rules.moves_safely(outlooks, previous, result)
+  claim rules.starts_no_breach(outlooks, previous, result.command)
 
   status = status_of_holding(outlooks, previous)
   move = choose_move(outlooks, previous, request, status is :safe)
@@ -96,12 +92,17 @@ fn trim(outlooks: [Outlook], previous: [F64], request: [F64], mode: Mode) -> Mov
   }
 
   claim if result is some(move) { lies_between(previous, move.command, request) }
+  claim rules.starts_no_breach(
+    outlooks,
+    previous,
+    if result is some(move) { move.command[..] } else { request },
+  )
   claim if mode is :normal {
     every outlook in outlooks {
       match result {
-        none => outlook.allows(previous, request, -outlook.margin)
+        none => spares(outlook, previous, request, -outlook.margin)
         some(move) => identical(move.command, previous)
-          or outlook.allows(previous, move.command, -outlook.margin)
+          or spares(outlook, previous, move.command, -outlook.margin)
       }
     }
   }

@@ -3,7 +3,7 @@
 import ./limit { Breach, Limit, max_rounding }
 import ./predictor { Forecast, rounding_fraction }
 import ./rules { is_about }
-import ./terms { clears, excused, holds_within, is_within, predicted, size_of }
+import ./terms { clears, excess_at, excused, holds_within, is_within, push_at, size_of, spares }
 
 pub data Outlook {
   limit: Limit,
@@ -31,23 +31,24 @@ pub data Leeway { ceiling: F64, target: F64 }
 // How far past the bound the output is at each coming sample, if `command` is held.
 pub fn Outlook.excesses(self, command: [F64]) -> List<F64> {
   claim result.size == @forecast.drift.size
-  claim every sample, excess in result {
-    identical(excess, @limit.excess(predicted(@forecast, command, sample)))
-  }
+  claim every sample, excess in result { identical(excess, excess_at(self, command, sample)) }
 
   @forecast.under(command).map(value => @limit.excess(value))
 }
 
-fn Outlook.settled_excess(self, command: [F64]) -> F64 {
-  @excesses(command).last() else panic("a forecast is never empty")
+fn Outlook.settled_excess(self, path: [F64]) -> F64 {
+  @limit.excess(path.last() else panic("a forecast is never empty"))
 }
 
 pub fn Outlook.settles_clear(self, command: [F64]) -> Bool {
-  @settled_excess(command) <= @tolerance() - @margin
+  @settled_excess(@forecast.under(command)) <= @tolerance() - @margin
 }
 
 // How much a move adds to each excess.
 fn Outlook.pushes(self, previous: [F64], command: [F64]) -> List<F64> {
+  claim result.size == @forecast.drift.size
+  claim every sample, push in result { identical(push, push_at(self, previous, command, sample)) }
+
   @forecast.effect(previous, command).map(change => @limit.outward(change))
 }
 
@@ -84,7 +85,7 @@ pub fn Outlook.breaks_margin(self, previous: [F64]) -> Bool {
 // Without that second case, a breach that no command can reach in time would block every move,
 // including the one that ends it.
 pub fn Outlook.allows(self, previous: [F64], command: [F64], ceiling: F64) -> Bool {
-  claim if clears(self, command) and (identical(ceiling, -@margin) or ceiling > -@margin) { result }
+  claim result == spares(self, previous, command, ceiling)
 
   pushes = @pushes(previous, command)
   for sample, excess in @excesses(command) {
@@ -101,8 +102,11 @@ fn is_harmless(excess: F64, push: F64, ceiling: F64) -> Bool {
 pub fn Outlook.leeway(self, previous: [F64], request: [F64], mode: Mode) -> Leeway {
   claim identical(result.ceiling, -@margin) or (mode is :recovery and result.ceiling > -@margin)
 
-  settled = @settled_excess(previous)
-  is_retreat = @settled_excess(request) < settled
+  // A recovery only goes past a limit that holding would break.
+  claim if holds_within(self, previous, excused(self)) { result.ceiling <= 0.0 }
+
+  settled = @settled_excess(@forecast.holding(previous))
+  is_retreat = @settled_excess(@forecast.under(request)) < settled
   ceiling = match mode {
     :normal => -@margin
     :recovery => @recovery_ceiling(settled, is_retreat)

@@ -3,7 +3,7 @@
 import ./decision { Decision, Status }
 import ./limit { Breach, Limit }
 import ./outlook { Outlook }
-import ./terms { clears, excused, held, holds_within, is_within, size_of }
+import ./terms { clears, excused, held, holds_within, is_within, size_of, spares }
 
 // Rule 1.
 pub spec fn passes_what_is_safe(outlooks: [Outlook], request: [F64], decision: Decision) -> Bool {
@@ -36,6 +36,13 @@ pub spec fn reports_holding(outlooks: [Outlook], previous: [F64], status: Status
   }
 }
 
+// Rule 3, for a move. One that's labeled safe pushes no output into a margin.
+pub spec fn moves_safely(outlooks: [Outlook], previous: [F64], decision: Decision) -> Bool {
+  if decision.status is :safe and not identical(decision.command, previous) {
+    every outlook in outlooks { spares(outlook, previous, decision.command, -outlook.margin) }
+  }
+}
+
 // Whatever rounding is taken to be, it never excuses more than a millionth of a limit's size.
 pub spec fn is_nearly_kept(limit: Limit, value: F64) -> Bool {
   if size_of(limit) > 0.0 { is_within(limit, value, 1e-6 * size_of(limit)) }
@@ -60,6 +67,13 @@ pub spec fn names_its_cause(outlooks: [Outlook], request: [F64], decision: Decis
     some(breach) => any outlook in outlooks {
       is_about(breach, outlook) and not clears(outlook, request)
     }
+  }
+}
+
+// Rule 7. Whatever the status, no move pushes an output past a limit that holding would keep.
+pub spec fn starts_no_breach(outlooks: [Outlook], previous: [F64], command: [F64]) -> Bool {
+  identical(command, previous) or every outlook in outlooks {
+    if holds_within(outlook, previous, excused(outlook)) { spares(outlook, previous, command, 0.0) }
   }
 }
 

@@ -17,6 +17,11 @@ pub spec fn is_within(limit: Limit, value: F64, allowance: F64) -> Bool {
   value.is_finite() and past(limit, value) <= allowance
 }
 
+// The same distance, where a prediction that overflowed is past every limit.
+pub spec fn excess_of(limit: Limit, value: F64) -> F64 {
+  if value.is_finite() { past(limit, value) } else { F64.infinity() }
+}
+
 pub spec fn size_of(limit: Limit) -> F64 { max(limit.bound.abs(), limit.min_margin) }
 
 // The output at a coming sample, if `command` is held: its drift, plus each input's step response.
@@ -56,6 +61,35 @@ pub spec fn clears(outlook: Outlook, command: [F64]) -> Bool {
 pub spec fn holds_within(outlook: Outlook, previous: [F64], allowance: F64) -> Bool {
   every sample in 0..outlook.forecast.drift.size {
     is_within(outlook.limit, held(outlook.forecast, previous, sample), allowance)
+  }
+}
+
+pub spec fn excess_at(outlook: Outlook, command: [F64], sample: Int) -> F64 {
+  excess_of(outlook.limit, predicted(outlook.forecast, command, sample))
+}
+
+// How far a move takes the output toward the limit, or further past it.
+pub spec fn push_at(outlook: Outlook, previous: [F64], command: [F64], sample: Int) -> F64 {
+  change = added(outlook.forecast, previous, command, sample)
+  if outlook.limit.side is :upper { change } else { -change }
+}
+
+// Whether a move leaves the output under the ceiling at a sample, or else no worse than holding
+// does.
+pub spec fn spares_at(
+  outlook: Outlook,
+  previous: [F64],
+  command: [F64],
+  ceiling: F64,
+  sample: Int,
+) -> Bool {
+  excess = excess_at(outlook, command, sample)
+  excess <= ceiling or (excess.is_finite() and push_at(outlook, previous, command, sample) <= 0.0)
+}
+
+pub spec fn spares(outlook: Outlook, previous: [F64], command: [F64], ceiling: F64) -> Bool {
+  every sample in 0..outlook.forecast.drift.size {
+    spares_at(outlook, previous, command, ceiling, sample)
   }
 }
 
