@@ -102,8 +102,10 @@ pub fn Governor.step(edit self, request: [F64], measured: [F64]) -> Decision fai
     judged = @outlooks((old @predictor).forecasts(measured))
     rules.passes_what_is_safe(judged, request, result)
       and rules.lies_between(previous, result.command, request)
+      and rules.gives_its_fraction(previous, request, result)
       and rules.reports_holding(judged, previous, result.status)
       and rules.moves_safely(judged, previous, result)
+      and rules.trims_least(judged, previous, request, result)
       and rules.names_its_cause(judged, request, result)
       and rules.starts_no_breach(judged, previous, result.command)
   }

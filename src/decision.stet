@@ -4,6 +4,7 @@ import ./limit { Breach }
 import ./outlook { Mode, Outlook }
 import ./rules { lies_between }
 import ./terms { clears, spares }
+import ./trimming { fills, fits, is_due, is_largest, is_part_way, misfires }
 
 // What is predicted if the previous command is held.
 pub type Status =
@@ -44,9 +45,11 @@ pub fn decide(outlooks: [Outlook], previous: [F64], request: [F64]) -> Decision 
 
   claim rules.passes_what_is_safe(outlooks, request, result)
   claim lies_between(previous, result.command, request)
+  claim rules.gives_its_fraction(previous, request, result)
   claim rules.reports_holding(outlooks, previous, result.status)
-  claim rules.names_its_cause(outlooks, request, result)
   claim rules.moves_safely(outlooks, previous, result)
+  claim rules.trims_least(outlooks, previous, request, result)
+  claim rules.names_its_cause(outlooks, request, result)
   claim rules.starts_no_breach(outlooks, previous, result.command)
 
   status = status_of_holding(outlooks, previous)
@@ -92,6 +95,13 @@ fn trim(outlooks: [Outlook], previous: [F64], request: [F64], mode: Mode) -> Mov
   }
 
   claim if result is some(move) { lies_between(previous, move.command, request) }
+  claim if result is some(move) {
+    0.0 <= move.fraction <= 1.0
+      and is_due(outlooks, outlooks[move.stopped_by], previous, request, mode, move.fraction)
+      and (is_part_way(previous, move.command, request, move.fraction)
+        or (move.fraction == 0.0 and identical(move.command, previous)))
+  }
+
   claim rules.starts_no_breach(
     outlooks,
     previous,
@@ -111,6 +121,15 @@ fn trim(outlooks: [Outlook], previous: [F64], request: [F64], mode: Mode) -> Mov
   var fraction = 1.0, tightest: Size? = none
   for index, outlook in outlooks {
     invariant if tightest is some(at) { at < outlooks.size and not clears(outlooks[at], request) }
+    invariant 0.0 <= fraction <= 1.0
+    invariant match tightest {
+      none => fraction == 1.0
+      some(at) => fills(outlooks[at], previous, request, leeways[at], fraction)
+    }
+
+    invariant every done in 0..index {
+      fits(outlooks[done], previous, request, leeways[done], fraction)
+    }
 
     if outlook.allows(previous, request, leeways[index].ceiling) { continue }
     share = outlook.largest_fraction(previous, request, leeways[index])
@@ -122,10 +141,13 @@ fn trim(outlooks: [Outlook], previous: [F64], request: [F64], mode: Mode) -> Mov
 
   stopped_by = try tightest
   command = List.filled_by(request.size, i => blend(previous[i], request[i], fraction))
+  prove is_largest(outlooks, outlooks[stopped_by], previous, request, mode, fraction)
+  prove is_part_way(previous, command, request, fraction)
 
   // The fraction and the blend were both rounded, so it's the command itself that is checked.
   for index, outlook in outlooks {
     if not outlook.allows(previous, command, leeways[index].ceiling) {
+      prove misfires(outlooks, previous, request, mode, fraction)
       return Move { command: previous, fraction: 0.0, stopped_by }
     }
   }

@@ -3,7 +3,10 @@
 import ./limit { Breach, Limit, max_rounding }
 import ./predictor { Forecast, rounding_fraction }
 import ./rules { is_about }
-import ./terms { clears, excess_at, excused, holds_within, is_within, push_at, size_of, spares }
+import ./terms {
+  clears, excess_at, excused, holds_within, is_within, push_at, size_of, spares, spares_at,
+}
+import ./trimming { due_leeway, fills, fits, share_at }
 
 pub data Outlook {
   limit: Limit,
@@ -100,6 +103,7 @@ fn is_harmless(excess: F64, push: F64, ceiling: F64) -> Bool {
 }
 
 pub fn Outlook.leeway(self, previous: [F64], request: [F64], mode: Mode) -> Leeway {
+  claim identical(result, due_leeway(self, previous, request, mode))
   claim identical(result.ceiling, -@margin) or (mode is :recovery and result.ceiling > -@margin)
 
   // A recovery only goes past a limit that holding would break.
@@ -144,10 +148,24 @@ fn Outlook.recovery_ceiling(self, settled: F64, is_retreat: Bool) -> F64 {
 
 // The largest fraction of the requested change that fits in the leeway.
 pub fn Outlook.largest_fraction(self, previous: [F64], request: [F64], leeway: Leeway) -> F64 {
+  claim 0.0 <= result <= 1.0 and fits(self, previous, request, leeway, result)
+  claim spares(self, previous, request, leeway.ceiling)
+    or fills(self, previous, request, leeway, result)
+
   held = @excesses(previous)
   pushes = @pushes(previous, request)
   var fraction = 1.0
   for sample, asked in @excesses(request) {
+    invariant 0.0 < fraction <= 1.0
+    invariant every done in 0..sample {
+      spares_at(self, previous, request, leeway.ceiling, done)
+        or fraction <= share_at(self, previous, request, leeway.target, done)
+    }
+
+    invariant fills(self, previous, request, leeway, fraction)
+      or (fraction == 1.0
+        and every done in 0..sample { spares_at(self, previous, request, leeway.ceiling, done) })
+
     if is_harmless(asked, pushes[sample], leeway.ceiling) { continue }
 
     // The model is linear, so the excess at each sample is linear in the fraction.

@@ -4,6 +4,7 @@ import ./decision { Decision, Status }
 import ./limit { Breach, Limit }
 import ./outlook { Outlook }
 import ./terms { clears, excused, held, holds_within, is_within, size_of, spares }
+import ./trimming { is_due, is_part_way }
 
 // Rule 1.
 pub spec fn passes_what_is_safe(outlooks: [Outlook], request: [F64], decision: Decision) -> Bool {
@@ -17,6 +18,15 @@ pub spec fn lies_between(from: [F64], command: [F64], to: [F64]) -> Bool {
       from[i] <= level <= to[i] or to[i] <= level <= from[i]
     }
   }
+}
+
+// The fraction says how much of the change was sent.
+pub spec fn gives_its_fraction(previous: [F64], request: [F64], decision: Decision) -> Bool {
+  Decision { command, fraction, .. } = decision
+  if decision.limited_by is none { return fraction == 1.0 }
+  0.0 <= fraction <= 1.0
+    and (is_part_way(previous, command, request, fraction)
+      or (fraction == 0.0 and identical(command, previous)))
 }
 
 // Rule 3, for holding still. The status hides no breach, and names one that's really predicted.
@@ -57,6 +67,23 @@ pub proof fn hides_no_breach(outlooks: [Outlook], previous: [F64], status: Statu
       status is :unsafe(_)
         or is_nearly_kept(outlook.limit, held(outlook.forecast, previous, sample))
     }
+  }
+}
+
+// Rule 4. A trimmed move takes all the room that there is, and the limit that it names has no more.
+pub spec fn trims_least(
+  outlooks: [Outlook],
+  previous: [F64],
+  request: [F64],
+  decision: Decision,
+) -> Bool {
+  breach = decision.limited_by else return true
+  fraction = decision.fraction
+  may_recover = decision.status is not :safe
+  any tightest in outlooks {
+    is_about(breach, tightest)
+      and (is_due(outlooks, tightest, previous, request, :normal, fraction)
+        or (may_recover and is_due(outlooks, tightest, previous, request, :recovery, fraction)))
   }
 }
 
