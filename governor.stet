@@ -59,6 +59,9 @@ pub type Governor {
 }
   claim @misses.size == @predictor.model.outputs
   claim bounds.are_enforceable(@limits, @misses.size)
+  claim every method {
+    identical(@limits, old @limits) and identical(@margin_factor, old @margin_factor)
+  }
 
 // Starts governing a process that is at rest under `command`.
 pub fn Governor.new(
@@ -67,6 +70,14 @@ pub fn Governor.new(
   command: [F64],
   options: Options = Options {},
 ) -> Governor fails LimitError | SignalError {
+  claim if succeeds {
+    identical(result.limits, limits)
+      and identical(result.margin_factor, options.margin_factor)
+      and every misses in result.misses {
+        misses.history.is_empty() and misses.window == (options.window else default_window(model))
+      }
+  }
+
   bounds.check_limits(limits, model.outputs)
   check_signal(:command, command, model.inputs)
   misses = List.filled(model.outputs, Misses.new(options.window else default_window(model)))
@@ -75,10 +86,32 @@ pub fn Governor.new(
 }
 
 // Each limit's current margin, in the order that the limits were given.
-pub fn Governor.margins(self) -> List<F64> { @limits.map(limit => @margin(limit)) }
+pub fn Governor.margins(self) -> List<F64> {
+  claim result.size == @limits.size
+  claim every at, limit in @limits { identical(result[at], @margin(limit)) }
+  claim every at, limit in @limits {
+    rules.covers_misses(result[at], limit, @misses[limit.output])
+      and rules.forgets_misses(result[at], limit, @misses[limit.output], @margin_factor)
+  }
+
+  @limits.map(limit => @margin(limit))
+}
 
 fn Governor.margin(self, limit: Limit) -> F64 {
-  limit.min_margin + @margin_factor * padded(@misses[limit.output].worst())
+  proved require limit.min_margin.is_finite() and limit.min_margin >= 0.0
+
+  claim rules.covers_misses(result, limit, @misses[limit.output])
+  claim rules.forgets_misses(result, limit, @misses[limit.output], @margin_factor)
+
+  misses = @misses[limit.output]
+  widening = @margin_factor * padded(misses.worst())
+  prove misses.worst() <= widening
+  prove if misses.worst() == 0.0 { limit.min_margin + widening == limit.min_margin }
+  prove every gap: F64 {
+    if gap <= widening { limit.min_margin + gap <= limit.min_margin + widening }
+  }
+
+  limit.min_margin + widening
 }
 
 // A wild reading shifts a forecast by as much as its miss, and rounds away all the rest of it. So
@@ -108,6 +141,19 @@ pub fn Governor.step(edit self, request: [F64], measured: [F64]) -> Decision fai
       and rules.trims_least(judged, previous, request, result)
       and rules.names_its_cause(judged, request, result)
       and rules.starts_no_breach(judged, previous, result.command)
+  }
+
+  // Each output's offset is recorded, and its misses grow one sample older.
+  claim if succeeds {
+    ahead = (old @predictor).forecasts(measured)
+    every output, misses in @misses {
+      misses.history.last() is some(latest)
+        and (old @misses)[output].leads_to(misses, [latest])
+        and latest.sample == misses.now
+        and identical(latest.offset, ahead[output].offset)
+        and latest.rounding <= ahead[output].rounding
+        and bounds.is_negligible(latest.rounding, output, @limits)
+    }
   }
 
   // Whatever the model says, and whatever came before, a measured breach raises the alarm.
@@ -145,15 +191,21 @@ fn Governor.outlooks(self, forecasts: [Forecast]) -> List<Outlook> {
   claim every at, outlook in result {
     identical(outlook.limit, @limits[at])
       and identical(outlook.forecast, forecasts[outlook.limit.output])
-      and identical(outlook.margin, @margins()[at])
+      and identical(outlook.margin, @margin(@limits[at]))
   }
 
-  @limits.map(limit => Outlook {
-    limit,
-    margin: @margin(limit),
-    doubt: padded(@misses[limit.output].doubt()),
-    band_width: bounds.band_width(limit, @limits),
-    forecast: forecasts[limit.output],
+  @limits.map(limit => {
+    margin = @margin(limit)
+    doubt = padded(@misses[limit.output].doubt())
+    band_width = bounds.band_width(limit, @limits)
+
+    // An Outlook's own conditions hold, so making one can't panic.
+    prove limit.bound.is_finite()
+      and limit.min_margin.is_finite()
+      and 0.0 <= limit.min_margin <= margin
+      and doubt >= 0.0
+      and band_width >= 0.0
+    Outlook { limit, margin, doubt, band_width, forecast: forecasts[limit.output] }
   })
 }
 
@@ -163,6 +215,10 @@ fn Governor.outlooks(self, forecasts: [Forecast]) -> List<Outlook> {
 pub fn Governor.bypass(edit self, command: [F64]) fails SignalError {
   claim succeeds == is_valid(command, old @predictor.model.inputs)
   claim if fails { identical(self, old self) }
+  claim if succeeds { identical(@command(), command) }
+  claim if succeeds {
+    every output, misses in @misses { (old @misses)[output].leads_to(misses, []) }
+  }
 
   check_signal(:command, command, @predictor.model.inputs)
   for edit misses in @misses { misses.skip() }

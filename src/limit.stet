@@ -1,6 +1,6 @@
 // A limit on an output, and the report that a prediction breaks one.
 
-import ./terms { past }
+import ./terms { past, size_of }
 
 pub type Side = upper | lower
 
@@ -118,14 +118,27 @@ pub fn max_rounding(limit: Limit, band_width: F64) -> F64 {
 
 // The same for a miss, which has to satisfy every limit on its output.
 pub fn max_rounding_of_output(output: Size, limits: [Limit]) -> F64 {
+  proved require every limit in limits { is_enforceable(limit) and crosses_none(limit, limits) }
+
+  claim result >= 0.0 and is_negligible(result, output, limits)
+
   var least = F64.infinity()
-  for limit in limits {
+  for at, limit in limits {
+    invariant least >= 0.0 and is_negligible(least, output, limits[..at])
+
     if limit.output == output {
       least = min(least, max_rounding(limit, band_width(limit, limits)))
     }
   }
 
   least
+}
+
+// Whether an amount is within a millionth of every limit on an output, apart from those of size 0.
+pub spec fn is_negligible(amount: F64, output: Int, limits: [Limit]) -> Bool {
+  every limit in limits {
+    if limit.output == output and size_of(limit) > 0.0 { amount <= 1e-6 * size_of(limit) }
+  }
 }
 
 fn Limit.is_opposite(self, other: Limit) -> Bool { @output == other.output and @side != other.side }

@@ -11,30 +11,78 @@ import ./predictor { Rounding }
 const longest_glitch = 3
 
 pub type Misses {
-  window: Size,
+  pub readonly window: Size,
   // The number of the latest sample, whether it was measured or not.
-  now: Int = 0,
+  pub readonly now: Int = 0,
   // The latest measured samples, oldest first. They cover both the window and a glitch.
   readings: Deque<Reading> = Deque(),
+  // Every reading that there has ever been, for the claims.
+  pub readonly history: ProofOnly<List<Reading>> = proof_only([]),
 }
+  claim every later, reading in @history {
+    reading.sample <= @now - (@history.size - 1 - later)
+      and every earlier in 0..later { @history[earlier].sample < reading.sample }
+  }
+  claim @readings.size <= @history.size
+  claim every at in 0..@readings.size {
+    identical(@readings[at], @history[@history.size - @readings.size + at])
+  }
+  claim @readings.size == @history.size or @readings.size > @window
 
 // An offset is only known to within its rounding.
-data Reading { sample: Int, offset: F64, rounding: Rounding }
+pub data Reading { sample: Int, offset: F64, rounding: Rounding }
+
+pub spec fn Misses.is_recent(self, reading: Reading) -> Bool { reading.sample >= @now - @window }
+
+// Whether one offset is above another by more than rounding explains.
+pub spec fn is_miss(high: Reading, low: Reading) -> Bool {
+  high.offset - high.rounding > low.offset + low.rounding
+}
+
+// Whether `after` is one sample on from this, and has gained just these readings.
+pub spec fn Misses.leads_to(self, after: Misses, readings: [Reading]) -> Bool {
+  after.now == @now + 1
+    and after.window == @window
+    and identical(after.history, @history + readings)
+}
 
 // Counts the predictions that were made in the last `window` samples.
 pub fn Misses.new(window: Size) -> Misses { Misses { window } }
 
 // Moves on to a sample that was measured.
 pub fn Misses.record(edit self, offset: F64, rounding: Rounding) {
+  claim (old self).leads_to(self, [Reading { sample: @now, offset, rounding }])
+
   @now += 1
+  reading = Reading { sample: @now, offset, rounding }
   if @readings.size > max(@window, longest_glitch) { @readings.pop_front() }
-  @readings.push_back(Reading { sample: @now, offset, rounding })
+  @readings.push_back(reading)
+  @history = proof_only(@history + [reading])
 }
 
 // Moves on to a sample that wasn't measured. It makes no prediction and no miss.
-pub fn Misses.skip(edit self) { @now += 1 }
+pub fn Misses.skip(edit self) {
+  claim (old self).leads_to(self, [])
+
+  @now += 1
+}
 
 pub fn Misses.worst(self) -> F64 {
+  claim result >= 0.0
+  claim every high in @history {
+    every low in @history {
+      if @is_recent(high) and @is_recent(low) and is_miss(high, low) {
+        high.offset - low.offset <= result
+      }
+    }
+  }
+
+  claim result == 0.0 or any high in @history {
+    any low in @history {
+      @is_recent(high) and @is_recent(low) and result == high.offset - low.offset
+    }
+  }
+
   var first = 0
   while first < @readings.size and @readings[first].sample < @now - @window { first += 1 }
   @spread_from(first)
@@ -47,11 +95,33 @@ pub fn Misses.doubt(self) -> F64 { @spread_from(max(@readings.size - longest_gli
 // This is 0 if rounding explains all of the spread, as it does if one value fits every reading.
 fn Misses.spread_from(self, first: Size) -> F64 {
   claim result >= 0.0
+  claim every high in first..@readings.size {
+    every low in first..@readings.size {
+      if is_miss(@readings[high], @readings[low]) {
+        @readings[high].offset - @readings[low].offset <= result
+      }
+    }
+  }
+
+  claim result == 0.0 or any high in first..@readings.size {
+    any low in first..@readings.size { result == @readings[high].offset - @readings[low].offset }
+  }
 
   var lowest = F64.infinity(), highest = -F64.infinity()
   var fits_from = -F64.infinity(), fits_to = F64.infinity()
   for at in first..@readings.size {
     invariant lowest <= fits_to and fits_from <= highest
+    invariant lowest == F64.infinity()
+      or any low in first..at { identical(lowest, @readings[low].offset) }
+    invariant highest == -F64.infinity()
+      or any high in first..at { identical(highest, @readings[high].offset) }
+    invariant every done in first..at {
+      Reading { offset, rounding, .. } = @readings[done]
+      not (offset < lowest
+        or offset > highest
+        or offset - rounding > fits_from
+        or offset + rounding < fits_to)
+    }
 
     Reading { offset, rounding, .. } = @readings[at]
     if offset < lowest { lowest = offset }
@@ -60,5 +130,22 @@ fn Misses.spread_from(self, first: Size) -> F64 {
     if offset + rounding < fits_to { fits_to = offset + rounding }
   }
 
+  prove every high in first..@readings.size {
+    every low in first..@readings.size {
+      if is_miss(@readings[high], @readings[low]) {
+        @readings[high].offset - @readings[low].offset <= highest - lowest
+      }
+    }
+  } by {
+    widening(@readings[high].offset, @readings[low].offset, highest, lowest)
+  }
+
   if fits_from <= fits_to { 0.0 } else { highest - lowest }
+}
+
+proof fn widening(high: F64, low: F64, highest: F64, lowest: F64) {
+  claim if lowest <= low < high <= highest { high - low <= highest - lowest }
+
+  prove if low < high <= highest { high - low <= highest - low }
+  prove if lowest <= low < highest { highest - low <= highest - lowest }
 }

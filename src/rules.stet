@@ -2,6 +2,7 @@
 
 import ./decision { Decision, Status }
 import ./limit { Breach, Limit }
+import ./misses { Misses, is_miss }
 import ./outlook { Outlook }
 import ./terms { clears, excused, held, holds_within, is_within, size_of, spares }
 import ./trimming { is_due, is_part_way }
@@ -93,6 +94,28 @@ pub spec fn names_its_cause(outlooks: [Outlook], request: [F64], decision: Decis
     none => identical(decision.command, request)
     some(breach) => any outlook in outlooks {
       is_about(breach, outlook) and not clears(outlook, request)
+    }
+  }
+}
+
+// Rule 6. A margin has room for every miss in the window, on top of the limit's own min_margin.
+pub spec fn covers_misses(margin: F64, limit: Limit, misses: Misses) -> Bool {
+  limit.min_margin <= margin and every high in misses.history {
+    every low in misses.history {
+      if misses.is_recent(high) and misses.is_recent(low) and is_miss(high, low) {
+        limit.min_margin + (high.offset - low.offset) <= margin
+      }
+    }
+  }
+}
+
+// Rule 6 again. Only a miss that's still in the window widens a margin.
+pub spec fn forgets_misses(margin: F64, limit: Limit, misses: Misses, factor: F64) -> Bool {
+  margin == limit.min_margin or any high in misses.history {
+    any low in misses.history {
+      misses.is_recent(high)
+        and misses.is_recent(low)
+        and margin == limit.min_margin + factor * ((high.offset - low.offset) * (1.0 + 1e-9))
     }
   }
 }
