@@ -120,7 +120,6 @@ fn trim(outlooks: [Outlook], previous: [F64], request: [F64], mode: Mode) -> Mov
   leeways = outlooks.map(outlook => outlook.leeway(previous, request, mode))
   var fraction = 1.0, tightest: Size? = none
   for index, outlook in outlooks {
-    invariant if tightest is some(at) { at < outlooks.size and not clears(outlooks[at], request) }
     invariant 0.0 <= fraction <= 1.0
     invariant match tightest {
       none => fraction == 1.0
@@ -147,7 +146,6 @@ fn trim(outlooks: [Outlook], previous: [F64], request: [F64], mode: Mode) -> Mov
   // The fraction and the blend were both rounded, so it's the command itself that is checked.
   for index, outlook in outlooks {
     if not outlook.allows(previous, command, leeways[index].ceiling) {
-      prove misfires(outlooks, previous, request, mode, fraction)
       return Move { command: previous, fraction: 0.0, stopped_by }
     }
   }

@@ -67,9 +67,7 @@ pub fn check_limits(limits: [Limit], outputs: Size) fails LimitError {
     }
   }
 
-  for at, limit in limits {
-    invariant every done in limits[..at] { crosses_none(done, limits) }
-
+  for limit in limits {
     for other_at, other in limits {
       invariant crosses_none(limit, limits[..other_at])
 

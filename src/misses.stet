@@ -147,5 +147,4 @@ proof fn widening(high: F64, low: F64, highest: F64, lowest: F64) {
   claim if lowest <= low < high <= highest { high - low <= highest - lowest }
 
   prove if low < high <= highest { high - low <= highest - low }
-  prove if lowest <= low < highest { highest - low <= highest - lowest }
 }

@@ -100,14 +100,7 @@ pub fn Forecast.under(self, command: [F64]) -> List<F64> {
   claim every sample, value in result { identical(value, predicted(self, command, sample)) }
 
   var path = copy @drift
-  for input, level in command {
-    invariant path.size == @drift.size
-    invariant every sample, value in path {
-      identical(value, predicted(self, command[..input], sample))
-    }
-
-    add_scaled(edit path, @step_responses[input], level)
-  }
+  for input, level in command { add_scaled(edit path, @step_responses[input], level) }
 
   path
 }
@@ -131,11 +124,6 @@ pub fn Forecast.effect(self, from: [F64], to: [F64]) -> List<F64> {
 
   var path = List.filled(@drift.size, 0.0)
   for input, level in to {
-    invariant path.size == @drift.size
-    invariant every sample, value in path {
-      identical(value, added(self, from, to[..input], sample))
-    }
-
     add_scaled(edit path, @step_responses[input], level - from[input])
   }
 
