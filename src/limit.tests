@@ -28,3 +28,11 @@ test "opposite limits have to leave room for their margins" {
   )
   expect check_limits([top, Limit.at_least("elsewhere", 1, 20.0)], 2) succeeds
 }
+
+test "a band reaches to the nearest limit on the other side of the same output" {
+  top = Limit.at_most("top", 0, 10.0)
+  others = [Limit.at_most("higher", 0, 11.0), Limit.at_least("elsewhere", 1, 9.0)]
+  floors = [Limit.at_least("far", 0, -5.0), Limit.at_least("near", 0, 2.0)]
+  expect band_width(top, others) == F64.infinity()
+  expect band_width(top, others[..] + floors) == 8.0
+}

@@ -79,6 +79,7 @@ test "a slow chain of lags is followed to its end, whatever its states' units" {
   link = each(1e-3, 1e-30, 1e30)
   a: Matrix = [[0.999, 0.0, 0.0], [link, 0.999, 0.0], [0.0, link, 0.999]]
   chain = Model.discrete(a, [[0.001], [0.0], [0.0]], [[0.0, 0.0, 1e-6 / (link * link)]])
+  expect chain.response([0.0, 0.0, 0.0], [1.0])[0][chain.horizon].is_near(1.0, 1e-11)
   expect chain.output(0, chain.resting_state([1.0]), [1.0]).is_near(1.0, 1e-11)
 }
 

@@ -103,3 +103,19 @@ test "an output that comes from very far away is still followed to where it sett
   expect decision.command[0] <= 10.0
   expect decision.limited_by is some(breach) and breach.predicted.is_near(request, start * -1e-15)
 }
+
+test "an output whose terms cancel may rest on a limit of 0" {
+  // It's the difference of two lags that are always equal, apart from rounding.
+  var plant = Plant {
+    a: [[0.8, 0.0], [0.0, 0.8]],
+    b: [[0.2], [0.2]],
+    c: [[1.0, -1.0]],
+    state: [0.0, 0.0],
+  }
+
+  var governor = Governor.new(plant.model(), [Limit.at_most("top", 0, 0.0)], [0.0])
+  _ = run(edit governor, edit plant, 7.0, 20)
+  expect governor.command() == [7.0]
+  expect governor.step([7.0], [1e-15]).is_safe() and governor.margins() == [0.0]
+  expect governor.step([7.0], [1e-7]).status is :unsafe(_)
+}
