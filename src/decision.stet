@@ -1,7 +1,7 @@
 // Chooses the command for one sample, and says why.
 
 import ./limit { Breach }
-import ./outlook { Mode, Outlook }
+import ./outlook { Leeway, Mode, Outlook }
 import ./rules { lies_between }
 import ./terms { clears, spares }
 import ./trimming { fills, fits, is_due, is_largest, is_part_way, misfires }
@@ -36,6 +36,9 @@ pub data Decision {
 }
 
 pub fn Decision.is_safe(self) -> Bool { @status is :safe }
+
+// How many nearby fractions to try before holding. Each is about as likely to pass as not.
+const max_attempts = 24
 
 // A part of the requested change, and the position of the outlook that stopped it there.
 data Move { command: List<F64>, fraction: F64, stopped_by: Size }
@@ -118,39 +121,66 @@ fn trim(outlooks: [Outlook], previous: [F64], request: [F64], mode: Mode) -> Mov
   }
 
   leeways = outlooks.map(outlook => outlook.leeway(previous, request, mode))
-  var fraction = 1.0, tightest: Size? = none
+  var largest = 1.0, tightest: Size? = none
   for index, outlook in outlooks {
-    invariant 0.0 <= fraction <= 1.0
+    invariant 0.0 <= largest <= 1.0
     invariant match tightest {
-      none => fraction == 1.0
-      some(at) => fills(outlooks[at], previous, request, leeways[at], fraction)
+      none => largest == 1.0
+      some(at) => fills(outlooks[at], previous, request, leeways[at], largest)
     }
 
     invariant every done in 0..index {
-      fits(outlooks[done], previous, request, leeways[done], fraction)
+      fits(outlooks[done], previous, request, leeways[done], largest)
     }
 
     if outlook.allows(previous, request, leeways[index].ceiling) { continue }
     share = outlook.largest_fraction(previous, request, leeways[index])
-    if tightest is none or share < fraction {
-      fraction = share
+    if tightest is none or share < largest {
+      largest = share
       tightest = index
     }
   }
 
   stopped_by = try tightest
-  command = List.filled_by(request.size, i => blend(previous[i], request[i], fraction))
-  prove is_largest(outlooks, outlooks[stopped_by], previous, request, mode, fraction)
-  prove is_part_way(previous, command, request, fraction)
+  prove is_largest(outlooks, outlooks[stopped_by], previous, request, mode, largest)
 
-  // The fraction and the blend were both rounded, so it's the command itself that is checked.
-  for index, outlook in outlooks {
-    if not outlook.allows(previous, command, leeways[index].ceiling) {
-      return Move { command: previous, fraction: 0.0, stopped_by }
+  // The fraction and the blend are both rounded, so it's the command itself that is checked. Inputs
+  // that cancel in the request may not quite cancel there, but usually do at a fraction nearby.
+  var fraction = largest, nudge = 1e-12
+  for attempt in 0..max_attempts {
+    invariant 0.0 <= fraction <= largest and 0.0 <= nudge <= 1e-9
+    invariant if attempt == 0 {
+      identical(fraction, largest)
+    } else {
+      misfires(outlooks, previous, request, mode, largest)
     }
+
+    command = List.filled_by(request.size, i => blend(previous[i], request[i], fraction))
+    prove is_part_way(previous, command, request, fraction)
+    if all_allow(outlooks, leeways, previous, command) {
+      return Move { command, fraction, stopped_by }
+    }
+
+    // Equal nudges could all round the same way.
+    fraction *= 1.0 - nudge
+    nudge = min(1.3 * nudge, 1e-9)
   }
 
-  Move { command, fraction, stopped_by }
+  Move { command: previous, fraction: 0.0, stopped_by }
+}
+
+fn all_allow(outlooks: [Outlook], leeways: [Leeway], previous: [F64], command: [F64]) -> Bool {
+  require outlooks.size == leeways.size
+
+  claim result == every index, outlook in outlooks {
+    spares(outlook, previous, command, leeways[index].ceiling)
+  }
+
+  for index, outlook in outlooks {
+    if not outlook.allows(previous, command, leeways[index].ceiling) { return false }
+  }
+
+  true
 }
 
 // This form can't overflow as `to - from` can, but rounding may leave it just outside its ends.

@@ -49,6 +49,12 @@ test "a request whose prediction overflows isn't followed" {
 test "a trimmed command that fails the last check isn't sent" {
   // This drift leaves no precision near the limit, and the outlook allows nothing for that.
   coarse = outlook_of(Limit.at_most("top", 0, 10.0), [-1e17], [1.0])
-  decision = decide([coarse], [0.0], [2e17])
-  expect decision.command == [0.0] and decision.fraction == 0.0 and decision.limited_by is not none
+  nudged = decide([coarse], [0.0], [2e17])
+  expect 1e17 - 2e5 < nudged.command[0] < 1e17 and nudged.limited_by is not none
+
+  // Floats are 32 apart here, so every nearby fraction gives the request, which is past the limit.
+  huge = 1.0.ldexp(57)
+  coarser = outlook_of(Limit.at_most("top", 0, 31.9), [-huge], [1.0])
+  decision = decide([coarser], [huge], [huge + 32.0])
+  expect decision.command == [huge] and decision.fraction == 0.0 and decision.limited_by is not none
 }

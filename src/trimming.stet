@@ -141,7 +141,7 @@ pub spec fn misfires(
   }
 }
 
-// Whether a fraction is the largest share, or else is 0 because that share misfires.
+// Whether a fraction is the largest share, or else is less because that share misfires.
 pub spec fn is_due(
   outlooks: [Outlook],
   tightest: Outlook,
@@ -150,9 +150,9 @@ pub spec fn is_due(
   mode: Mode,
   fraction: F64,
 ) -> Bool {
-  is_largest(outlooks, tightest, previous, request, mode, fraction)
-    or (fraction == 0.0 and any share: F64 {
-      is_largest(outlooks, tightest, previous, request, mode, share)
-        and misfires(outlooks, previous, request, mode, share)
-    })
+  is_largest(outlooks, tightest, previous, request, mode, fraction) or any share: F64 {
+    is_largest(outlooks, tightest, previous, request, mode, share)
+      and misfires(outlooks, previous, request, mode, share)
+      and fraction <= share
+  }
 }

@@ -119,3 +119,13 @@ test "an output whose terms cancel may rest on a limit of 0" {
   expect governor.step([7.0], [1e-15]).is_safe() and governor.margins() == [0.0]
   expect governor.step([7.0], [1e-7]).status is :unsafe(_)
 }
+
+test "flow can be shifted between two valves while their total is in its margin" {
+  mixer = Model.discrete([[0.5]], [[0.5, 0.5]], [[1.0], [0.0]], [[0.0, 0.0], [0.0, 1.0]])
+  most = 4.0 + 0.037 * F64(each(0..100))
+  limits = [Limit.at_most("total", 0, 10.0, min_margin: 1.0), Limit.at_most("valve", 1, most)]
+  var governor = Governor.new(mixer, limits, [6.5, 3.0])
+  decision = governor.step([0.5, 9.0], [9.5, 3.0])
+  expect most - 1e-7 < decision.command[1] <= most and decision.command.sum().is_near(9.5, 1e-14)
+  expect decision.limited_by?.limit == limits[1] and decision.status is :marginal(_)
+}
