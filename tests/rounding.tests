@@ -129,3 +129,13 @@ test "flow can be shifted between two valves while their total is in its margin"
   expect most - 1e-7 < decision.command[1] <= most and decision.command.sum().is_near(9.5, 1e-14)
   expect decision.limited_by?.limit == limits[1] and decision.status is :marginal(_)
 }
+
+test "a limit that's tiny beside its output raises no false alarm" {
+  pole = each(0.3, 0.8, 0.97)
+  var plant = Plant { ..lag(), a: [[pole]], b: [[1.0 - pole]] }
+  floor = Limit.at_least("floor", 0, each(-1e-6, -1e-9, -1e-12, -1e-20))
+  var governor = Governor.new(plant.model(), [floor], [0.0])
+  _ = run(edit governor, edit plant, each(0.37, 1000.1), 100)
+  down = run(edit governor, edit plant, -1e6, 100)
+  expect down.decisions.all(decision => decision.status is not :unsafe(_))
+}
