@@ -5,6 +5,10 @@
   against, so it is, as at the start. If it's a glitch, it widens no margin, and a harmful request can
   get through: with a limit of 10, a reading of -20 for a true 5 lets the command go to 35. Doubting
   it would trim requests that rule 1 says must pass, so the README tells users to hold at first.
+- **How small a breach matters at a limit of 0?** With no `min_margin` and no limit opposite, nothing
+  gives its units. So a billionth of the output's present size is excused, with no cap: while the
+  output is at -1e10, holding a command that will end at 5 isn't yet reported. It is once the output
+  comes closer. A tolerance on each limit would settle it, but would add to the interface.
 
 ## Rules that must always hold
 1. A request that's predicted to keep every limit by its current margin passes unchanged.
