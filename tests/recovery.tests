@@ -1,6 +1,6 @@
 // A governor mustn't trap a process at a limit, or past one, when it's asked to come back.
 
-import governor { Governor, Limit, Options }
+import governor { Governor, Limit, Model, Options }
 import ./plants { drum, lag, run }
 
 const top = Limit.at_most("top", 0, 10.0)
@@ -29,6 +29,29 @@ test "margins that have grown to overlap still let an output come back to the mi
   back = run(edit governor, edit plant, -10.0 * plant.disturbance, 100)
   expect back.outputs[99].is_near(5.0, 1e-6)
   expect back.decisions.all(decision => not decision.is_safe())
+}
+
+test "a margin that covers most of a band is kept while another output is in its own" {
+  pair =
+    Model.discrete([[0.8, 0.0], [0.0, 0.8]], [[0.2, 0.0], [0.0, 0.2]], [[1.0, 0.0], [0.0, 1.0]])
+  limits = [top, Limit { ..floor, min_margin: 6.0 }, Limit.at_most("other", 1, 10.0, 1.0)]
+  var governor = Governor.new(pair, limits, [8.0, 9.5])
+  expect governor.step([0.0, 9.5], [8.0, 9.5]).command[0].is_near(6.0, 1e-6)
+}
+
+test "an output that's in such a margin isn't pushed further in" {
+  var governor = Governor.new(lag().model(), [Limit { ..top, min_margin: 7.0 }, floor], [3.1])
+  expect governor.step([100.0], [3.1]).command == [3.1]
+}
+
+test "unequal margins that overlap stop an output where they first met" {
+  var plant = lag()
+  var governor = Governor.new(plant.model(), [Limit { ..top, min_margin: 7.0 }, floor], [0.0])
+  _ = run(edit governor, edit plant, 1.0, 100)
+
+  plant.disturbance = -2.0
+  _ = run(edit governor, edit plant, 100.0, 10)
+  expect (governor.command()[0] + plant.disturbance).is_near(1.5, 1e-6)
 }
 
 test "an output that first moves the wrong way can leave its limit, without passing it" {
