@@ -54,6 +54,7 @@ pub fn decide(outlooks: [Outlook], previous: [F64], request: [F64]) -> Decision 
   claim rules.trims_least(outlooks, previous, request, result)
   claim rules.names_its_cause(outlooks, request, result)
   claim rules.starts_no_breach(outlooks, previous, result.command)
+  claim rules.keeps_min_margins(outlooks, previous, result.command)
 
   status = status_of_holding(outlooks, previous)
   move = choose_move(outlooks, previous, request, status is :safe)
@@ -106,6 +107,11 @@ fn trim(outlooks: [Outlook], previous: [F64], request: [F64], mode: Mode) -> Mov
   }
 
   claim rules.starts_no_breach(
+    outlooks,
+    previous,
+    if result is some(move) { move.command[..] } else { request },
+  )
+  claim rules.keeps_min_margins(
     outlooks,
     previous,
     if result is some(move) { move.command[..] } else { request },

@@ -5,6 +5,7 @@ import ./predictor { Forecast, rounding_fraction }
 import ./rules { is_about }
 import ./terms {
   clears, excess_at, excused, holds_within, is_within, push_at, size_of, spares, spares_at,
+  stays_in_breach,
 }
 import ./trimming { due_leeway, fills, fits, share_at }
 
@@ -108,6 +109,7 @@ pub fn Outlook.leeway(self, previous: [F64], request: [F64], mode: Mode) -> Leew
 
   // A recovery only goes past a limit that holding would break.
   claim if holds_within(self, previous, excused(self)) { result.ceiling <= 0.0 }
+  claim stays_in_breach(self, previous) or result.ceiling <= -@limit.min_margin
 
   settled = @settled_excess(@forecast.holding(previous))
   is_retreat = @settled_excess(@forecast.under(request)) < settled

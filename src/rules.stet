@@ -4,7 +4,7 @@ import ./decision { Decision, Status }
 import ./limit { Breach, Limit }
 import ./misses { Misses, is_miss }
 import ./outlook { Outlook }
-import ./terms { clears, excused, held, holds_within, is_within, size_of, spares }
+import ./terms { clears, excused, held, holds_within, is_within, size_of, spares, stays_in_breach }
 import ./trimming { is_due, is_part_way }
 
 // Rule 1.
@@ -124,6 +124,15 @@ pub spec fn forgets_misses(margin: F64, limit: Limit, misses: Misses, factor: F6
 pub spec fn starts_no_breach(outlooks: [Outlook], previous: [F64], command: [F64]) -> Bool {
   identical(command, previous) or every outlook in outlooks {
     if holds_within(outlook, previous, excused(outlook)) { spares(outlook, previous, command, 0.0) }
+  }
+}
+
+// Rule 8. Whatever the status, no move pushes an output into its min_margin, except on the way out
+// of a breach of that same limit's margin that holding would never end.
+pub spec fn keeps_min_margins(outlooks: [Outlook], previous: [F64], command: [F64]) -> Bool {
+  identical(command, previous) or every outlook in outlooks {
+    stays_in_breach(outlook, previous)
+      or spares(outlook, previous, command, -outlook.limit.min_margin)
   }
 }
 

@@ -64,6 +64,12 @@ pub spec fn holds_within(outlook: Outlook, previous: [F64], allowance: F64) -> B
   }
 }
 
+// Whether holding still would leave the output in the margin, or past the limit, for good.
+pub spec fn stays_in_breach(outlook: Outlook, previous: [F64]) -> Bool {
+  settled = held(outlook.forecast, previous, outlook.forecast.drift.size - 1)
+  not is_within(outlook.limit, settled, -outlook.margin)
+}
+
 pub spec fn excess_at(outlook: Outlook, command: [F64], sample: Int) -> F64 {
   excess_of(outlook.limit, predicted(outlook.forecast, command, sample))
 }

@@ -42,6 +42,30 @@ test "every decision follows the rules" (seed: u32, is_disturbed: Bool) {
   }
 }
 
+// Limits on both sides of an output, whose min_margins may take any shares of the band.
+fn random_band(edit rng: Rng, output: Size) -> List<Limit> {
+  (top, floor) = (2.0 * rng.float(), -2.0 * rng.float())
+  (taken, share) = (0.99 * (top - floor) * rng.float(), rng.float())
+  [
+    Limit.at_most("top {output}", output, top, min_margin: taken * share),
+    Limit.at_least("floor {output}", output, floor, min_margin: taken * (1.0 - share)),
+  ]
+}
+
+test "the rules hold in bands with wide and unequal margins" (seed: u32) {
+  var rng = random.new(seed)
+  var plant = random_plant(edit rng)
+  banded = Judge { ..judge, limits: random_band(edit rng, 0) + random_band(edit rng, 1) }
+  var governor = Governor.new(plant.model(), banded.limits, plant.command)
+  for _ in 0..16 {
+    if rng.chance(0.15) { plant.disturbance = draw(edit rng, 1, 0.7)[0] }
+    request = draw(edit rng, 2, 4.0)
+    decision = governor.step(request, plant.measure())
+    banded.check_rules(plant, request, decision, governor.margins())
+    plant.apply(decision.command)
+  }
+}
+
 // What the model and the sensors said of each output, at a sample that was governed.
 data Reading { modeled: List<F64>, measured: List<F64> }
 

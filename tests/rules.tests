@@ -66,7 +66,7 @@ pub fn Judge.check_rules(self, plant: Plant, request: [F64], decision: Decision,
 
   @check_status(decision, held, margins)
   if decision.is_safe() { expect spare(sent, margins) > -slack }
-  check_harm(held, sent, margins)
+  @check_harm(held, sent, margins)
 
   breach = decision.limited_by else return
   named = @check_breach(breach, asked, margins)
@@ -103,21 +103,34 @@ fn Judge.check_status(self, decision: Decision, held: [Rooms], margins: [F64]) {
   }
 }
 
-// A move starts and deepens no breach, unless holding would never end one. Even then, it breaks no
-// limit that holding would keep, and at most doubles a breach that it's ending.
-fn check_harm(held: [Rooms], sent: [Rooms], margins: [F64]) {
-  would_clear =
-    List.filled_by(held.size, i => settled(held[i]) > margins[i] + slack).all(clears => clears)
+// A move starts and deepens no breach, unless holding would never end that breach. Even then, it
+// breaks no limit that holding would keep, and at most doubles a breach that it's ending.
+fn Judge.check_harm(self, held: [Rooms], sent: [Rooms], margins: [F64]) {
   for i, rooms in held {
-    is_retreat = settled(sent[i]) > settled(rooms)
-    floor = if would_clear {
-      margins[i]
-    } else if is_retreat {
-      min(2.0 * settled(rooms), 0.0)
-    } else {
-      0.0
+    var floor = @keepable_margin(i, margins)
+    if settled(sent[i]) > settled(rooms) {
+      doubled = if settled(rooms) < 0.0 {
+        2.0 * settled(rooms)
+      } else {
+        max(2.0 * settled(rooms) - margins[i], 0.0)
+      }
+
+      floor = min(floor, doubled)
     }
 
     for at, before in rooms { expect sent[i][at] > min(before, floor) - slack }
   }
+}
+
+// Two margins that overlap can't both be kept, so each gives up half of the overlap.
+fn Judge.keepable_margin(self, at: Size, margins: [F64]) -> F64 {
+  limit = @limits[at]
+  var overlap = 0.0
+  for i, other in @limits {
+    if other.output == limit.output and other.side != limit.side {
+      overlap = max(overlap, margins[at] + margins[i] - room(limit, other.bound))
+    }
+  }
+
+  margins[at] - overlap / 2.0
 }
