@@ -20,6 +20,8 @@
 6. Margins are at least as wide as the recent misses. A miss widens them for the whole window and no
    longer, whoever chose the commands meanwhile.
 7. The governor never sends a command that's predicted to break a limit that holding would keep.
+8. It never pushes an output into my `min_margin`, except on the way out of a breach of that same
+   limit or its margin.
 
 ## Other rules
 - A safe request passes when holding isn't safe, but isn't labeled safe. The status reports the limit.
@@ -34,7 +36,8 @@
 - A trimmed command stops short by rounding, and by a billionth of the output's recent size, up to
   that same millionth.
 - A prediction starts at the current sample, so a measurement past a limit is unsafe at once.
-- If an output's margins have grown to overlap, it may still be moved toward the middle of its limits.
+- If an output's margins have grown to overlap, it may still be moved toward where they met. That's
+  halfway between its limits, once each is drawn in by its `min_margin`.
 - A jump in a measurement widens the margins at once, if the measurement before it is in the window.
   Either way, it gives a recovery no extra room until it has outlasted three measured samples, in case
   it's a glitch. Bypassed samples confirm nothing, however many there are.

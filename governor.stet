@@ -199,6 +199,7 @@ fn Governor.outlooks(self, forecasts: [Forecast]) -> List<Outlook> {
     margin = @margin(limit)
     doubt = padded(@misses[limit.output].doubt())
     band_width = bounds.band_width(limit, @limits)
+    free_width = bounds.free_width(limit, @limits)
 
     // An Outlook's own conditions hold, so making one can't panic.
     prove limit.bound.is_finite()
@@ -206,7 +207,8 @@ fn Governor.outlooks(self, forecasts: [Forecast]) -> List<Outlook> {
       and 0.0 <= limit.min_margin <= margin
       and doubt >= 0.0
       and band_width >= 0.0
-    Outlook { limit, margin, doubt, band_width, forecast: forecasts[limit.output] }
+      and free_width >= 0.0
+    Outlook { limit, margin, doubt, band_width, free_width, forecast: forecasts[limit.output] }
   })
 }
 

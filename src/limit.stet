@@ -105,6 +105,19 @@ pub fn band_width(limit: Limit, limits: [Limit]) -> F64 {
   widths.min() else F64.infinity()
 }
 
+// How much of that band the min_margins at its ends leave free, or infinity.
+pub fn free_width(limit: Limit, limits: [Limit]) -> F64 {
+  claim if is_enforceable(limit) and every other in limits { is_enforceable(other) } {
+    result >= 0.0
+  }
+
+  // Margins that just fill a band may round to a little more than it.
+  widths = limits
+    .filter(other => limit.is_opposite(other))
+    .map(other => max(-limit.excess(other.bound) - limit.min_margin - other.min_margin, 0.0))
+  widths.min() else F64.infinity()
+}
+
 // How large the limit is, in its output's units.
 internal fn Limit.size(self) -> F64 { max(@bound.abs(), @min_margin) }
 

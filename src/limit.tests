@@ -36,3 +36,11 @@ test "a band reaches to the nearest limit on the other side of the same output" 
   expect band_width(top, others) == F64.infinity()
   expect band_width(top, others[..] + floors) == 8.0
 }
+
+test "the free part of a band ends at whichever opposite margin reaches furthest" {
+  top = Limit.at_most("top", 0, 10.0, min_margin: 1.0)
+  floors = [Limit.at_least("near", 0, 2.0), Limit.at_least("far", 0, -5.0, min_margin: 9.0)]
+  expect free_width(top, floors) == 5.0 and free_width(top, [top]) == F64.infinity()
+  expect free_width(Limit.at_most("top", 0, 1.0, 0.9), [Limit.at_least("floor", 0, 0.0, 0.1)])
+    == 0.0
+}

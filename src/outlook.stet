@@ -17,12 +17,15 @@ pub data Outlook {
   doubt: F64,
   // The distance to the limit on the output's other side, or infinity.
   band_width: F64,
+  // How much of that the two limits' min_margins leave free.
+  free_width: F64,
 }
   where limit.bound.is_finite()
     and limit.min_margin.is_finite()
     and 0.0 <= limit.min_margin <= margin
     and doubt >= 0.0
     and band_width >= 0.0
+    and free_width >= 0.0
 
 // A move normally keeps every margin. If that would leave an output in breach for good, a recovery
 // may go further.
@@ -109,6 +112,8 @@ pub fn Outlook.leeway(self, previous: [F64], request: [F64], mode: Mode) -> Leew
 
   // A recovery only goes past a limit that holding would break.
   claim if holds_within(self, previous, excused(self)) { result.ceiling <= 0.0 }
+
+  // It only goes into the min_margin of a limit whose margin holding would never clear.
   claim stays_in_breach(self, previous) or result.ceiling <= -@limit.min_margin
 
   settled = @settled_excess(@forecast.holding(previous))
@@ -133,8 +138,9 @@ pub fn Outlook.leeway(self, previous: [F64], request: [F64], mode: Mode) -> Leew
 fn Outlook.recovery_ceiling(self, settled: F64, is_retreat: Bool) -> F64 {
   var ceiling = -@margin
 
-  // Margins that overlap would block moves in both directions, so each stops at the band's middle.
-  middle = -@band_width / 2.0 - @doubt
+  // Margins that overlap would block moves in both directions, so each stops where they met. They
+  // widen equally, so that's the middle of what their min_margins leave free.
+  middle = -@limit.min_margin - (@free_width / 2.0 + @doubt)
   if middle > ceiling { ceiling = middle }
 
   // To get past a wrong-way start, a retreat may briefly double the breach that it's ending. If

@@ -16,7 +16,14 @@ pub fn outlook_of(limit: Limit, drift: [F64], gains: [F64], margin: F64 = 0.0) -
     residue: 0.0,
   }
 
-  Outlook { limit, margin, doubt: 0.0, band_width: F64.infinity(), forecast }
+  Outlook {
+    limit,
+    margin,
+    doubt: 0.0,
+    band_width: F64.infinity(),
+    free_width: F64.infinity(),
+    forecast,
+  }
 }
 
 // Starts at 0, peaks at twice the command, and settles at the command. Its limit is 10.

@@ -30,7 +30,8 @@ pub spec fn due_leeway(outlook: Outlook, previous: [F64], request: [F64], mode: 
 }
 
 spec fn recovery_ceiling(outlook: Outlook, settled: F64, is_retreat: Bool) -> F64 {
-  to_middle = higher(-outlook.margin, -outlook.band_width / 2.0 - outlook.doubt)
+  middle = -outlook.limit.min_margin - (outlook.free_width / 2.0 + outlook.doubt)
+  to_middle = higher(-outlook.margin, middle)
   if not (is_retreat and settled > -outlook.margin) { return to_middle }
   doubled = if settled > excused(outlook) {
     2.0 * settled
