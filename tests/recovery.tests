@@ -84,6 +84,14 @@ test "from past its limit, the way out at most doubles the breach" {
   expect governor.command() == [-50.0]
 }
 
+test "a request that does nothing to end a breach may not deepen it" {
+  // The output is a spring's speed, which settles where it was whatever the command.
+  period = each(0.3, 0.6, 0.9)
+  speed = Model.continuous(period, [[0.0, 1.0], [-1.0, -0.6]], [[0.0], [1.0]], [[0.0, 1.0]])
+  var governor = Governor.new(speed, [Limit { ..top, min_margin: 1.0 }], [0.0])
+  expect governor.step([each(100.0, -100.0, 1e9, -1e9)], [each(9.5, 12.0)]).command == [0.0]
+}
+
 test "a brief sensor glitch isn't taken for a breach to recover from" {
   var plant = each(lag(), drum())
   var governor = Governor.new(plant.model(), [top, floor], [0.0])
