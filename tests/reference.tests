@@ -27,9 +27,8 @@ const limits: List<Limit> = [
 
 const judge = Judge { limits, lookahead: 150 }
 
-test "every decision follows the rules" (seed: u32, is_disturbed: Bool) {
-  var rng = random.new(seed)
-  var plant = random_plant(edit rng), request: List<F64> = [0.0, 0.0]
+fn check_run(edit rng: Rng, take plant: Plant, is_disturbed: Bool) {
+  var request: List<F64> = [0.0, 0.0]
   var governor = Governor.new(plant.model(), limits, request)
   for _ in 0..25 {
     if rng.chance(0.5) { request = draw(edit rng, 2, 4.0) }
@@ -40,6 +39,28 @@ test "every decision follows the rules" (seed: u32, is_disturbed: Bool) {
     expect is_disturbed or decision.is_safe()
     plant.apply(decision.command)
   }
+}
+
+test "every decision follows the rules" (seed: u32, is_disturbed: Bool) {
+  var rng = random.new(seed)
+  plant = random_plant(edit rng)
+  check_run(edit rng, plant, is_disturbed)
+}
+
+// Makes an output end up where it began, whatever the command.
+fn wash_out(edit plant: Plant, output: Size) {
+  for input, unit in [[1.0, 0.0], [0.0, 1.0]] {
+    var stepped = copy plant
+    for _ in 0..2 * judge.lookahead { stepped.apply(unit) }
+    plant.d[output][input] -= stepped.measure()[output]
+  }
+}
+
+test "the rules hold for an output that commands only move for a while" (seed: u32) {
+  var rng = random.new(seed)
+  var plant = random_plant(edit rng)
+  wash_out(edit plant, rng.below(2))
+  check_run(edit rng, plant, is_disturbed: true)
 }
 
 // Limits on both sides of an output, whose min_margins may take any shares of the band.

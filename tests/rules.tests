@@ -6,6 +6,9 @@ import ./plants { Plant }
 // This is far more than rounding, and far less than any real mistake.
 pub const slack = 1e-6
 
+// Two simulations that ought to agree may differ by this much.
+const noise = 1e-11
+
 // `lookahead` is how many samples the plant takes to settle. It doesn't come from the package.
 pub data Judge { limits: List<Limit>, lookahead: Size }
 
@@ -66,7 +69,7 @@ pub fn Judge.check_rules(self, plant: Plant, request: [F64], decision: Decision,
 
   @check_status(decision, held, margins)
   if decision.is_safe() { expect spare(sent, margins) > -slack }
-  @check_harm(held, sent, margins)
+  @check_harm(held, asked, sent, margins)
 
   breach = decision.limited_by else return
   named = @check_breach(breach, asked, margins)
@@ -105,10 +108,10 @@ fn Judge.check_status(self, decision: Decision, held: [Rooms], margins: [F64]) {
 
 // A move starts and deepens no breach, unless holding would never end that breach. Even then, it
 // breaks no limit that holding would keep, and at most doubles a breach that it's ending.
-fn Judge.check_harm(self, held: [Rooms], sent: [Rooms], margins: [F64]) {
+fn Judge.check_harm(self, held: [Rooms], asked: [Rooms], sent: [Rooms], margins: [F64]) {
   for i, rooms in held {
     var floor = @keepable_margin(i, margins)
-    if settled(sent[i]) > settled(rooms) {
+    if settled(asked[i]) > settled(rooms) + noise {
       doubled = if settled(rooms) < 0.0 {
         2.0 * settled(rooms)
       } else {
