@@ -117,7 +117,7 @@ pub fn Outlook.leeway(self, previous: [F64], request: [F64], mode: Mode) -> Leew
   claim stays_in_breach(self, previous) or result.ceiling <= -@limit.min_margin
 
   settled = @settled_excess(@forecast.holding(previous))
-  is_retreat = @settled_excess(@forecast.under(request)) < settled
+  is_retreat = @settled_excess(@forecast.under(request)) < settled and @eases(previous, request)
   ceiling = match mode {
     :normal => -@margin
     :recovery => @recovery_ceiling(settled, is_retreat)
@@ -131,6 +131,16 @@ pub fn Outlook.leeway(self, previous: [F64], request: [F64], mode: Mode) -> Leew
   }
 
   Leeway { ceiling, target }
+}
+
+// Whether a move brings the output back for good, by more than the rounding of its swing outward.
+// An output that only swings, such as a speed, never ends exactly where it began.
+fn Outlook.eases(self, previous: [F64], request: [F64]) -> Bool {
+  claim result == trimming.eases(self, previous, request)
+
+  pushes = @pushes(previous, request)
+  lasting = pushes.last() else panic("a forecast is never empty")
+  pushes.all(push => rounding_fraction * push < -lasting)
 }
 
 // `settled` is the excess that holding would leave for good. A move can't be taken back, so no

@@ -14,7 +14,7 @@ pub spec fn due_shortfall(outlook: Outlook) -> F64 {
 pub spec fn due_leeway(outlook: Outlook, previous: [F64], request: [F64], mode: Mode) -> Leeway {
   last = outlook.forecast.drift.size - 1
   settled = excess_of(outlook.limit, held(outlook.forecast, previous, last))
-  is_retreat = excess_at(outlook, request, last) < settled
+  is_retreat = excess_at(outlook, request, last) < settled and eases(outlook, previous, request)
   ceiling = if mode is :normal {
     -outlook.margin
   } else {
@@ -26,6 +26,15 @@ pub spec fn due_leeway(outlook: Outlook, previous: [F64], request: [F64], mode: 
   Leeway {
     ceiling,
     target: if is_retreat and settled < ceiling { max(usual, halfway) } else { usual },
+  }
+}
+
+// Whether a move's lasting retreat is over a billionth of each push that it gives on the way.
+pub spec fn eases(outlook: Outlook, previous: [F64], request: [F64]) -> Bool {
+  size = outlook.forecast.drift.size
+  every sample in 0..size {
+    1e-9 * push_at(outlook, previous, request, sample)
+      < -push_at(outlook, previous, request, size - 1)
   }
 }
 
