@@ -130,6 +130,33 @@ test "flow can be shifted between two valves while their total is in its margin"
   expect decision.limited_by?.limit == limits[1] and decision.status is :marginal(_)
 }
 
+test "it can be shifted by amounts that floats don't hold exactly" {
+  mixer = Model.discrete([[0.5]], [[0.5, 0.5]], [[1.0]])
+  var governor = Governor.new(mixer, [Limit.at_most("total", 0, 10.0, min_margin: 1.0)], [6.5, 3.0])
+  expect governor.step([6.4, 3.1], [9.5]).command == [6.4, 3.1]
+}
+
+test "it can be shifted among three valves whose total is right on its limit" {
+  mixer = Model.discrete([[0.75]], [[0.25, 0.25, 0.25]], [[1.0]])
+  var governor = Governor.new(mixer, [Limit.at_most("total", 0, 10.0)], [6.0, 3.0, 1.0])
+  (first, second) = (F64(each(0..=5)), F64(each(0..=5)))
+  decision = governor.step([first, second, 10.0 - first - second], [10.0])
+  expect decision.limited_by is none and decision.is_safe()
+}
+
+test "a pump between two tanks can be turned down while their total is in its margin" {
+  // The inputs are a feed and the pump, and the outputs are the total and the second tank's level.
+  tanks = Model.continuous(
+    0.5,
+    [[-0.4, 0.1], [0.3, -0.2]],
+    [[0.1, -0.1], [0.0, 0.1]],
+    [[1.0, 1.0], [0.0, 1.0]],
+  )
+  limits = [Limit.at_most("total", 0, 10.0, min_margin: 1.0), Limit.at_most("spill", 1, 6.5)]
+  var governor = Governor.new(tanks, limits, [9.5, 5.0])
+  expect governor.step([9.5, each(4.0, 3.5, 1.0)], [9.5, 6.7]).limited_by is none
+}
+
 test "a limit that's tiny beside its output raises no false alarm" {
   pole = each(0.3, 0.8, 0.97)
   var plant = Plant { ..lag(), a: [[pole]], b: [[1.0 - pole]] }
