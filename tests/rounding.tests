@@ -166,3 +166,28 @@ test "a limit that's tiny beside its output raises no false alarm" {
   down = run(edit governor, edit plant, -1e6, 100)
   expect down.decisions.all(decision => decision.status is not :unsafe(_))
 }
+
+test "pushes that each pass for rounding never add up to a worse status" {
+  // The second input does nothing, and keeps each move from being a tiny one.
+  model = Model.discrete([[0.0]], [[1.0, 0.0]], [[1.0]])
+  (min_margin, start) = each((0.0, 10.0), (1.0, 9.0), (1.0, 10.0))
+  var governor = Governor.new(model, [Limit.at_most("top", 0, 10.0, min_margin)], [start, 0.0])
+  for sample in 0..3000 {
+    level = governor.command()[0]
+    decision = governor.step([level + 1e-11, F64(sample)], [level])
+    expect decision.status is not :unsafe(_) and decision.is_safe() == (start + min_margin == 10.0)
+  }
+}
+
+test "a lone valve isn't opened past its limit by even the least amount" {
+  valve = Model.discrete([[0.0]], [[0.0]], [[0.0]], [[1.0]])
+  var governor = Governor.new(valve, [Limit.at_most("open", 0, 0.3)], [0.3])
+  expect governor.step([0.1 + 0.2], [0.3]).command == [0.3]
+}
+
+test "an overrange reading doesn't make a real push look like rounding" {
+  limit = Limit.at_most("top", 0, each(0.0, 10.0))
+  var governor = Governor.new(lag().model(), [limit], [-5.0])
+  _ = governor.step([-5.0], [-5.0])
+  expect governor.step([500.0], [each(9.9e37, -9.9e37)]).command == [-5.0]
+}
