@@ -34,6 +34,9 @@
 - Rounding is a billionth of an output's present size and its limit's size, which is the larger of the
   bound's magnitude and `min_margin`. A breach or a miss that small isn't counted, unless it's over a
   millionth of the limit's size. A limit whose size is 0 uses the distance to the one opposite.
+- A move may push an output by a thousandth of that rounding, even in a margin or past a limit, so
+  that flow can be shifted between valves. Such pushes never add up to a worse status. A move that
+  changes no input by more than a billionth gets no such allowance.
 - A trimmed command stops short by rounding, and by a billionth of the output's recent size, up to
   that same millionth.
 - A prediction starts at the current sample, so a measurement past a limit is unsafe at once.

@@ -35,6 +35,9 @@ pub type Mode = normal | recovery
 // which is a little lower so that rounding doesn't carry it over.
 pub data Leeway { ceiling: F64, target: F64 }
 
+// A push no larger than this is only rounding, if it leaves the excess under the ceiling.
+data Noise { push: F64, ceiling: F64 }
+
 // How far past the bound the output is at each coming sample, if `command` is held.
 pub fn Outlook.excesses(self, command: [F64]) -> List<F64> {
   claim result.size == @forecast.drift.size
@@ -95,15 +98,52 @@ pub fn Outlook.allows(self, previous: [F64], command: [F64], ceiling: F64) -> Bo
   claim result == spares(self, previous, command, ceiling)
 
   pushes = @pushes(previous, command)
+  noise = @noise(previous, command)
   for sample, excess in @excesses(command) {
-    if not is_harmless(excess, pushes[sample], ceiling) { return false }
+    if not is_harmless(excess, pushes[sample], ceiling, noise) { return false }
   }
 
   true
 }
 
-fn is_harmless(excess: F64, push: F64, ceiling: F64) -> Bool {
-  excess <= ceiling or (push <= 0.0 and excess.is_finite())
+fn is_harmless(excess: F64, push: F64, ceiling: F64, noise: Noise) -> Bool {
+  is_noise = push <= noise.push and excess <= noise.ceiling
+  excess <= ceiling or (excess.is_finite() and (push <= 0.0 or is_noise))
+}
+
+// A move that cancels in this output, such as a shift between two valves, seldom does so exactly.
+fn Outlook.noise(self, previous: [F64], command: [F64]) -> Noise {
+  require previous.size == command.size
+
+  claim identical(result.push, terms.noise_push(self, previous, command))
+  claim identical(result.ceiling, terms.noise_ceiling(self, previous))
+
+  // Neither will do alone: the tolerance grows with a wild reading, and the residue with a spike.
+  rounding = min(@tolerance(), @forecast.residue + rounding_fraction * @limit.size())
+
+  // Such pushes could add up, so they stop well short of making the status any worse.
+  ceiling = if not @breaks_margin(previous) {
+    @tolerance() / 2.0 - @margin
+  } else if not @breaks_limit(previous) {
+    @tolerance() / 2.0
+  } else {
+    F64.infinity()
+  }
+
+  Noise { push: if is_tiny_move(previous, command) { 0.0 } else { 1e-3 * rounding }, ceiling }
+}
+
+// A tiny move has a tiny push without anything having canceled.
+fn is_tiny_move(previous: [F64], command: [F64]) -> Bool {
+  require previous.size == command.size
+
+  claim result == terms.is_tiny_move(previous, command)
+
+  for input, level in previous {
+    if (command[input] - level).abs() > rounding_fraction * level.abs() { return false }
+  }
+
+  true
 }
 
 pub fn Outlook.leeway(self, previous: [F64], request: [F64], mode: Mode) -> Leeway {
@@ -172,6 +212,7 @@ pub fn Outlook.largest_fraction(self, previous: [F64], request: [F64], leeway: L
 
   held = @excesses(previous)
   pushes = @pushes(previous, request)
+  noise = @noise(previous, request)
   var fraction = 1.0
   for sample, asked in @excesses(request) {
     invariant 0.0 < fraction <= 1.0
@@ -184,7 +225,7 @@ pub fn Outlook.largest_fraction(self, previous: [F64], request: [F64], leeway: L
       or (fraction == 1.0
         and every done in 0..sample { spares_at(self, previous, request, leeway.ceiling, done) })
 
-    if is_harmless(asked, pushes[sample], leeway.ceiling) { continue }
+    if is_harmless(asked, pushes[sample], leeway.ceiling, noise) { continue }
 
     // The model is linear, so the excess at each sample is linear in the fraction.
     room = leeway.target - held[sample]

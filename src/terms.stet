@@ -81,7 +81,7 @@ pub spec fn push_at(outlook: Outlook, previous: [F64], command: [F64], sample: I
 }
 
 // Whether a move leaves the output under the ceiling at a sample, or else no worse than holding
-// does.
+// does, apart from noise.
 pub spec fn spares_at(
   outlook: Outlook,
   previous: [F64],
@@ -90,7 +90,31 @@ pub spec fn spares_at(
   sample: Int,
 ) -> Bool {
   excess = excess_at(outlook, command, sample)
-  excess <= ceiling or (excess.is_finite() and push_at(outlook, previous, command, sample) <= 0.0)
+  push = push_at(outlook, previous, command, sample)
+  is_noise =
+    push <= noise_push(outlook, previous, command) and excess <= noise_ceiling(outlook, previous)
+  excess <= ceiling or (excess.is_finite() and (push <= 0.0 or is_noise))
+}
+
+// The largest push that's noise, which is at most a thousandth of what's excused in a breach.
+pub spec fn noise_push(outlook: Outlook, previous: [F64], command: [F64]) -> F64 {
+  if is_tiny_move(previous, command) { return 0.0 }
+  1e-3 * min(excused(outlook), outlook.forecast.residue + 1e-9 * size_of(outlook.limit))
+}
+
+pub spec fn is_tiny_move(previous: [F64], command: [F64]) -> Bool {
+  previous.size == command.size
+    and every input, level in previous { not ((command[input] - level).abs() > 1e-9 * level.abs()) }
+}
+
+// Noise may use only half of what's excused, at a margin or a limit that holding would keep.
+pub spec fn noise_ceiling(outlook: Outlook, previous: [F64]) -> F64 {
+  excuse = excused(outlook)
+  if holds_within(outlook, previous, excuse - outlook.margin) {
+    return excuse / 2.0 - outlook.margin
+  }
+
+  if holds_within(outlook, previous, excuse) { excuse / 2.0 } else { F64.infinity() }
 }
 
 pub spec fn spares(outlook: Outlook, previous: [F64], command: [F64], ceiling: F64) -> Bool {
