@@ -63,3 +63,9 @@ test "after a manual override, the governor knows what's coming" {
   expect decision.command == [9.0]
   expect decision.status is :unsafe(breach) and breach.samples_ahead == 7
 }
+
+test "a breach that's already as bad as it will get is reported as now" {
+  var governor = Governor.new(each(lag(), spring()).model(), [top], [each(3.1, 5.0, 1000.0)])
+  decision = governor.step(governor.command(), [12.0])
+  expect "{decision.status}" == "unsafe for top: 12 now (limit 10, margin 0)"
+}
