@@ -262,7 +262,7 @@ pub fn Outlook.shortfall(self) -> F64 {
 }
 
 pub fn Outlook.worst_point(self, path: [F64]) -> Breach {
-  claim is_about(result, self)
+  claim is_about(result, self) and rules.gives_the_worst(result, self, path)
 
   worst = path.find_max_by(value => @limit.excess(value)) else panic("a forecast is never empty")
   Breach { limit: @limit, margin: @margin, predicted: path[worst], samples_ahead: worst }

@@ -4,7 +4,9 @@ import ./decision { Decision, Status }
 import ./limit { Breach, Limit }
 import ./misses { Misses, is_miss }
 import ./outlook { Outlook }
-import ./terms { clears, excused, held, holds_within, is_within, size_of, spares, stays_in_breach }
+import ./terms {
+  clears, excess_of, excused, held, holds_within, is_within, size_of, spares, stays_in_breach,
+}
 import ./trimming { is_due, is_part_way }
 
 // Rule 1.
@@ -134,6 +136,17 @@ pub spec fn keeps_min_margins(outlooks: [Outlook], previous: [F64], command: [F6
     stays_in_breach(outlook, previous)
       or spares(outlook, previous, command, -outlook.limit.min_margin)
   }
+}
+
+// A breach gives the worst of a path, and the first sample that's as bad, apart from rounding.
+pub spec fn gives_the_worst(breach: Breach, outlook: Outlook, path: [F64]) -> Bool {
+  worst = excess_of(outlook.limit, breach.predicted)
+  nearly = worst - terms.rounding(outlook)
+  (any value in path { identical(value, breach.predicted) })
+    and (every value in path { excess_of(outlook.limit, value) <= worst })
+    and breach.samples_ahead < path.size
+    and excess_of(outlook.limit, path[breach.samples_ahead]) >= nearly
+    and every sample in 0..breach.samples_ahead { excess_of(outlook.limit, path[sample]) < nearly }
 }
 
 pub spec fn is_about(breach: Breach, outlook: Outlook) -> Bool {

@@ -123,11 +123,13 @@ pub spec fn spares(outlook: Outlook, previous: [F64], command: [F64], ceiling: F
   }
 }
 
+// How much of a prediction may be rounding.
+pub spec fn rounding(outlook: Outlook) -> F64 {
+  outlook.forecast.rounding + 1e-9 * size_of(outlook.limit)
+}
+
 // How much of a breach is put down to rounding, as NOTES.md gives it.
 pub spec fn excused(outlook: Outlook) -> F64 {
   size = size_of(outlook.limit)
-  min(
-    outlook.forecast.rounding + 1e-9 * size,
-    1e-6 * if size > 0.0 { size } else { outlook.band_width },
-  )
+  min(rounding(outlook), 1e-6 * if size > 0.0 { size } else { outlook.band_width })
 }

@@ -69,3 +69,9 @@ test "a breach that's already as bad as it will get is reported as now" {
   decision = governor.step(governor.command(), [12.0])
   expect "{decision.status}" == "unsafe for top: 12 now (limit 10, margin 0)"
 }
+
+test "so is one in a band of no width, where nothing is excused" {
+  limits = [Limit.at_most("top", 0, 0.0), Limit.at_least("floor", 0, 0.0)]
+  var governor = Governor.new(lag().model(), limits, [5.0])
+  expect governor.step([5.0], [2.0]).status is :unsafe(breach) and breach.samples_ahead == 0
+}

@@ -51,6 +51,7 @@ fn Judge.check_breach(self, breach: Breach, rooms: [Rooms], margins: [F64]) -> S
   expect breach.margin.is_near(margins[named], slack)
   expect room(breach.limit, breach.predicted).is_near(worst, slack)
   expect rooms[named][min(breach.samples_ahead, @lookahead - 1)].is_near(worst, slack)
+  if rooms[named][0] == worst { expect breach.samples_ahead == 0 }
   named
 }
 
