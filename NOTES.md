@@ -49,6 +49,8 @@
   its margin, every move is predicted to break that, and only `bypass` moves it.
 - The status names the first breached limit in the order given, with broken limits ahead of margins.
   `limited_by` names the limit that allows the least, and the first of them in a tie.
+- A breach gives the worst value that's predicted, and the first sample that's as bad, apart from
+  rounding. The limit may be crossed sooner than that.
 - A constant offset between the model and the measurements isn't a miss, so a model that's linearized
   around an operating point works in absolute units.
 - A prediction that overflows counts as breaking its limit.

@@ -155,6 +155,7 @@ pub spec fn is_negligible(amount: F64, output: Int, limits: [Limit]) -> Bool {
 fn Limit.is_opposite(self, other: Limit) -> Bool { @output == other.output and @side != other.side }
 
 // The worst point of a prediction that passes a limit, or comes within its margin.
+// `samples_ahead` is when it first gets that bad, apart from rounding.
 pub data Breach { limit: Limit, margin: F64, predicted: F64, samples_ahead: Size }
 
 pub Breach is Shown {

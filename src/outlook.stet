@@ -265,5 +265,9 @@ pub fn Outlook.worst_point(self, path: [F64]) -> Breach {
   claim is_about(result, self) and rules.gives_the_worst(result, self, path)
 
   worst = path.find_max_by(value => @limit.excess(value)) else panic("a forecast is never empty")
-  Breach { limit: @limit, margin: @margin, predicted: path[worst], samples_ahead: worst }
+
+  // Rounding can put the worst point anywhere on a level stretch, so go by where that begins.
+  nearly = @limit.excess(path[worst]) - @rounding()
+  samples_ahead = path[..worst].find_where(value => not (@limit.excess(value) < nearly)) else worst
+  Breach { limit: @limit, margin: @margin, predicted: path[worst], samples_ahead }
 }

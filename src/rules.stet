@@ -145,7 +145,7 @@ pub spec fn gives_the_worst(breach: Breach, outlook: Outlook, path: [F64]) -> Bo
   (any value in path { identical(value, breach.predicted) })
     and (every value in path { excess_of(outlook.limit, value) <= worst })
     and breach.samples_ahead < path.size
-    and excess_of(outlook.limit, path[breach.samples_ahead]) >= nearly
+    and not (excess_of(outlook.limit, path[breach.samples_ahead]) < nearly)
     and every sample in 0..breach.samples_ahead { excess_of(outlook.limit, path[sample]) < nearly }
 }
 
