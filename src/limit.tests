@@ -14,6 +14,12 @@ test "a breach is shown with its limit's name" {
   expect "{breach}" == "hot: 12.35 in 3 samples (limit 10, margin 0.5)"
 }
 
+test "a value that's just past a limit isn't shown as inside it" {
+  limit = Limit.at_most("air", 0, 1013.25)
+  breach = Breach { limit, margin: 0.0, predicted: 1013.4123, samples_ahead: 0 }
+  expect "{breach}" == "air: 1013.4 now (limit 1013.25, margin 0)"
+}
+
 test "a limit that can't be enforced is refused by name" {
   expect check_limits([Limit.at_most("x", 1, 0.0)], 1) fails :no_such_output("x")
   expect check_limits([Limit.at_most("x", 0, F64.nan())], 1) fails :bad_bound("x")
