@@ -1,3 +1,5 @@
+import random
+
 expect Limit.at_most("hot", 0, 10.0).excess(12.0) == 2.0
 expect Limit.at_least("cold", 0, 10.0).excess(12.0) == -2.0
 expect Limit.at_most("hot", 0, 10.0).excess(each(F64.nan(), -F64.infinity())) > 0.0
@@ -18,6 +20,20 @@ test "a value that's just past a limit isn't shown as inside it" {
   limit = Limit.at_most("air", 0, 1013.25)
   breach = Breach { limit, margin: 0.0, predicted: 1013.4123, samples_ahead: 0 }
   expect "{breach}" == "air: 1013.4 now (limit 1013.25, margin 0)"
+}
+
+test "a value is shown on its own side of a limit and its margin" (seed: u32, side: Side) {
+  var rng = random.new(seed)
+  bound = (rng.float() - 0.5) * 10.0.powi(rng.below(41) - 20)
+  margin = bound.abs() * 10.0.powi(-rng.below(15))
+  predicted = bound + 4.0 * (rng.float() - 0.5) * margin
+  limit = Limit { name: "x", output: 0, side, bound }
+  text = "{Breach { limit, margin, predicted, samples_ahead: 0 }}"
+  shown = text.words().get(1)?.to_float() else panic("no value is shown")
+  expect shown.is_near(predicted, 1e-3 * predicted.abs())
+  for line in [0.0, -margin] {
+    expect (limit.excess(shown) > line) == (limit.excess(predicted) > line)
+  }
 }
 
 test "a limit that can't be enforced is refused by name" {
