@@ -166,12 +166,25 @@ pub Breach is Shown {
       "in {@samples_ahead.with_noun("sample", "samples")}"
     }
 
-    "{@limit.name}: {short(@predicted)} {when} (limit {@limit.bound}, margin {short(@margin)})"
+    "{@limit.name}: {@shown()} {when} (limit {@limit.bound}, margin {short(@margin)})"
   }
 }
 
-// Rounds to four significant digits, or to a whole number if that keeps more.
-fn short(value: F64) -> F64 {
-  places = (3.0 - value.abs().log10().floor()).to_int(high: 15) else return value
+// The prediction, with enough digits to leave it on its own side of the limit and the margin.
+fn Breach.shown(self) -> F64 {
+  excess = @limit.excess(@predicted)
+  for digits in 4..=15 {
+    rounded = short(@predicted, digits)
+    if [0.0, -@margin].all(line => (@limit.excess(rounded) > line) == (excess > line)) {
+      return rounded
+    }
+  }
+
+  @predicted
+}
+
+// Rounds to a few significant digits, or to a whole number if that keeps more.
+fn short(value: F64, digits: Size = 4) -> F64 {
+  places = (F64(digits - 1) - value.abs().log10().floor()).to_int(high: 15) else return value
   value.round_to(max(places, 0))
 }
