@@ -30,7 +30,7 @@
 - A recovery may briefly double the breach that it's ending, since some outputs first move the wrong
   way. It's only for a breach that holding would never end, and a breach of just the margin still
   isn't taken past the limit. The request has to ease the breach for good, by over a billionth of how
-  far it would swing the output outward.
+  far it would swing the output.
 - Rounding is a billionth of an output's present size and its limit's size, which is the larger of the
   bound's magnitude and `min_margin`. A breach or a miss that small isn't counted, unless it's over a
   millionth of the limit's size. A limit whose size is 0 uses the distance to the one opposite.

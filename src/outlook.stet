@@ -173,14 +173,14 @@ pub fn Outlook.leeway(self, previous: [F64], request: [F64], mode: Mode) -> Leew
   Leeway { ceiling, target }
 }
 
-// Whether a move brings the output back for good, by more than the rounding of its swing outward.
+// Whether a move brings the output back for good, by more than the rounding of its whole swing.
 // An output that only swings, such as a speed, never ends exactly where it began.
 fn Outlook.eases(self, previous: [F64], request: [F64]) -> Bool {
   claim result == trimming.eases(self, previous, request)
 
   pushes = @pushes(previous, request)
   lasting = pushes.last() else panic("a forecast is never empty")
-  pushes.all(push => rounding_fraction * push < -lasting)
+  pushes.all(push => rounding_fraction * push.abs() < -lasting)
 }
 
 // `settled` is the excess that holding would leave for good. A move can't be taken back, so no

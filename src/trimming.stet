@@ -29,11 +29,11 @@ pub spec fn due_leeway(outlook: Outlook, previous: [F64], request: [F64], mode: 
   }
 }
 
-// Whether a move's lasting retreat is over a billionth of each push that it gives on the way.
+// Whether a move's lasting retreat is over a billionth of its swing, in either direction.
 pub spec fn eases(outlook: Outlook, previous: [F64], request: [F64]) -> Bool {
   size = outlook.forecast.drift.size
   every sample in 0..size {
-    1e-9 * push_at(outlook, previous, request, sample)
+    1e-9 * push_at(outlook, previous, request, sample).abs()
       < -push_at(outlook, previous, request, size - 1)
   }
 }

@@ -56,12 +56,18 @@ fn wash_out(edit plant: Plant, output: Size) {
   }
 }
 
-test "the rules hold for an output that commands only move for a while" (seed: u32) {
+fn check_washed_out(seed: u32) {
   var rng = random.new(seed)
   var plant = random_plant(edit rng)
   wash_out(edit plant, rng.below(2))
   check_run(edit rng, plant, is_disturbed: true)
 }
+
+test "the rules hold for an output that commands only move for a while" (seed: u32) {
+  check_washed_out(seed)
+}
+
+test "they hold if it swings far inward, and only a little outward" { check_washed_out(3290359772) }
 
 // Limits on both sides of an output, whose min_margins may take any shares of the band.
 fn random_band(edit rng: Rng, output: Size) -> List<Limit> {
