@@ -5,10 +5,24 @@
   against, so it is, as at the start. If it's a glitch, it widens no margin, and a harmful request can
   get through: with a limit of 10, a reading of -20 for a true 5 lets the command go to 35. Doubting
   it would trim requests that rule 1 says must pass, so the README tells users to hold at first.
-- **How small a breach matters at a limit of 0?** With no `min_margin` and no limit opposite, nothing
-  gives its units. So a billionth of the output's present size is excused, with no cap: while the
-  output is at -1e10, holding a command that will end at 5 isn't yet reported. It is once the output
-  comes closer. A tolerance on each limit would settle it, but would add to the interface.
+- **Should each limit say how small a breach matters?** It would add to the interface, so rounding is
+  guessed at as a billionth, as below. That's wrong both ways:
+  - It's too much beside numbers of about 1e10. With a lone limit of 0 and the model's output at 1e10,
+    a reading of 15 is labeled safe. So is a command that will end at 5, while the output is at -1e10,
+    and so is a reading 15 past a band of 1e10 ± 5. With the model's output at 1e10, a reading of 0
+    and a limit of 10, a request that needs trimming is held.
+  - It's too little for clustered poles in companion form. With four at 0.99 and no `min_margin`, an
+    exact model rides 6e-8 past a limit of 10, and is reported as unsafe.
+  - It can still block a move that leaves an output alone, if everything is at rest at 0 on a limit
+    of 0, or if the request is some 10,000 times the limit's size.
+- **How much should a request have to ease a breach before it may double it?** Any real amount will do
+  today. For an output that keeps only a thousandth of its wrong-way swing, "briefly" came to 2,900
+  samples. Asking for more would leave such an output in breach for good.
+- **May an output that first moves the wrong way spend a little margin to leave it?** It may not, so
+  after a request for exactly the limit less its margin, it can stay there until `bypass` moves it.
+- **Should a command that overflows the model be refused?** One near 1e308 is passed if no limit is in
+  its way. The model's state can then stay overflowed, and every later step holds and reports unsafe,
+  until you make a new Governor.
 
 ## Rules that must always hold
 1. A request that's predicted to keep every limit by its current margin passes unchanged.
@@ -33,7 +47,8 @@
   far it would swing the output.
 - Rounding is a billionth of an output's present size and its limit's size, which is the larger of the
   bound's magnitude and `min_margin`. A breach or a miss that small isn't counted, unless it's over a
-  millionth of the limit's size. A limit whose size is 0 uses the distance to the one opposite.
+  millionth of the limit's size. A limit whose size is 0 uses the distance to the one opposite. An
+  output's size counts the model's terms and its offset from them, even where they cancel.
 - A move may push an output by a thousandth of that rounding, even in a margin or past a limit, so
   that flow can be shifted between valves. Such pushes never add up to a worse status. A move that
   changes no input by more than a billionth gets no such allowance.

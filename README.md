@@ -78,13 +78,15 @@ an override, and with nothing left to count they're just `min_margin`.
 - **Set `min_margin` to cover your model's error.** It has to cover the first move after a long
   override, as it does at the start, since there's no recent miss to go by.
 - **The first reading is believed,** at the start and after a long override, so a glitch there can let
-  a harmful request through. If your sensor glitches, request `command()` for the first three samples.
+  a harmful request through. If your sensor glitches, request `command()` for the first three samples,
+  and keep `window` at 3 or more.
 - **Give a lone limit of 0 a `min_margin`,** to tell the governor what size of breach matters. Without
-  one, up to a billionth of the output's present size is put down to rounding.
+  one, up to a billionth of the output's present size, or of the model's value for it, is put down
+  to rounding.
 - **Limits are checked at the samples,** so sample well above the process's fastest ringing.
 
-In bench/main.stet, a decision takes about 25 µs for 2 states and a horizon of 600 samples, 0.6 ms
-for 20 states and 3,400 samples, and 50 ms for 2 states and a million samples.
+In bench/main.stet, a decision takes about 40 µs for 2 states and a horizon of 600 samples, 0.6 ms
+for 20 states and 3,400 samples, and 160 ms for 2 states and a million samples.
 
 ## What's proved
 
@@ -96,11 +98,12 @@ These are proved of `step`, for every call that returns, given each output's for
 - A command that isn't the request names a limit that the request doesn't clear by its margin.
 - A trimmed command takes the largest fraction that every limit allows, short of rounding, and the
   limit that it names allows no more. It takes less only if that command fails the check below.
+  No bound is proved on that rounding.
 - The status is unsafe exactly when holding still is predicted to break a limit, and safe exactly
   when that keeps every limit and margin. Both excuse rounding (see NOTES.md), which is at most a
   millionth of the limit's size, unless that size is 0. The limit that it names is really breached.
 - A measurement that's further past a limit than that millionth is unsafe, whatever the model says
-  and whatever came before.
+  and whatever came before. That too leaves out a limit whose size is 0.
 
 These are proved of the margins, given each reading's offset from the model:
 - A margin is at least `min_margin` plus any miss in the window, other than rounding. That's at most
@@ -111,19 +114,24 @@ These are proved of the margins, given each reading's offset from the model:
 It's also proved that `step` and `bypass` refuse just the signals that have the wrong size or aren't
 finite, that a refusal changes nothing, and that no call changes the limits.
 
-Two rules are checked on every call, and it's proved that no move gets past that check:
+Three rules are checked on every call, and it's proved that no move gets past that check:
 - A move that's labeled safe pushes no predicted output into a margin.
 - No move, even a recovery, pushes a predicted output past a limit that holding would keep.
+- No move pushes a predicted output into a limit's `min_margin`, unless holding would leave it in that
+  limit's margin, or past it, for good.
 
-If a trimmed command fails the check, the governor tries slightly smaller fractions, and then holds.
+All three overlook a push of up to a thousandth of the rounding that the status excuses. If a trimmed
+command fails the check, the governor tries slightly smaller fractions, and then holds.
 
 The proofs stop at the forecast, so the rest is only tested:
 - That a forecast follows the model and looks far enough ahead, and that an offset is right.
 - The test of stability, and the sampling of continuous models.
 - How large rounding is taken to be below that millionth, or at a limit whose size is 0.
 - That the check above seldom costs any of a move, and that a margin has all of `margin_factor`.
-- When a recovery starts, that it gets there, and the wait for a glitch.
-- A breach's `predicted` and `samples_ahead`, and which of several the status names.
+- That a move which isn't labeled safe keeps the rest of each margin.
+- When a recovery starts, how far it goes, that it gets there, and the wait for a glitch.
+- That a breach describes the right command's forecast, its text, and which of several the status
+  names. It's proved to give the worst point of the forecast that it describes.
 
 Most of those tests compare each decision with plain simulation of random processes. They have one to
 three inputs and outputs, dead time, a slow state or a continuous model, and random limits and units.
