@@ -36,6 +36,8 @@
 7. The governor never sends a command that's predicted to break a limit that holding would keep.
 8. It never pushes an output into my `min_margin`, except on the way out of a breach of that same
    limit or its margin.
+9. A request that would bring an output back inside its limit and its margin gets all the room of a
+   recovery, which is to double the breach.
 
 ## Other rules
 - A safe request passes when holding isn't safe, but isn't labeled safe. The status reports the limit.

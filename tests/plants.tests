@@ -47,6 +47,11 @@ pub fn drum() -> Plant {
   Plant { a: [[0.8, 0.0], [0.0, 0.5]], b: [[0.2], [0.5]], c: [[2.0, -1.0]], state: [0.0, 0.0] }
 }
 
+// This one doesn't. A step of 1 raises its output by 1 for a sample, and by 1 - rebound for good.
+pub fn kick(rebound: F64) -> Plant {
+  Plant { a: [[0.0, 0.0], [1.0, 0.0]], b: [[1.0], [0.0]], c: [[1.0, -rebound]], state: [0.0, 0.0] }
+}
+
 // The decisions of a run, and the output that followed each.
 pub data Run { decisions: List<Decision>, outputs: List<F64> }
 

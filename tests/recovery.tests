@@ -1,7 +1,7 @@
 // A governor mustn't trap a process at a limit, or past one, when it's asked to come back.
 
 import governor { Governor, Limit, Model, Options }
-import ./plants { drum, lag, run }
+import ./plants { Plant, Run, drum, kick, lag, run }
 
 const top = Limit.at_most("top", 0, 10.0)
 const floor = Limit.at_least("floor", 0, 0.0)
@@ -82,6 +82,24 @@ test "from past its limit, the way out at most doubles the breach" {
   plant.disturbance = 1.0
   expect run(edit governor, edit plant, -50.0, 30).outputs.all(output => output <= 12.0)
   expect governor.command() == [-50.0]
+}
+
+// Repeats a request to a new governor, whose output starts at `reading` and kicks the wrong way.
+fn run_kick(rebound: F64, limit: Limit, reading: F64, request: F64, samples: Size = 1) -> Run {
+  var plant = Plant { ..kick(rebound), disturbance: reading }
+  var governor = Governor.new(plant.model(), [limit], [0.0])
+  run(edit governor, edit plant, request, samples)
+}
+
+test "a request that would end a breach may fully double it" {
+  (min_margin, reading, due) = each((0.0, 12.0, 2.0), (2.0, 8.5, 0.5), (2.0, 9.5, 0.5))
+  decision = run_kick(1.001, Limit { ..top, min_margin }, reading, 5000.0).decisions[0]
+  expect decision.command[0].is_near(due, 1e-6)
+}
+
+test "a request that eases a breach by more than it swings passes unchanged" {
+  decision = run_kick(3.0, top, 12.0, 0.5).decisions[0]
+  expect decision.command == [0.5] and decision.limited_by is none and decision.status is :unsafe(_)
 }
 
 test "a request that does nothing to end a breach may not deepen it" {

@@ -47,12 +47,12 @@ test "every decision follows the rules" (seed: u32, is_disturbed: Bool) {
   check_run(edit rng, plant, is_disturbed)
 }
 
-// Makes an output end up where it began, whatever the command.
-fn wash_out(edit plant: Plant, output: Size) {
+// Makes an output end up where it began, whatever the command, but for the share that's `kept`.
+fn wash_out(edit plant: Plant, output: Size, kept: F64 = 0.0) {
   for input, unit in [[1.0, 0.0], [0.0, 1.0]] {
     var stepped = copy plant
     for _ in 0..2 * judge.lookahead { stepped.apply(unit) }
-    plant.d[output][input] -= stepped.measure()[output]
+    plant.d[output][input] -= (1.0 - kept) * stepped.measure()[output]
   }
 }
 
@@ -92,6 +92,33 @@ test "the rules hold in bands with wide and unequal margins" (seed: u32) {
     plant.apply(decision.command)
   }
 }
+
+// The plant starts disturbed, often into a breach, and requests ease that by anything from a sliver
+// to many times its depth.
+fn check_recoveries(seed: u32) {
+  var rng = random.new(seed)
+  var plant = random_plant(edit rng), disturbances = List<F64>()
+  for output in 0..2 { wash_out(edit plant, output, kept: 0.001.pow(rng.float())) }
+  plant.disturbance = draw(edit rng, 1, 3.0)[0]
+  band = random_band(edit rng, rng.below(2))
+  banded = Judge { ..judge, limits: if rng.chance(0.5) { band } else { [band[rng.below(2)]] } }
+  var governor = Governor.new(plant.model(), banded.limits, plant.command)
+  for _ in 0..12 {
+    if rng.chance(0.15) { plant.disturbance += draw(edit rng, 1, 0.3)[0] }
+    disturbances.push(plant.disturbance)
+
+    // A jump is believed once it has outlasted three samples.
+    recent = disturbances.last_items(4)
+    doubt = (recent.max() else 0.0) - (recent.min() else 0.0)
+    request = draw(edit rng, 2, 100.0.pow(rng.float()))
+    decision = governor.step(request, plant.measure())
+    banded.check_rules(plant, request, decision, governor.margins())
+    banded.check_recovery(plant, request, decision, governor.margins(), doubt)
+    plant.apply(decision.command)
+  }
+}
+
+test "a recovery goes as far as it may, and no further" (seed: u32) { check_recoveries(seed) }
 
 // What the model and the sensors said of each output, at a sample that was governed.
 data Reading { modeled: List<F64>, measured: List<F64> }

@@ -112,18 +112,45 @@ fn Judge.check_status(self, decision: Decision, held: [Rooms], margins: [F64]) {
 fn Judge.check_harm(self, held: [Rooms], asked: [Rooms], sent: [Rooms], margins: [F64]) {
   for i, rooms in held {
     var floor = @keepable_margin(i, margins)
-    if settled(asked[i]) > settled(rooms) + noise {
-      doubled = if settled(rooms) < 0.0 {
-        2.0 * settled(rooms)
-      } else {
-        max(2.0 * settled(rooms) - margins[i], 0.0)
-      }
-
-      floor = min(floor, doubled)
-    }
-
+    if easing(rooms, asked[i]) > noise { floor = min(floor, way_out(rooms, margins[i])) }
     for at, before in rooms { expect sent[i][at] > min(before, floor) - slack }
   }
+}
+
+// While an output is left in breach, a trimmed move takes all the room that a recovery has, and no
+// more. `doubt` is how far the readings have jumped too lately to be believed.
+pub fn Judge.check_recovery(
+  self,
+  plant: Plant,
+  request: [F64],
+  decision: Decision,
+  margins: [F64],
+  doubt: F64,
+) {
+  breach = decision.limited_by else return
+  sent = @rooms(plant, decision.command)
+  if spare(sent.map(rooms => List.filled(1, settled(rooms))), margins) > -slack { return }
+
+  named = @limits.find(breach.limit) else panic("an unknown limit was named")
+  (held, asked) = (@rooms(plant, plant.command)[named], @rooms(plant, request)[named])
+  var floor = min(margins[named], @keepable_margin(named, margins) + doubt)
+  if easing(held, asked).abs() < slack { return }  // It may or may not pass for rounding.
+  if easing(held, asked) > 0.0 { floor = min(floor, way_out(held, margins[named], doubt)) }
+
+  for at, before in held { expect sent[named][at] > min(before, floor) - slack }
+  expect List
+    .filled_by(@lookahead, at => sent[named][at] < floor + slack and asked[at] < held[at])
+    .has(true)
+}
+
+// How much more room the request would leave for good than holding would.
+fn easing(held: Rooms, asked: Rooms) -> F64 { settled(asked) - settled(held) }
+
+// The least room that an output may have on its way out of a breach.
+fn way_out(held: Rooms, margin: F64, doubt: F64 = 0.0) -> F64 {
+  resting = settled(held)
+  doubled = if resting < 0.0 { 2.0 * resting } else { max(2.0 * resting - margin, 0.0) }
+  doubled + 2.0 * doubt
 }
 
 // Two margins that overlap can't both be kept, so each gives up half of the overlap.
