@@ -102,6 +102,26 @@ test "a request that eases a breach by more than it swings passes unchanged" {
   expect decision.command == [0.5] and decision.limited_by is none and decision.status is :unsafe(_)
 }
 
+test "a request that barely eases a breach may barely deepen it" {
+  decision = run_kick(1.001, top, 12.0, 5.0).decisions[0]
+  expect decision.command[0].is_near(0.005, 1e-6) and decision.fraction.is_near(0.001, 1e-6)
+  expect decision.status is :unsafe(_) and decision.limited_by?.limit == top
+}
+
+test "the same goes for a breach of just the margin" {
+  decision = run_kick(1.001, Limit { ..top, min_margin: 2.0 }, 9.0, 5.0).decisions[0]
+  expect decision.command[0].is_near(0.005, 1e-6) and decision.status is :marginal(_)
+}
+
+test "a request that eases less than it swings is approached in steps, on either side" {
+  (limit, outward) = each((top, 1.0), (Limit { ..floor, bound: -10.0 }, -1.0))
+  Run { decisions, outputs } = run_kick(1.25, limit, 12.0 * outward, 4.0 * outward, samples: 200)
+  expect decisions[0].command[0].is_near(outward, 1e-6)
+  expect outputs.all(output => output * outward <= 13.0)
+  expect outputs[199].is_near(11.0 * outward, 1e-6)
+  expect decisions[199].command[0].is_near(4.0 * outward, 1e-6)
+}
+
 test "a request that does nothing to end a breach may not deepen it" {
   // The output is a spring's speed, which settles where it was whatever the command.
   period = each(0.3, 0.6, 0.9)
