@@ -15,9 +15,6 @@
     exact model rides 6e-8 past a limit of 10, and is reported as unsafe.
   - It can still block a move that leaves an output alone, if everything is at rest at 0 on a limit
     of 0, or if the request is some 10,000 times the limit's size.
-- **How much should a request have to ease a breach before it may double it?** Any real amount will do
-  today. For an output that keeps only a thousandth of its wrong-way swing, "briefly" came to 2,900
-  samples. Asking for more would leave such an output in breach for good.
 - **May an output that first moves the wrong way spend a little margin to leave it?** It may not, so
   after a request for exactly the limit less its margin, it can stay there until `bypass` moves it.
 - **Should a command that overflows the model be refused?** One near 1e308 is passed if no limit is in
@@ -38,15 +35,20 @@
    limit or its margin.
 9. A request that would bring an output back inside its limit and its margin gets all the room of a
    recovery, which is to double the breach.
+10. A recovery never deepens a breach by more than my request would ease it for good. That's measured
+    from where holding would leave the output for good, and by the whole request, afresh at each
+    sample and for each limit. Overlapping margins still let an output move to where they met.
 
 ## Other rules
 - A safe request passes when holding isn't safe, but isn't labeled safe. The status reports the limit.
 - When no fraction is safe, the harmless part of the request is sent, so that an operator can back
   off. That's as much as starts no breach and deepens none, apart from a recovery.
-- A recovery may briefly double the breach that it's ending, since some outputs first move the wrong
-  way. It's only for a breach that holding would never end, and a breach of just the margin still
-  isn't taken past the limit. The request has to ease the breach for good, by over a billionth of how
-  far it would swing the output.
+- A recovery may briefly deepen the breach that it's easing, since some outputs first move the wrong
+  way. It keeps rule 10, and at most doubles the breach. It's only for a breach that holding would
+  never end, and a breach of just the margin still isn't taken past the limit. The request has to ease
+  the breach for good, by over a billionth of how far it would swing the output.
+- A request that eases a breach by less than it swings the output may be approached slowly, and never
+  quite reached.
 - Rounding is a billionth of an output's present size and its limit's size, which is the larger of the
   bound's magnitude and `min_margin`. A breach or a miss that small isn't counted, unless it's over a
   millionth of the limit's size. A limit whose size is 0 uses the distance to the one opposite. An

@@ -142,6 +142,7 @@ pub fn Governor.step(edit self, request: [F64], measured: [F64]) -> Decision fai
       and rules.names_its_cause(judged, request, result)
       and rules.starts_no_breach(judged, previous, result.command)
       and rules.keeps_min_margins(judged, previous, result.command)
+      and rules.costs_no_more_than_it_gains(judged, previous, request, result.command)
   }
 
   // Each output's offset is recorded, and its misses grow one sample older.

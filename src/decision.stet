@@ -55,6 +55,7 @@ pub fn decide(outlooks: [Outlook], previous: [F64], request: [F64]) -> Decision 
   claim rules.names_its_cause(outlooks, request, result)
   claim rules.starts_no_breach(outlooks, previous, result.command)
   claim rules.keeps_min_margins(outlooks, previous, result.command)
+  claim rules.costs_no_more_than_it_gains(outlooks, previous, request, result.command)
 
   status = status_of_holding(outlooks, previous)
   move = choose_move(outlooks, previous, request, status is :safe)

@@ -5,7 +5,8 @@ import ./limit { Breach, Limit }
 import ./misses { Misses, is_miss }
 import ./outlook { Outlook }
 import ./terms {
-  clears, excess_of, excused, held, holds_within, is_within, size_of, spares, stays_in_breach,
+  break_even, clears, excess_of, excused, held, holds_within, is_within, size_of, spares,
+  stays_in_breach, where_margins_met,
 }
 import ./trimming { is_due, is_part_way }
 
@@ -135,6 +136,22 @@ pub spec fn keeps_min_margins(outlooks: [Outlook], previous: [F64], command: [F6
   identical(command, previous) or every outlook in outlooks {
     stays_in_breach(outlook, previous)
       or spares(outlook, previous, command, -outlook.limit.min_margin)
+  }
+}
+
+// Rule 10. A move goes into a margin only as far as where overlapping margins met, or else past
+// where holding would leave a breach, by no more than the whole request would ease that.
+pub spec fn costs_no_more_than_it_gains(
+  outlooks: [Outlook],
+  previous: [F64],
+  request: [F64],
+  command: [F64],
+) -> Bool {
+  identical(command, previous) or every outlook in outlooks {
+    spares(outlook, previous, command, -outlook.margin)
+      or spares(outlook, previous, command, where_margins_met(outlook))
+      or (stays_in_breach(outlook, previous)
+        and spares(outlook, previous, command, break_even(outlook, previous, request)))
   }
 }
 

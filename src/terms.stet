@@ -74,6 +74,18 @@ pub spec fn excess_at(outlook: Outlook, command: [F64], sample: Int) -> F64 {
   excess_of(outlook.limit, predicted(outlook.forecast, command, sample))
 }
 
+// The excess that's as much worse than holding would leave for good as the request's is better.
+pub spec fn break_even(outlook: Outlook, previous: [F64], request: [F64]) -> F64 {
+  last = outlook.forecast.drift.size - 1
+  settled = excess_of(outlook.limit, held(outlook.forecast, previous, last))
+  settled + (settled - excess_at(outlook, request, last))
+}
+
+// The excess that's halfway between an output's limits, once each is drawn in by its min_margin.
+pub spec fn where_margins_met(outlook: Outlook) -> F64 {
+  -outlook.limit.min_margin - outlook.free_width / 2.0
+}
+
 // How far a move takes the output toward the limit, or further past it.
 pub spec fn push_at(outlook: Outlook, previous: [F64], command: [F64], sample: Int) -> F64 {
   change = added(outlook.forecast, previous, command, sample)

@@ -108,11 +108,12 @@ fn Judge.check_status(self, decision: Decision, held: [Rooms], margins: [F64]) {
 }
 
 // A move starts and deepens no breach, unless holding would never end that breach. Even then, it
-// breaks no limit that holding would keep, and at most doubles a breach that it's ending.
+// breaks no limit that holding would keep, and at most doubles a breach, by no more than the
+// request would ease it.
 fn Judge.check_harm(self, held: [Rooms], asked: [Rooms], sent: [Rooms], margins: [F64]) {
   for i, rooms in held {
     var floor = @keepable_margin(i, margins)
-    if easing(rooms, asked[i]) > noise { floor = min(floor, way_out(rooms, margins[i])) }
+    if easing(rooms, asked[i]) > noise { floor = min(floor, way_out(rooms, asked[i], margins[i])) }
     for at, before in rooms { expect sent[i][at] > min(before, floor) - slack }
   }
 }
@@ -135,7 +136,9 @@ pub fn Judge.check_recovery(
   (held, asked) = (@rooms(plant, plant.command)[named], @rooms(plant, request)[named])
   var floor = min(margins[named], @keepable_margin(named, margins) + doubt)
   if easing(held, asked).abs() < slack { return }  // It may or may not pass for rounding.
-  if easing(held, asked) > 0.0 { floor = min(floor, way_out(held, margins[named], doubt)) }
+  if easing(held, asked) > 0.0 {
+    floor = min(floor, way_out(held, asked, margins[named], doubt))
+  }
 
   for at, before in held { expect sent[named][at] > min(before, floor) - slack }
   expect List
@@ -147,10 +150,10 @@ pub fn Judge.check_recovery(
 fn easing(held: Rooms, asked: Rooms) -> F64 { settled(asked) - settled(held) }
 
 // The least room that an output may have on its way out of a breach.
-fn way_out(held: Rooms, margin: F64, doubt: F64 = 0.0) -> F64 {
+fn way_out(held: Rooms, asked: Rooms, margin: F64, doubt: F64 = 0.0) -> F64 {
   resting = settled(held)
   doubled = if resting < 0.0 { 2.0 * resting } else { max(2.0 * resting - margin, 0.0) }
-  doubled + 2.0 * doubt
+  max(doubled + 2.0 * doubt, resting - easing(held, asked))
 }
 
 // Two margins that overlap can't both be kept, so each gives up half of the overlap.
