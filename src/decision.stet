@@ -117,6 +117,12 @@ fn trim(outlooks: [Outlook], previous: [F64], request: [F64], mode: Mode) -> Mov
     previous,
     if result is some(move) { move.command[..] } else { request },
   )
+  claim rules.costs_no_more_than_it_gains(
+    outlooks,
+    previous,
+    request,
+    if result is some(move) { move.command[..] } else { request },
+  )
   claim if mode is :normal {
     every outlook in outlooks {
       match result {

@@ -4,8 +4,8 @@ import ./limit { Breach, Limit, max_rounding }
 import ./predictor { Forecast, rounding_fraction }
 import ./rules { is_about }
 import ./terms {
-  clears, excess_at, excused, holds_within, is_within, push_at, size_of, spares, spares_at,
-  stays_in_breach,
+  break_even, clears, excess_at, excused, holds_within, is_within, push_at, size_of, spares,
+  spares_at, stays_in_breach, where_margins_met,
 }
 import ./trimming { due_leeway, fills, fits, share_at }
 
@@ -156,11 +156,17 @@ pub fn Outlook.leeway(self, previous: [F64], request: [F64], mode: Mode) -> Leew
   // It only goes into the min_margin of a limit whose margin holding would never clear.
   claim stays_in_breach(self, previous) or result.ceiling <= -@limit.min_margin
 
+  // It deepens a breach by no more than the request would ease it, unless margins overlap.
+  claim identical(result.ceiling, -@margin)
+    or result.ceiling <= where_margins_met(self)
+    or (stays_in_breach(self, previous) and result.ceiling <= break_even(self, previous, request))
+
   settled = @settled_excess(@forecast.holding(previous))
-  is_retreat = @settled_excess(@forecast.under(request)) < settled and @eases(previous, request)
+  asked = @settled_excess(@forecast.under(request))
+  is_retreat = asked < settled and @eases(previous, request)
   ceiling = match mode {
     :normal => -@margin
-    :recovery => @recovery_ceiling(settled, is_retreat)
+    :recovery => @recovery_ceiling(settled, asked, is_retreat)
   }
 
   // Some outputs first move the wrong way. One that has settled on the usual target could never
@@ -183,22 +189,32 @@ fn Outlook.eases(self, previous: [F64], request: [F64]) -> Bool {
   pushes.all(push => rounding_fraction * push.abs() < -lasting)
 }
 
-// `settled` is the excess that holding would leave for good. A move can't be taken back, so no
-// leeway is given for the part of a forecast that's in doubt.
-fn Outlook.recovery_ceiling(self, settled: F64, is_retreat: Bool) -> F64 {
+// `settled` and `asked` are the excesses that holding and the request would leave for good. A move
+// can't be taken back, so no leeway is given for the part of a forecast that's in doubt.
+fn Outlook.recovery_ceiling(self, settled: F64, asked: F64, is_retreat: Bool) -> F64 {
+  claim identical(result, -@margin)
+    or result <= where_margins_met(self)
+    or (settled > -@margin and result <= settled + (settled - asked))
+
   var ceiling = -@margin
 
   // Margins that overlap would block moves in both directions, so each stops where they met. They
   // widen equally, so that's the middle of what their min_margins leave free.
   middle = -@limit.min_margin - (@free_width / 2.0 + @doubt)
+  prove @free_width / 2.0 <= @free_width / 2.0 + @doubt
+  prove middle <= where_margins_met(self)
   if middle > ceiling { ceiling = middle }
 
-  // To get past a wrong-way start, a retreat may briefly double the breach that it's ending. If
+  // To get past a wrong-way start, a retreat may briefly double the breach that it's easing. If
   // that's only a breach of the margin, it still has to keep the limit.
   if is_retreat and settled > -@margin {
     doubled = if settled > @tolerance() { 2.0 * settled } else { min(2.0 * settled + @margin, 0.0) }
     trusted = doubled - 2.0 * @doubt
-    if trusted > ceiling { ceiling = trusted }
+
+    // Nor may it deepen the breach by more than the request eases it. A glitch shifts both excesses
+    // alike, so it adds no room here.
+    earned = min(trusted, settled + (settled - asked))
+    if earned > ceiling { ceiling = earned }
   }
 
   ceiling

@@ -14,11 +14,12 @@ pub spec fn due_shortfall(outlook: Outlook) -> F64 {
 pub spec fn due_leeway(outlook: Outlook, previous: [F64], request: [F64], mode: Mode) -> Leeway {
   last = outlook.forecast.drift.size - 1
   settled = excess_of(outlook.limit, held(outlook.forecast, previous, last))
-  is_retreat = excess_at(outlook, request, last) < settled and eases(outlook, previous, request)
+  asked = excess_at(outlook, request, last)
+  is_retreat = asked < settled and eases(outlook, previous, request)
   ceiling = if mode is :normal {
     -outlook.margin
   } else {
-    recovery_ceiling(outlook, settled, is_retreat)
+    recovery_ceiling(outlook, settled, asked, is_retreat)
   }
 
   usual = ceiling - due_shortfall(outlook)
@@ -38,7 +39,7 @@ pub spec fn eases(outlook: Outlook, previous: [F64], request: [F64]) -> Bool {
   }
 }
 
-spec fn recovery_ceiling(outlook: Outlook, settled: F64, is_retreat: Bool) -> F64 {
+spec fn recovery_ceiling(outlook: Outlook, settled: F64, asked: F64, is_retreat: Bool) -> F64 {
   middle = -outlook.limit.min_margin - (outlook.free_width / 2.0 + outlook.doubt)
   to_middle = higher(-outlook.margin, middle)
   if not (is_retreat and settled > -outlook.margin) { return to_middle }
@@ -48,7 +49,7 @@ spec fn recovery_ceiling(outlook: Outlook, settled: F64, is_retreat: Bool) -> F6
     min(2.0 * settled + outlook.margin, 0.0)
   }
 
-  higher(to_middle, doubled - 2.0 * outlook.doubt)
+  higher(to_middle, min(doubled - 2.0 * outlook.doubt, settled + (settled - asked)))
 }
 
 spec fn higher(first: F64, second: F64) -> F64 {
