@@ -179,6 +179,14 @@ test "pushes that each pass for rounding never add up to a worse status" {
   }
 }
 
+test "a push passes for rounding up to a thousandth of it, and no further" {
+  // Rounding is a billionth of the output's 12 and the limit's 10.
+  model = Model.discrete([[0.0]], [[1.0, 0.0]], [[1.0]])
+  (push, passes) = each((2.1e-11, true), (2.3e-11, false))
+  var governor = Governor.new(model, [Limit.at_most("top", 0, 10.0)], [12.0, 0.0])
+  expect (governor.step([12.0 + push, 1.0], [12.0]).limited_by is none) == passes
+}
+
 test "a lone valve isn't opened past its limit by even the least amount" {
   valve = Model.discrete([[0.0]], [[0.0]], [[0.0]], [[1.0]])
   var governor = Governor.new(valve, [Limit.at_most("open", 0, 0.3)], [0.3])
