@@ -1,25 +1,10 @@
 # Notes
 
 ## Open questions
-- **Should the first reading after a long override be believed?** No prediction is left to check it
-  against, so it is, as at the start. If it's a glitch, it widens no margin, and a harmful request can
-  get through: with a limit of 10, a reading of -20 for a true 5 lets the command go to 35. Doubting
-  it would trim requests that rule 1 says must pass, so the README tells users to hold at first.
-- **Should each limit say how small a breach matters?** It would add to the interface, so rounding is
-  guessed at as a billionth, as below. That's wrong both ways:
-  - It's too much beside numbers of about 1e10. With a lone limit of 0 and the model's output at 1e10,
-    a reading of 15 is labeled safe. So is a command that will end at 5, while the output is at -1e10,
-    and so is a reading 15 past a band of 1e10 ± 5. With the model's output at 1e10, a reading of 0
-    and a limit of 10, a request that needs trimming is held.
-  - It's too little for clustered poles in companion form. With four at 0.99 and no `min_margin`, an
-    exact model rides 6e-8 past a limit of 10, and is reported as unsafe.
-  - It can still block a move that leaves an output alone, if everything is at rest at 0 on a limit
-    of 0, or if the request is some 10,000 times the limit's size.
-- **May an output that first moves the wrong way spend a little margin to leave it?** It may not, so
-  after a request for exactly the limit less its margin, it can stay there until `bypass` moves it.
-- **Should a command that overflows the model be refused?** One near 1e308 is passed if no limit is in
-  its way. The model's state can then stay overflowed, and every later step holds and reports unsafe,
-  until you make a new Governor.
+- **Should a recovery's room count only the part of a request that other limits will let through?**
+  Rule 10 goes by the whole request. So with a lasting gain of -0.001, a request of 5000 takes an
+  output from 12 to 14 against a limit of 10, even if another limit stops the command at 5, where it
+  gains 0.005. Counting less would break rule 9 for that request.
 
 ## Rules that must always hold
 1. A request that's predicted to keep every limit by its current margin passes unchanged.
@@ -47,15 +32,13 @@
   way. It keeps rule 10, and at most doubles the breach. It's only for a breach that holding would
   never end, and a breach of just the margin still isn't taken past the limit. The request has to ease
   the breach for good, by over a billionth of how far it would swing the output.
-- A request that eases a breach by less than it swings the output may be approached slowly, and never
-  quite reached.
 - Rounding is a billionth of an output's present size and its limit's size, which is the larger of the
   bound's magnitude and `min_margin`. A breach or a miss that small isn't counted, unless it's over a
   millionth of the limit's size. A limit whose size is 0 uses the distance to the one opposite. An
   output's size counts the model's terms and its offset from them, even where they cancel.
 - A move may push an output by a thousandth of that rounding, even in a margin or past a limit, so
   that flow can be shifted between valves. Such pushes never add up to a worse status. A move that
-  changes no input by more than a billionth gets no such allowance.
+  changes no input by more than a billionth gets no such allowance. It must grow no larger.
 - A trimmed command stops short by rounding, and by a billionth of the output's recent size, up to
   that same millionth.
 - A prediction starts at the current sample, so a measurement past a limit is unsafe at once.
@@ -64,8 +47,7 @@
 - A jump in a measurement widens the margins at once, if the measurement before it is in the window.
   Either way, it gives a recovery no extra room until it has outlasted three measured samples, in case
   it's a glitch. Bypassed samples confirm nothing, however many there are.
-- An output that first moves the wrong way leaves a limit slowly. If it rests exactly on the limit or
-  its margin, every move is predicted to break that, and only `bypass` moves it.
+- An output that first moves the wrong way leaves a limit slowly.
 - The status names the first breached limit in the order given, with broken limits ahead of margins.
   `limited_by` names the limit that allows the least, and the first of them in a tie.
 - A breach gives the worst value that's predicted, and the first sample that's as bad, apart from

@@ -79,20 +79,44 @@ sample n, a margin counts the predictions made at sample n - `window` or later, 
 measurements taken since. A bypassed sample makes no prediction and no miss, so margins narrow during
 an override, and with nothing left to count they're just `min_margin`.
 
+In bench/main.stet, a decision takes about 40 µs for 2 states and a horizon of 600 samples, 0.6 ms
+for 20 states and 3,400 samples, and 160 ms for 2 states and a million samples.
+
+## What it can't do, and what you can do about it
+
 - **It never backs off by itself,** since a command always lies on the way to the request. So it
   doesn't replace a trip or a relief valve.
-- **Set `min_margin` to cover your model's error.** It has to cover the first move after a long
-  override, as it does at the start, since there's no recent miss to go by.
+- **Limits are checked at the samples,** so sample well above the process's fastest ringing.
+- **It has no miss to go by at the start, or after a long override.** Set `min_margin` to cover your
+  model's error in that first move.
 - **The first reading is believed,** at the start and after a long override, so a glitch there can let
   a harmful request through. If your sensor glitches, request `command()` for the first three samples,
   and keep `window` at 3 or more.
-- **Give a lone limit of 0 a `min_margin`,** to tell the governor what size of breach matters. Without
-  one, up to a billionth of the output's present size, or of the model's value for it, is put down
-  to rounding.
-- **Limits are checked at the samples,** so sample well above the process's fastest ringing.
+- **A request that eases a breach by less than it swings the output may be approached slowly,** and
+  never quite reached. For a faster way out, request enough to end the breach, or use `bypass`.
+- **An output that rests exactly on its margin may not spend any of it to leave,** and the same goes
+  for a limit with no margin. If it first moves the wrong way, every move is then refused. So don't
+  start it there, or request exactly that value. If it's there, `bypass` a small step away, and let it
+  settle.
+- **A finite command isn't refused for its size.** If one near 1e308 overflows the model, the governor
+  holds and reports unsafe until you make a new one. To keep such a request out, limit the command on
+  both sides, through `d`. Check what you give to `bypass` yourself.
 
-In bench/main.stet, a decision takes about 40 µs for 2 states and a horizon of 600 samples, 0.6 ms
-for 20 states and 3,400 samples, and 160 ms for 2 states and a million samples.
+A limit has no tolerance of its own. Rounding is guessed to be about a billionth of the output's size
+and the limit's (see NOTES.md), and that can be wrong either way:
+- **A lone limit of 0 can hide a breach** of up to a billionth of the output's present size, or of the
+  model's value for it. Give it a `min_margin`, to say what size of breach matters.
+- **Very large numbers can hide a breach, or hold a request.** A reading 15 past a band of 1e10 ± 5 is
+  labeled safe. With the model's output at 1e10 and a limit of 10, a request that needs trimming is
+  held. Subtract the operating point from your commands, readings and limits.
+- **Clustered poles can raise false alarms.** With four at 0.99 in companion form, an exact model rides
+  some 5e-8 past a limit of 10, and is reported as unsafe. With a `min_margin` of 1e-6, it keeps the
+  limit, and is reported as marginal.
+- **A move that leaves an output alone can be blocked,** such as a shift between valves, if everything
+  is at rest at 0 on a limit of 0. Give that limit a `min_margin` of about a thousandth of the move.
+  The output is then in its margin, so it's reported as marginal.
+- **So can such a move that's over some 10,000 times the limit's size,** if the output has no room to
+  spare. Bring the output a little clear of its margin first.
 
 ## What's proved
 

@@ -1,0 +1,74 @@
+// What README.md says that the governor can't do, and that the remedy which it gives works.
+
+import governor { Governor, Limit, Model }
+import ./plants { Plant, drum, lag, run }
+
+test "an output that rests exactly on its margin leaves it after a small bypass" {
+  var plant = Plant { ..drum(), state: [9.0, 9.0], command: [9.0] }
+  var governor = Governor.new(plant.model(), [Limit.at_most("top", 0, 10.0, 1.0)], [9.0])
+  _ = run(edit governor, edit plant, 2.0, 100)
+  expect governor.command()[0].is_near(9.0, 1e-9)
+
+  for _ in 0..20 {
+    governor.bypass([8.9])
+    plant.apply([8.9])
+  }
+
+  expect run(edit governor, edit plant, 2.0, 60).outputs.all(output => output <= 9.0)
+  expect governor.command() == [2.0]
+}
+
+test "a command that overflows the model leaves it holding, unless a limit keeps it out" {
+  // The only output is the command, and the state is ten times as large.
+  model = Model.discrete([[0.8]], [[2.0]], [[0.0]], [[1.0]])
+  top = Limit.at_most("top", 0, 10.0)
+  var open = Governor.new(model, [top], [0.0])
+  expect open.step([-1e308], [0.0]).command == [-1e308]
+  for _ in 0..200 {
+    decision = open.step([0.0], open.command())
+    expect decision.command == [-1e308] and decision.status is :unsafe(_)
+  }
+
+  var limited = Governor.new(model, [top, Limit.at_least("floor", 0, -10.0)], [0.0])
+  expect limited.step([-1e308], [0.0]).command[0].is_near(-10.0, 1e-6)
+  expect limited.step([0.0], limited.command()).command == [0.0]
+}
+
+test "a min_margin lets a lone limit of 0 see a breach beside a huge model" {
+  var governor = Governor.new(lag().model(), [Limit.at_most("top", 0, 0.0, 0.01)], [1e10])
+  expect governor.step([1e10], [15.0]).status is :unsafe(_)
+}
+
+test "a min_margin ends the false alarms of clustered poles" {
+  var plant = Plant {
+    a: [
+      [3.96, -5.8806, 3.881196, -0.96059601],
+      [1.0, 0.0, 0.0, 0.0],
+      [0.0, 1.0, 0.0, 0.0],
+      [0.0, 0.0, 1.0, 0.0],
+    ],
+    b: [[1e-8], [0.0], [0.0], [0.0]],
+    c: [[1.0, 0.0, 0.0, 0.0]],
+    state: [0.0, 0.0, 0.0, 0.0],
+  }
+
+  var governor = Governor.new(plant.model(), [Limit.at_most("top", 0, 10.0, 1e-6)], [0.0])
+  pushed = run(edit governor, edit plant, 20.0, 300)
+  expect pushed.decisions.all(decision => decision.status is not :unsafe(_))
+  expect 9.9999 < governor.command()[0] < 10.0
+}
+
+test "a min_margin lets flow be shifted at rest on a limit of 0" {
+  mixer = Model.discrete([[0.75]], [[0.25, 0.25, 0.25]], [[1.0]])
+  var governor = Governor.new(mixer, [Limit.at_most("total", 0, 0.0, 1e-3)], [0.0, 0.0, 0.0])
+  (first, second) = (F64(each(1..=5)) / 3.0, F64(each(1..=5)) / 7.0)
+  decision = governor.step([first, second, -first - second], [0.0])
+  expect decision.limited_by is none and decision.status is :marginal(_)
+}
+
+test "a little room lets a huge flow be shifted" {
+  mixer = Model.discrete([[0.75]], [[0.25, 0.25, 0.25]], [[1.0]])
+  var governor = Governor.new(mixer, [Limit.at_most("total", 0, 10.0)], [0.0, 0.0, 0.0])
+  (first, second) = (F64(each(1..=5)) * 1e6 / 3.0, F64(each(1..=5)) * 1e6 / 7.0)
+  expect governor.step([first, second, -first - second], [9.999]).limited_by is none
+}
