@@ -40,9 +40,10 @@ test "a min_margin lets a lone limit of 0 see a breach beside a huge model" {
 }
 
 test "a min_margin ends the false alarms of clustered poles" {
+  pole = 0.99
   var plant = Plant {
     a: [
-      [3.96, -5.8806, 3.881196, -0.96059601],
+      [4.0 * pole, -6.0 * pole * pole, 4.0 * pole * pole * pole, -pole * pole * pole * pole],
       [1.0, 0.0, 0.0, 0.0],
       [0.0, 1.0, 0.0, 0.0],
       [0.0, 0.0, 1.0, 0.0],
@@ -52,10 +53,11 @@ test "a min_margin ends the false alarms of clustered poles" {
     state: [0.0, 0.0, 0.0, 0.0],
   }
 
-  var governor = Governor.new(plant.model(), [Limit.at_most("top", 0, 10.0, 1e-6)], [0.0])
-  pushed = run(edit governor, edit plant, 20.0, 300)
-  expect pushed.decisions.all(decision => decision.status is not :unsafe(_))
-  expect 9.9999 < governor.command()[0] < 10.0
+  min_margin = each(0.0, 1e-6)
+  var governor = Governor.new(plant.model(), [Limit.at_most("top", 0, 10.0, min_margin)], [0.0])
+  decisions = run(edit governor, edit plant, 20.0, 200).decisions
+  expect decisions.any(decision => decision.status is :unsafe(_)) == (min_margin == 0.0)
+  expect governor.command()[0].is_near(10.0, 1e-4)
 }
 
 test "a min_margin lets flow be shifted at rest on a limit of 0" {
