@@ -38,7 +38,7 @@
   output's size counts the model's terms and its offset from them, even where they cancel.
 - A move may push an output by a thousandth of that rounding, even in a margin or past a limit, so
   that flow can be shifted between valves. Such pushes never add up to a worse status. A move that
-  changes no input by more than a billionth gets no such allowance. It must grow no larger.
+  changes no input by more than a billionth gets no such allowance. The allowance must not grow.
 - A trimmed command stops short by rounding, and by a billionth of the output's recent size, up to
   that same millionth.
 - A prediction starts at the current sample, so a measurement past a limit is unsafe at once.

@@ -65,10 +65,10 @@ prediction to match the latest measurement. It then sends the largest fraction o
 stays inside every limit by its margin. All inputs move by the same fraction.
 
 Some outputs first move the wrong way. So if holding would leave one in breach for good, a request
-that eases the breach may deepen it on the way out. It may go past where holding would leave it by no
-more than the whole request would ease it for good, and may at most double the breach. At 12 against
-a limit of 10, a request that ends at 11 may pass through 13, and one that ends at 10 or less may pass
-through 14.
+that eases the breach may deepen it on the way out. Such a recovery may push the output past where
+holding would leave it by no more than the whole request would ease it for good, and may at most
+double the breach. At 12 against a limit of 10, a request that ends at 11 may pass through 13, and one
+that ends at 10 or less may pass through 14.
 
 A margin is the limit's `min_margin`, plus `margin_factor` (1.5) times the worst error of any
 prediction made in the last `window` samples. The default window is about seven of the model's
@@ -149,8 +149,8 @@ Four rules are checked on every call, and it's proved that no move gets past tha
 - No move, even a recovery, pushes a predicted output past a limit that holding would keep.
 - No move pushes a predicted output into a limit's `min_margin`, unless holding would leave it in that
   limit's margin, or past it, for good.
-- No recovery pushes a predicted output past where holding would leave it for good, by more than the
-  whole request would ease that. If margins overlap, it may still go to where they met.
+- If holding would leave an output in breach for good, no move pushes its prediction past that level
+  by more than the whole request would ease it. If margins overlap, it may still go to where they met.
 
 All four overlook a push of up to a thousandth of the rounding that the status excuses. If a trimmed
 command fails the check, the governor tries slightly smaller fractions, and then holds.
@@ -162,8 +162,8 @@ The proofs stop at the forecast, so the rest is only tested:
 - That the check above seldom costs any of a move, and that a margin has all of `margin_factor`.
 - That a move which isn't labeled safe keeps the rest of each margin.
 - When a recovery starts, that it at most doubles a breach, that it takes all the room that it may,
-  that it gets there, and the wait for a glitch. Rule 4's claim takes a recovery's room from a copy of
-  the code's arithmetic, so tests check that room against simulation, from both sides.
+  that it gets there, and the wait for a glitch. The claim about the largest fraction copies the
+  code's arithmetic for that room, so tests check it against simulation, from both sides.
 - Where overlapping margins met.
 - That a breach describes the right command's forecast, its text, and which of several the status
   names. It's proved to give the worst point of the forecast that it describes.
