@@ -1,10 +1,7 @@
 # Notes
 
 ## Open questions
-- **Should a recovery's room count only the part of a request that other limits will let through?**
-  Rule 10 goes by the whole request. So with a lasting gain of -0.001, a request of 5000 takes an
-  output from 12 to 14 against a limit of 10, even if another limit stops the command at 5, where it
-  gains 0.005. Counting less would break rule 9 for that request.
+None.
 
 ## Rules that must always hold
 1. A request that's predicted to keep every limit by its current margin passes unchanged.
@@ -23,6 +20,10 @@
 10. A recovery never deepens a breach by more than my request would ease it for good. That's measured
     from where holding would leave the output for good, and by the whole request, afresh at each
     sample and for each limit. Overlapping margins still let an output move to where they met.
+11. An advised command lies between the previous command and its fallback, and starts or deepens no
+    lasting breach. Full advice leaves none, and moves no further than that takes.
+12. Asking for advice, however often, changes nothing in the governor.
+13. A glitch of up to three samples, after a good reading, never gets a healthy process backed off.
 
 ## Other rules
 - A safe request passes when holding isn't safe, but isn't labeled safe. The status reports the limit.
@@ -56,3 +57,15 @@
   around an operating point works in absolute units.
 - A prediction that overflows counts as breaking its limit.
 - A `margin_factor` or a `window` under 1 is a mistake in the caller's code, and panics.
+- A lasting breach's rounding counts the offset that its limit goes by, so a wild reading that's set
+  aside excuses nothing.
+- An advised command aims half of that rounding clear of a `min_margin`, since an output that rests
+  exactly on one can be trapped there. Limits whose moves differ by less than that are tied.
+- A move eases a lasting breach if its lasting effect is over that rounding, and over a billionth of
+  how far it would swing the output if no input canceled another.
+- An offer doesn't move beyond rounding if it changes no input by more than a billionth, or eases no
+  lasting breach, or is stopped by a limit that leaves it no more than twice that limit's rounding.
+- Advice isn't needed while holding leaves no lasting breach. A step could then start one only by
+  rounding, and there would be no limit to name.
+- A fallback so far off that its effect on an output overflows doesn't ease that output.
+- Advice checks the request, then the measurement, then each fallback, and reports the first fault.
