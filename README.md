@@ -94,6 +94,10 @@ for 20 states and 3,400 samples, and 160 ms for 2 states and a million samples.
   and keep `window` at 3 or more.
 - **A request that eases a breach by less than it swings the output may be approached slowly,** and
   never quite reached. For a faster way out, request enough to end the breach, or use `bypass`.
+- **A recovery's room goes by the whole request, even if another limit will stop it.** With a lasting
+  gain of -0.001, a request of 5000 may take an output from 12 to 14 against a limit of 10, though a
+  limit on the command stops it at 5, where it gains only 0.005. So during a breach, request no more
+  than your other limits allow. A request of 5 takes that output no further than 12.005.
 - **An output that rests exactly on its margin may not spend any of it to leave,** and the same goes
   for a limit with no margin. If it first moves the wrong way, every move is then refused. So don't
   start it there, or request exactly that value. If it's there, `bypass` a small step away, and let it

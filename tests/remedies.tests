@@ -1,7 +1,20 @@
 // What README.md says that the governor can't do, and that the remedy which it gives works.
 
 import governor { Governor, Limit, Model }
-import ./plants { Plant, drum, lag, run }
+import ./plants { Plant, drum, kick, lag, run }
+
+test "a request that another limit will stop earns a recovery's room, unless it's cut to fit" {
+  // Output 0 rests at 12, and output 1 is 12 more than the command.
+  var plant = Plant { ..kick(1.001), d: [[0.0], [1.0]], disturbance: 12.0 }
+  plant.c.push([0.0, 0.0])
+  limits = [Limit.at_most("top", 0, 10.0), Limit.at_most("valve", 1, 17.0)]
+  var governor = Governor.new(plant.model(), limits, [0.0])
+
+  (request, peak) = each((5000.0, 14.0), (5.0, 12.005))
+  outputs = run(edit governor, edit plant, request, 50).outputs
+  expect outputs.max() is some(highest) and highest.is_near(peak, 1e-6)
+  expect governor.command()[0] <= 5.0
+}
 
 test "an output that rests exactly on its margin leaves it after a small bypass" {
   var plant = Plant { ..drum(), state: [9.0, 9.0], command: [9.0] }
