@@ -3,12 +3,14 @@
 
 pub module
 
+import ./src/advice
 import ./src/decision as decisions
 import ./src/limit as bounds
 import ./src/misses { Misses }
 import ./src/model as models
 import ./src/outlook { Outlook }
 import ./src/predictor { Forecast, Predictor, rounding_fraction }
+import ./src/prospect { Prospect }
 import ./src/rules
 import ./src/terms
 
@@ -21,6 +23,8 @@ pub type LimitError = bounds.LimitError
 pub type Breach = bounds.Breach
 pub type Decision = decisions.Decision
 pub type Status = decisions.Status
+pub type Advice = advice.Advice
+pub type LastingBreach = bounds.LastingBreach
 
 pub type Signal = command | request | measurement
 pub type SignalError = wrong_size(Signal) | not_finite(Signal)
@@ -167,11 +171,7 @@ pub fn Governor.step(edit self, request: [F64], measured: [F64]) -> Decision fai
   check_signal(:measurement, measured, @predictor.model.outputs)
 
   forecasts = @predictor.forecasts(measured)
-  for output, forecast in forecasts {
-    rounding = min(forecast.rounding, bounds.max_rounding_of_output(output, @limits))
-    @misses[output].record(forecast.offset, rounding)
-  }
-
+  @record(forecasts)
   outlooks = @outlooks(forecasts)
   decision = decisions.decide(outlooks, @predictor.command, request)
   prove every at, limit in @limits {
@@ -183,6 +183,15 @@ pub fn Governor.step(edit self, request: [F64], measured: [F64]) -> Decision fai
 
   @predictor.advance(decision.command)
   decision
+}
+
+fn Governor.record(edit self, forecasts: [Forecast]) {
+  require forecasts.size == @misses.size
+
+  for output, forecast in forecasts {
+    rounding = min(forecast.rounding, bounds.max_rounding_of_output(output, @limits))
+    @misses[output].record(forecast.offset, rounding)
+  }
 }
 
 fn Governor.outlooks(self, forecasts: [Forecast]) -> List<Outlook> {
@@ -210,6 +219,28 @@ fn Governor.outlooks(self, forecasts: [Forecast]) -> List<Outlook> {
       and band_width >= 0.0
       and free_width >= 0.0
     Outlook { limit, margin, doubt, band_width, free_width, forecast: forecasts[limit.output] }
+  })
+}
+
+// Call this before a sample's `step`, to learn whether its request would leave a lasting breach.
+pub fn Governor.advise(self, request: [F64], measured: [F64]) -> Advice fails SignalError {
+  check_signal(:request, request, @predictor.model.inputs)
+  check_signal(:measurement, measured, @predictor.model.outputs)
+
+  // A step's margins would count this measurement, so a copy takes it.
+  forecasts = @predictor.forecasts(measured)
+  var stepping = copy self
+  stepping.record(forecasts)
+  advice.advise(@prospects(forecasts), stepping.outlooks(forecasts), @predictor.command, request)
+}
+
+fn Governor.prospects(self, forecasts: [Forecast]) -> List<Prospect> {
+  require forecasts.size == @misses.size
+
+  @limits.map(limit => {
+    band_width = bounds.band_width(limit, @limits)
+    earlier = @misses[limit.output].last_offsets()
+    Prospect.new(limit, band_width, forecasts[limit.output], earlier, @predictor.command)
   })
 }
 

@@ -166,21 +166,31 @@ pub Breach is Shown {
       "in {@samples_ahead.with_noun("sample", "samples")}"
     }
 
-    "{@limit.name}: {@shown()} {when} (limit {@limit.bound}, margin {short(@margin)})"
+    value = @limit.shown(@predicted, @margin)
+    "{@limit.name}: {value} {when} (limit {@limit.bound}, margin {short(@margin)})"
   }
 }
 
-// The prediction, with enough digits to leave it on its own side of the limit and the margin.
-fn Breach.shown(self) -> F64 {
-  excess = @limit.excess(@predicted)
+// Where holding would leave an output for good, which is past a limit or inside its min_margin.
+pub data LastingBreach { limit: Limit, settles_at: F64 }
+
+pub LastingBreach is Shown {
+  fn text(self) -> Text {
+    Limit { name, bound, min_margin, .. } = @limit
+    value = @limit.shown(@settles_at, min_margin)
+    "{name}: {value} if held (limit {bound}, min_margin {min_margin})"
+  }
+}
+
+// A prediction, with enough digits to leave it on its own side of the limit and the margin.
+fn Limit.shown(self, predicted: F64, margin: F64) -> F64 {
+  excess = @excess(predicted)
   for digits in 4..=15 {
-    rounded = short(@predicted, digits)
-    if [0.0, -@margin].all(line => (@limit.excess(rounded) > line) == (excess > line)) {
-      return rounded
-    }
+    rounded = short(predicted, digits)
+    if [0.0, -margin].all(line => (@excess(rounded) > line) == (excess > line)) { return rounded }
   }
 
-  @predicted
+  predicted
 }
 
 // Rounds to a few significant digits, or to a whole number if that keeps more.

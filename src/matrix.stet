@@ -13,6 +13,13 @@ pub fn identity(size: Size) -> Matrix {
 
 pub fn all_finite(values: [F64]) -> Bool { values.all(value => value.is_finite()) }
 
+// The largest magnitude. It's NaN if any value is.
+pub fn peak(values: [F64]) -> F64 {
+  var largest = 0.0
+  for value in values { largest = max(largest, value.abs()) }
+  largest
+}
+
 pub fn dot(weights: [F64], values: [F64]) -> F64 {
   require weights.size == values.size
 

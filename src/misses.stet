@@ -92,6 +92,12 @@ pub fn Misses.worst(self) -> F64 {
 // nothing, so this counts readings, however old they are.
 pub fn Misses.doubt(self) -> F64 { @spread_from(max(@readings.size - longest_glitch - 1, 0)) }
 
+// The last few offsets that were measured. With the next one, they're more than a glitch can spoil.
+pub fn Misses.last_offsets(self) -> List<F64> {
+  count = min(@readings.size, longest_glitch)
+  List.filled_by(count, at => @readings[@readings.size - count + at].offset)
+}
+
 // This is 0 if rounding explains all of the spread, as it does if one value fits every reading.
 fn Misses.spread_from(self, first: Size) -> F64 {
   claim result >= 0.0

@@ -36,6 +36,9 @@ pub data Forecast {
   // How much rounding may be left over from when the output was larger. This is a reason to keep
   // away from a limit, and never an excuse, since it can be far more than is really left.
   residue: Rounding,
+  // The sizes behind `rounding`, apart from the offset: the model's terms, and its largest drift.
+  scale: F64 = 0.0,
+  peak_drift: F64 = 0.0,
 }
 
 // Starts with the process at rest under `command`.
@@ -67,21 +70,23 @@ pub fn Predictor.forecasts(self, measured: [F64]) -> List<Forecast> {
   List.filled_by(measured.size, output => {
     offset = measured[output] - @model.output(output, @state, @command)
     scale = @model.output_scale(output, @state, @command)
+    peak_drift = matrix.peak(drifts[output])
     Forecast {
       drift: drifts[output].map(value => value + offset),
       step_responses: @step_responses[output],
       measured: measured[output],
       offset,
-      rounding: rounding_of(drifts[output], offset.abs() + scale),
-      residue: rounding_of([], @model.output_scale(output, @scales, @command)),
+      rounding: rounding_of(peak_drift, offset.abs() + scale),
+      residue: rounding_of(0.0, @model.output_scale(output, @scales, @command)),
+      scale,
+      peak_drift,
     }
   })
 }
 
 // The drift counts too, since a command can cancel it. A scale that overflowed excuses nothing.
-fn rounding_of(drift: [F64], scale: F64) -> Rounding {
-  var largest = scale
-  for value in drift { largest = max(largest, value.abs()) }
+fn rounding_of(peak_drift: F64, scale: F64) -> Rounding {
+  largest = max(scale, peak_drift)
   if largest.is_finite() { rounding_fraction * largest + F64.smallest_normal() } else { 0.0 }
 }
 
@@ -92,6 +97,11 @@ pub fn Predictor.advance(edit self, command: [F64]) {
   @state = @model.next_state(@state, command)
   @command = command
   @scales = @model.next_scales(@scales, @state)
+}
+
+// What `rounding` would be, if the output had been measured at another offset.
+pub fn Forecast.rounding_with(self, offset: F64) -> Rounding {
+  rounding_of(@peak_drift, offset.abs() + @scale)
 }
 
 // The output at each sample from now to the horizon, by when it has settled.
