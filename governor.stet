@@ -5,6 +5,7 @@ pub module
 
 import ./src/advice
 import ./src/decision as decisions
+import ./src/fallback
 import ./src/limit as bounds
 import ./src/misses { Misses }
 import ./src/model as models
@@ -23,7 +24,10 @@ pub type LimitError = bounds.LimitError
 pub type Breach = bounds.Breach
 pub type Decision = decisions.Decision
 pub type Status = decisions.Status
+pub type Fallback = fallback.Fallback
+pub type FallbackError = fallback.FallbackError
 pub type Advice = advice.Advice
+pub type Retreat = advice.Retreat
 pub type LastingBreach = bounds.LastingBreach
 
 pub type Signal = command | request | measurement
@@ -222,16 +226,20 @@ fn Governor.outlooks(self, forecasts: [Forecast]) -> List<Outlook> {
   })
 }
 
-// Call this before a sample's `step`, to learn whether its request would leave a lasting breach.
-pub fn Governor.advise(self, request: [F64], measured: [F64]) -> Advice fails SignalError {
+// Call this before a sample's `step`, to learn whether its request would leave a lasting breach,
+// and how far to go toward one of the fallbacks if so. List the best fallback first.
+pub fn Governor.advise(self, request: [F64], measured: [F64], fallbacks: [Fallback]) -> Advice
+    fails SignalError | FallbackError {
   check_signal(:request, request, @predictor.model.inputs)
   check_signal(:measurement, measured, @predictor.model.outputs)
+  fallback.check_fallbacks(fallbacks, @predictor.model.inputs)
 
   // A step's margins would count this measurement, so a copy takes it.
   forecasts = @predictor.forecasts(measured)
   var stepping = copy self
   stepping.record(forecasts)
-  advice.advise(@prospects(forecasts), stepping.outlooks(forecasts), @predictor.command, request)
+  outlooks = stepping.outlooks(forecasts)
+  advice.advise(@prospects(forecasts), outlooks, @predictor.command, request, fallbacks)
 }
 
 fn Governor.prospects(self, forecasts: [Forecast]) -> List<Prospect> {

@@ -197,7 +197,7 @@ fn all_allow(outlooks: [Outlook], leeways: [Leeway], previous: [F64], command: [
 }
 
 // This form can't overflow as `to - from` can, but rounding may leave it just outside its ends.
-fn blend(from: F64, to: F64, fraction: F64) -> F64 {
+pub fn blend(from: F64, to: F64, fraction: F64) -> F64 {
   ((1.0 - fraction) * from + fraction * to).max_ignoring_nan(min(from, to))
     .min_ignoring_nan(max(from, to))
 }

@@ -194,7 +194,7 @@ fn Limit.shown(self, predicted: F64, margin: F64) -> F64 {
 }
 
 // Rounds to a few significant digits, or to a whole number if that keeps more.
-fn short(value: F64, digits: Size = 4) -> F64 {
+pub fn short(value: F64, digits: Size = 4) -> F64 {
   places = (F64(digits - 1) - value.abs().log10().floor()).to_int(high: 15) else return value
   value.round_to(max(places, 0))
 }

@@ -134,7 +134,7 @@ fn Outlook.noise(self, previous: [F64], command: [F64]) -> Noise {
 }
 
 // A tiny move has a tiny push without anything having canceled.
-fn is_tiny_move(previous: [F64], command: [F64]) -> Bool {
+pub fn is_tiny_move(previous: [F64], command: [F64]) -> Bool {
   require previous.size == command.size
 
   claim result == terms.is_tiny_move(previous, command)

@@ -2,16 +2,24 @@
 // ignores passing overshoots, margins that misses have widened, and readings that may be a glitch.
 
 import ./limit { LastingBreach, Limit, max_rounding }
+import ./matrix
 import ./predictor { Forecast, rounding_fraction }
 
 pub data Prospect {
   limit: Limit,
   // What a unit of each input adds to the output for good.
   gains: List<F64>,
+  // The most that it adds or takes away meanwhile.
+  swings: List<F64>,
   offset: F64,
   // How much of a breach is put down to rounding.
   tolerance: F64,
 }
+
+pub type Fraction = F64 where 0.0 <= it <= 1.0
+
+// How much of a move brings an output back to its min_margin, and how much to its target.
+pub data Need { to_margin: Fraction, to_target: Fraction }
 
 // Goes by the forecast's offset or one of the earlier ones, whichever is kindest to the limit.
 pub fn Prospect.new(
@@ -22,6 +30,7 @@ pub fn Prospect.new(
   previous: [F64],
 ) -> Prospect {
   gains = forecast.step_responses.map(response => response[response.size - 1])
+  swings = forecast.step_responses.map(response => matrix.peak(response))
   var offset = forecast.offset
   for earlier in earlier_offsets {
     if limit.excess(settle(earlier, gains, previous))
@@ -31,7 +40,13 @@ pub fn Prospect.new(
   }
 
   rounding = forecast.rounding_with(offset) + rounding_fraction * limit.size()
-  Prospect { limit, gains, offset, tolerance: min(rounding, max_rounding(limit, band_width)) }
+  Prospect {
+    limit,
+    gains,
+    swings,
+    offset,
+    tolerance: min(rounding, max_rounding(limit, band_width)),
+  }
 }
 
 // This adds in the same order as a forecast does, so that the two agree to the bit.
@@ -44,11 +59,62 @@ fn settle(offset: F64, gains: [F64], command: [F64]) -> F64 {
 }
 
 // How far past the limit's min_margin the output would settle. It's negative if it's clear of it.
-pub fn Prospect.depth(self, command: [F64]) -> F64 {
+fn Prospect.depth(self, command: [F64]) -> F64 {
   @limit.excess(settle(@offset, @gains, command)) + @limit.min_margin
 }
 
 pub fn Prospect.is_breached(self, command: [F64]) -> Bool { @depth(command) > @tolerance }
+
+// The depth to aim at. An output that first moves the wrong way could never leave a depth of 0.
+fn Prospect.target(self) -> F64 { -@tolerance / 2.0 }
+
+// How much a move adds to the depth. Subtracting depths would lose a small move beside a huge
+// offset.
+fn Prospect.push(self, from: [F64], to: [F64]) -> F64 {
+  @limit.outward(settle(0.0, @gains, changes(from, to)))
+}
+
+fn changes(from: [F64], to: [F64]) -> List<F64> {
+  require from.size == to.size
+
+  List.filled_by(to.size, input => to[input] - from[input])
+}
+
+// An output that only swings never ends exactly where it began, and nor does one in which the
+// inputs cancel. So the easing has to be more than the rounding of those swings too.
+pub fn Prospect.eases_breach(self, from: [F64], to: [F64]) -> Bool {
+  swing = matrix.magnitude(@swings, changes(from, to))
+  @is_breached(from) and -@push(from, to) > max(@tolerance, rounding_fraction * swing)
+}
+
+pub fn Prospect.starts_breach(self, from: [F64], to: [F64]) -> Bool {
+  @is_breached(to) and not @is_breached(from)
+}
+
+// Whether a move starts a lasting breach, or deepens one.
+pub fn Prospect.is_harmed(self, from: [F64], to: [F64]) -> Bool {
+  if @is_breached(from) { not (@push(from, to) <= @tolerance) } else { @is_breached(to) }
+}
+
+// How much of a move it takes to end a breach. It's 0 unless the move eases one.
+pub fn Prospect.need(self, from: [F64], to: [F64]) -> Need {
+  if not @eases_breach(from, to) { return Need { to_margin: 0.0, to_target: 0.0 } }
+  (depth, easing) = (@depth(from), -@push(from, to))
+  Need { to_margin: share(depth, easing), to_target: share(depth - @target(), easing) }
+}
+
+// How much may be made of a move that would start a breach. A trimmed step stops short of a margin
+// by up to twice the rounding, and what it leaves isn't room.
+pub fn Prospect.room(self, from: [F64], to: [F64]) -> Fraction {
+  spare = @target() - @depth(from)
+  if spare > 2.0 * @tolerance { share(spare, @push(from, to)) } else { 0.0 }
+}
+
+// How much of a move covers a distance, up to all of it. It's 0 if overflow leaves no answer.
+fn share(distance: F64, whole: F64) -> Fraction {
+  ratio = distance / whole
+  if ratio > 0.0 { min(ratio, 1.0) } else { 0.0 }
+}
 
 pub fn Prospect.report(self, previous: [F64]) -> LastingBreach {
   LastingBreach { limit: @limit, settles_at: settle(@offset, @gains, previous) }

@@ -1,16 +1,53 @@
-// When advice is needed.
+// When advice is needed, and what it is.
 
-import governor { Advice, Governor, Limit, Model, Options }
-import ./plants { run, spring }
+import governor { Advice, Fallback, Governor, Limit, Model, Options }
+import ./plants { Plant, run, spring }
 
 const top = Limit.at_most("top", 0, 10.0, min_margin: 1.0)
+const off = Fallback("off", [0.0])
+const first = Fallback("first", [0.0, none])
+const second = Fallback("second", [none, 0.0])
+const both = Fallback("both", [0.0, 0.0])
+
+fn quick_lag() -> Model { Model.discrete([[0.5]], [[0.5]], [[1.0]]) }
 
 fn at_eight(limit: Limit = top, options: Options = Options {}) -> Governor {
-  Governor.new(Model.discrete([[0.5]], [[0.5]], [[1.0]]), [limit], [8.0], options)
+  Governor.new(quick_lag(), [limit], [8.0], options)
 }
 
 fn ask(governor: Governor, request: F64, reading: F64) -> Advice {
-  governor.advise([request], [reading])
+  governor.advise([request], [reading], [off])
+}
+
+// The advice in a few words, with its command to six places.
+pub fn brief(advice: Advice) -> Text {
+  match advice {
+    :not_needed => "not needed"
+    :stuck(breach) => "stuck for {breach.limit.name}"
+    :full(retreat) | :partial(retreat) => {
+      kind = if advice is :full(_) { "full" } else { "partial" }
+      command = retreat.command.map(level => level.round_to(6))
+      "{kind} {command} by {retreat.fallback.name} for {retreat.breach.limit.name}"
+    }
+  }
+}
+
+test "advice goes just far enough, and isn't needed once it's taken" {
+  (limit, sign) = each((top, 1.0), (Limit.at_least("top", 0, -10.0, min_margin: 1.0), -1.0))
+  var governor = Governor.new(quick_lag(), [limit], [8.0 * sign])
+  advice = ask(governor, 11.0 * sign, 12.0 * sign)
+  expect brief(advice) == "full [{5.0 * sign}] by off for top"
+  expect advice is :full(retreat) and retreat.breach.settles_at.is_near(12.0 * sign, 1e-6)
+
+  advised = advice.command() else panic("full advice has a command")
+  decision = governor.step(advised, [12.0 * sign])
+  expect decision.command == advised and decision.status is :unsafe(_)
+  expect ask(governor, 11.0 * sign, 10.5 * sign) is :not_needed
+}
+
+test "a request that backs off too little needs advice, and so does a breach of just the margin" {
+  expect brief(ask(at_eight(), 7.0, 12.0)) == "full [5] by off for top"
+  expect brief(ask(at_eight(), 11.0, 9.5)) == "full [7.5] by off for top"
 }
 
 test "advice isn't needed if the step's own command leaves no lasting breach" {
@@ -36,7 +73,10 @@ test "a jump is believed at its fourth reading, however many bypasses and questi
     }
   }
 
-  for _ in 0..2 { expect ask(governor, 8.0, 12.0) is :stuck(_) }
+  for _ in 0..2 {
+    expect brief(ask(governor, 8.0, 12.0)) == "full [5] by off for top"
+  }
+
   expect governor.margins()[0].is_near(7.0, 1e-6)
 }
 
@@ -53,7 +93,7 @@ test "a glitch of three samples needs no advice, on either side and however shor
 test "an overrange reading doesn't make a lasting breach look like rounding" {
   var governor = at_eight(Limit.at_most("top", 0, 0.0))
   _ = governor.step([8.0], [3.0])
-  expect ask(governor, 8.0, 9.9e37) is :stuck(_)
+  expect brief(ask(governor, 8.0, 9.9e37)) == "full [5] by off for top"
 }
 
 test "a passing overshoot needs no advice" {
@@ -75,8 +115,117 @@ test "nor does a speed that rests on a limit of 0" {
 
 test "a request or a measurement is refused as a step would refuse it" {
   governor = at_eight()
-  expect governor.advise([1.0, 2.0], []) fails :wrong_size(:request)
-  expect governor.advise([1.0], []) fails :wrong_size(:measurement)
+  expect governor.advise([1.0, 2.0], [], [off]) fails :wrong_size(:request)
+  expect governor.advise([1.0], [], [off]) fails :wrong_size(:measurement)
   expect ask(governor, F64.infinity(), F64.nan()) fails :not_finite(:request)
   expect ask(governor, 8.0, F64.nan()) fails :not_finite(:measurement)
+}
+
+test "a bad fallback is refused by name, even when no advice is needed" {
+  reading = each(12.0, 8.0)
+  (misfit, wild) = (Fallback("bad", [0.0, 0.0]), Fallback("bad", [each(F64.nan(), F64.infinity())]))
+  expect at_eight().advise([11.0], [reading], [off, misfit]) fails :bad_size("bad")
+  expect at_eight().advise([11.0], [reading], [off, wild]) fails :bad_level("bad")
+  error: governor.FallbackError = each(:bad_size("bad"), :bad_level("bad"))
+  expect "{error}".starts_with("fallback 'bad' ")
+}
+
+test "the first full offer is advised, or else the first partial one, or else none" {
+  (high, simmer, low) = (Fallback("high", [9.0]), Fallback("simmer", [7.0]), Fallback("low", [6.0]))
+  breach = "top: 12 if held (limit 10, min_margin 1)"
+  full = at_eight().advise([11.0], [12.0], [low, off, Fallback("chill", [-5.0])])
+  expect brief(full) == "full [5] by off for top"
+  expect "{full}" == "request [5], toward 'off', to clear {breach}"
+
+  partial = at_eight().advise([11.0], [12.0], [high, simmer, low])
+  expect brief(partial) == "partial [7] by simmer for top"
+  expect "{partial}" == "request [7], toward 'simmer', though it won't clear {breach}"
+
+  stuck = at_eight().advise([11.0], [12.0], List.filled(each(0, 1), high))
+  expect stuck.command() is none and "{stuck}" == "stuck, since no fallback helps {breach}"
+}
+
+fn two_zones() -> Governor {
+  halves: List<List<F64>> = [[0.5, 0.0], [0.0, 0.5]]
+  zones = Model.discrete(halves, halves, [[1.0, 0.0], [0.0, 1.0]])
+  Governor.new(zones, [top, Limit { ..top, name: "top2", output: 1 }], [8.0, 8.0])
+}
+
+test "a fallback may leave an input as it is" {
+  (governor, request) = (two_zones(), [8.0, 8.0])
+  all = [first, second, both]
+  expect brief(governor.advise(request, [8.0, 12.0], all)) == "full [8, 5] by second for top2"
+  expect brief(governor.advise(request, [11.0, 12.0], all)) == "full [5, 5] by both for top2"
+  expect brief(governor.advise(request, [11.0, 12.0], [first]))
+    == "partial [6, 8] by first for top2"
+  expect brief(governor.advise(request, [11.0, 12.0], [])) == "stuck for top"
+}
+
+test "an offer stops where it would start another lasting breach" {
+  burner = Model.discrete([[0.5]], [[0.5]], [[1.0], [0.0]], [[0.0], [1.0]])
+  var governor = Governor.new(burner, [top, Limit.at_least("flame", 1, 6.0, 0.5)], [8.0])
+  advice = governor.advise([11.0], [12.0, 8.0], [off])
+  expect brief(advice) == "partial [6.5] by off for top"
+
+  _ = governor.step(advice.command() else panic("partial advice has a command"), [12.0, 8.0])
+  expect brief(governor.advise([11.0], [11.25, 6.5], [off])) == "stuck for top"
+}
+
+test "an offer is passed over if a step would block it, but not if a step would trim it" {
+  model = Model.discrete(
+    [[0.5, 0.0, 0.0], [0.0, 0.0, 0.0], [0.0, 1.0, 0.0]],
+    [[0.5, 0.5], [1.0, 0.0], [0.0, 0.0]],
+    [[1.0, 0.0, 0.0], [0.0, -1.0, 1.0]],
+  )
+
+  surge = Limit.at_most("surge", 1, 5.0)
+  var governor = Governor.new(model, [top, surge], [4.0, 4.0])
+  blocked = governor.advise([4.0, 4.0], [12.0, each(5.0, 5.0 - 2.9e-6)], [first, second])
+  expect brief(blocked) == "full [4, 1] by second for top"
+  barely = governor.advise([4.0, 4.0], [12.0, 5.0 - 3.1e-6], [first, second])
+  expect brief(barely) == "full [1, 4] by first for top"
+
+  advice = governor.advise([4.0, 4.0], [12.0, 4.0], [first, second])
+  expect brief(advice) == "full [1, 4] by first for top"
+  decision = governor.step(advice.command() else panic("full advice has a command"), [12.0, 4.0])
+  expect decision.command[0].is_near(3.0, 1e-6) and decision.command[1] == 4.0
+  expect decision.limited_by?.limit == surge
+}
+
+// A lag behind a dead time, at rest under a command of 20.
+fn oven(gain: F64, time_constant: F64, dead_time: Size) -> Plant {
+  pole = (-1.0 / time_constant).exp()
+  size = dead_time + 1
+  var plant = Plant {
+    a: List.filled(size, List.filled(size, 0.0)),
+    b: List.filled(size, List.filled(1, 0.0)),
+    c: [List.filled(dead_time, 0.0) + [1.0]],
+    state: List.filled(size, 20.0 * gain),
+    command: [20.0],
+  }
+
+  plant.a[0][0] = pole
+  plant.b[0][0] = gain * (1.0 - pole)
+  for state in 1..size { plant.a[state][state - 1] = 1.0 }
+  plant
+}
+
+test "an oven that's stronger than its model keeps its limit, if the advice is followed" {
+  set_time_limit(120s)
+  var real = oven(2.3, 50.0, 12)
+  limit = Limit.at_most("too hot", 0, 150.0, min_margin: 3.0)
+  var governor = Governor.new(oven(2.0, 60.0, 10).model(), [limit], [20.0])
+  follows = each(false, true)
+  for _ in 0..1500 {
+    var request: List<F64> = [100.0]
+    if follows {
+      request = governor.advise(request, real.measure(), [off]).command() else request
+      expect real.measure()[0] <= 150.0
+    }
+
+    real.apply(governor.step(request, real.measure()).command)
+  }
+
+  ending = real.measure()[0]
+  expect if follows { 146.9 <= ending <= 147.0 } else { ending > 161.0 }
 }
