@@ -8,21 +8,21 @@ import ./rules { Judge, slack }
 type Matrix = List<List<F64>>
 
 // Each shape has a pair of states that usually ring, a lag, and then whatever its name says.
-table Shape  | lookahead: Size {
-  fast       | 150
-  dead_time  | 160
-  slow_state | 900
-  continuous | 250
+pub table Shape | lookahead: Size {
+  fast          | 150
+  dead_time     | 160
+  slow_state    | 900
+  continuous    | 250
 }
 
 // A continuous model's matrices a and b, and how long a sample lasts.
-data Flow { period: F64, a: Matrix, b: Matrix }
+pub data Flow { period: F64, a: Matrix, b: Matrix }
 
 fn draw_matrix(edit rng: Rng, rows: Size, columns: Size) -> Matrix {
   List.filled_by(rows, _ => draw(edit rng, columns, 1.0))
 }
 
-fn draw_plant(edit rng: Rng, shape: Shape) -> (Plant, Flow?) {
+pub fn draw_plant(edit rng: Rng, shape: Shape) -> (Plant, Flow?) {
   (inputs, outputs) = (1 + rng.below(3), 1 + rng.below(3))
   largest_pole = if rng.chance(0.7) { 0.8 } else { 0.001 }
   (radius, angle) =
@@ -122,7 +122,7 @@ fn integrate(flow: Flow, start: [F64], command: [F64]) -> List<F64> {
 }
 
 // Each limit starts out kept, though one of 0 may have the output resting right on it.
-fn draw_limits(edit rng: Rng, plant: Plant) -> List<Limit> {
+pub fn draw_limits(edit rng: Rng, plant: Plant) -> List<Limit> {
   List.filled_by(1 + rng.below(4), number => {
     output = rng.below(plant.c.size)
     (value, outward) = (plant.measure()[output], if rng.chance(0.5) { 1.0 } else { -1.0 })
@@ -136,9 +136,9 @@ fn draw_limits(edit rng: Rng, plant: Plant) -> List<Limit> {
 
 // The plant is simulated in plain units, and the governor sees each signal and state multiplied by
 // one of these. They're powers of two, so converting loses nothing.
-data Units { states: List<F64>, inputs: List<F64>, outputs: List<F64> }
+pub data Units { states: List<F64>, inputs: List<F64>, outputs: List<F64> }
 
-fn draw_units(edit rng: Rng, plant: Plant) -> Units {
+pub fn draw_units(edit rng: Rng, plant: Plant) -> Units {
   max_power = if rng.chance(0.25) { 0 } else { 60 }
   inputs = draw_powers(edit rng, plant.command.size, max_power)
   outputs = draw_powers(edit rng, plant.c.size, max_power)
@@ -157,17 +157,19 @@ fn draw_powers(edit rng: Rng, count: Size, max_power: Size) -> List<F64> {
   List.filled_by(count, _ => 1.0.ldexp(rng.below(2 * max_power + 1) - max_power))
 }
 
-fn times(values: [F64], units: [F64]) -> List<F64> {
+pub fn times(values: [F64], units: [F64]) -> List<F64> {
   List.filled_by(values.size, i => values[i] * units[i])
 }
 
-fn over(values: [F64], units: [F64]) -> List<F64> { times(values, units.map(unit => 1.0 / unit)) }
+pub fn over(values: [F64], units: [F64]) -> List<F64> {
+  times(values, units.map(unit => 1.0 / unit))
+}
 
 fn rescaled(matrix: Matrix, of_rows: [F64], of_columns: [F64]) -> Matrix {
   List.filled_by(matrix.size, i => over(matrix[i], of_columns).map(entry => entry * of_rows[i]))
 }
 
-fn Units.model(self, plant: Plant, flow: Flow?) -> Model {
+pub fn Units.model(self, plant: Plant, flow: Flow?) -> Model {
   a = rescaled(flow?.a else plant.a, @states, @states)
   b = rescaled(flow?.b else plant.b, @states, @inputs)
   (c, d) = (rescaled(plant.c, @outputs, @states), rescaled(plant.d, @outputs, @inputs))
@@ -178,7 +180,7 @@ fn Units.model(self, plant: Plant, flow: Flow?) -> Model {
   }
 }
 
-fn scaled(limit: Limit, unit: F64) -> Limit {
+pub fn scaled(limit: Limit, unit: F64) -> Limit {
   Limit { ..limit, bound: limit.bound * unit, min_margin: limit.min_margin * unit }
 }
 
