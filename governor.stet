@@ -4,6 +4,7 @@
 pub module
 
 import ./src/advice
+import ./src/advising
 import ./src/decision as decisions
 import ./src/fallback
 import ./src/limit as bounds
@@ -230,6 +231,25 @@ fn Governor.outlooks(self, forecasts: [Forecast]) -> List<Outlook> {
 // and how far to go toward one of the fallbacks if so. List the best fallback first.
 pub fn Governor.advise(self, request: [F64], measured: [F64], fallbacks: [Fallback]) -> Advice
     fails SignalError | FallbackError {
+  claim succeeds
+    == (is_valid(request, @predictor.model.inputs)
+      and is_valid(measured, @predictor.model.outputs)
+      and every given in fallbacks { advising.is_usable(given, @predictor.model.inputs) })
+  claim if succeeds {
+    judged = @prospects(@predictor.forecasts(measured))
+    advising.retreats_safely(judged, @command(), fallbacks, result)
+      and advising.names_a_breach(judged, @command(), result)
+  }
+
+  // One good reading in the last four is enough for each limit, however wild the others are.
+  claim if succeeds and result is not :not_needed {
+    ahead = @predictor.forecasts(measured)
+    any prospect in @prospects(ahead) {
+      output = prospect.limit.output
+      not advising.has_good_reading(prospect, ahead[output].offset, @misses[output], @command())
+    }
+  }
+
   check_signal(:request, request, @predictor.model.inputs)
   check_signal(:measurement, measured, @predictor.model.outputs)
   fallback.check_fallbacks(fallbacks, @predictor.model.inputs)
@@ -239,11 +259,39 @@ pub fn Governor.advise(self, request: [F64], measured: [F64], fallbacks: [Fallba
   var stepping = copy self
   stepping.record(forecasts)
   outlooks = stepping.outlooks(forecasts)
-  advice.advise(@prospects(forecasts), outlooks, @predictor.command, request, fallbacks)
+  prospects = @prospects(forecasts)
+  prove every at, limit in @limits {
+    if advising.has_good_reading(
+      prospects[at],
+      forecasts[limit.output].offset,
+      @misses[limit.output],
+      @command(),
+    ) {
+      not advising.leaves_breach(prospects[at], @command())
+    }
+  } by {
+    advising.trusts_a_good_reading(
+      prospects[at],
+      forecasts[limit.output].offset,
+      @misses[limit.output],
+      @command(),
+    )
+  }
+
+  advice.advise(prospects, outlooks, @predictor.command, request, fallbacks)
 }
 
 fn Governor.prospects(self, forecasts: [Forecast]) -> List<Prospect> {
   require forecasts.size == @misses.size
+
+  // Every limit is judged, on its own output and by the kindest of that output's last four
+  // readings.
+  claim result.size == @limits.size
+  claim every at, limit in @limits {
+    forecast = forecasts[limit.output]
+    advising.is_fair(result[at], limit, forecast)
+      and advising.is_kindest(result[at], forecast.offset, @misses[limit.output], @command())
+  }
 
   @limits.map(limit => {
     band_width = bounds.band_width(limit, @limits)

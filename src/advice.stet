@@ -1,5 +1,6 @@
 // Says whether to back off from a lasting breach, and how.
 
+import ./advising { leaves_breach, leaves_none, names_a_breach, retreats_safely }
 import ./decision { decide }
 import ./fallback { Fallback }
 import ./limit { LastingBreach, short }
@@ -54,12 +55,22 @@ pub fn advise(
   request: [F64],
   fallbacks: [Fallback],
 ) -> Advice {
+  claim (result is :not_needed)
+    == (leaves_none(prospects, previous)
+      or leaves_none(prospects, decide(outlooks, previous, request).command))
+  claim retreats_safely(prospects, previous, fallbacks, result)
+  claim names_a_breach(prospects, previous, result)
+
   first = first_breached(prospects, previous) else return :not_needed
   sent = decide(outlooks, previous, request).command
   if first_breached(prospects, sent) is none { return :not_needed }
 
   var best: Advice = :stuck(prospects[first].report(previous))
   for fallback in fallbacks {
+    invariant best is not :not_needed
+    invariant retreats_safely(prospects, previous, fallbacks, best)
+    invariant names_a_breach(prospects, previous, best)
+
     Offer { command, needed_by } =
       offer_toward(prospects, previous, fallback.command(previous)) else continue
     if decide(outlooks, previous, command).fraction < least_useful_fraction { continue }
@@ -75,5 +86,12 @@ pub fn advise(
 
 // The position of the first limit that a command leaves in lasting breach.
 fn first_breached(prospects: [Prospect], command: [F64]) -> Int? {
+  claim match result {
+    none => leaves_none(prospects, command)
+    some(at) => 0 <= at < prospects.size
+      and leaves_breach(prospects[at], command)
+      and leaves_none(prospects[..at], command)
+  }
+
   prospects.find_where(prospect => prospect.is_breached(command))
 }

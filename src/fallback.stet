@@ -1,5 +1,7 @@
 // A command that the user is willing to back off toward.
 
+import ./advising { is_usable }
+
 // An input whose level is none is left as it is.
 pub data Fallback { name: Text, levels: List<F64?> }
 
@@ -24,6 +26,8 @@ pub FallbackError is Shown {
 }
 
 pub fn check_fallbacks(fallbacks: [Fallback], inputs: Size) fails FallbackError {
+  claim succeeds == every fallback in fallbacks { is_usable(fallback, inputs) }
+
   for fallback in fallbacks {
     if fallback.levels.size != inputs { fail :bad_size(fallback.name) }
     if fallback.levels.any(level => level is some(value) and not value.is_finite()) {

@@ -27,7 +27,7 @@ pub type Misses {
   claim every at in 0..@readings.size {
     identical(@readings[at], @history[@history.size - @readings.size + at])
   }
-  claim @readings.size == @history.size or @readings.size > @window
+  claim @readings.size == @history.size or @readings.size > max(@window, longest_glitch)
 
 // An offset is only known to within its rounding.
 pub data Reading { sample: Int, offset: F64, rounding: Rounding }
@@ -94,6 +94,11 @@ pub fn Misses.doubt(self) -> F64 { @spread_from(max(@readings.size - longest_gli
 
 // The last few offsets that were measured. With the next one, they're more than a glitch can spoil.
 pub fn Misses.last_offsets(self) -> List<F64> {
+  claim result.size == min(@history.size, 3)
+  claim every at, offset in result {
+    identical(offset, @history[@history.size - result.size + at].offset)
+  }
+
   count = min(@readings.size, longest_glitch)
   List.filled_by(count, at => @readings[@readings.size - count + at].offset)
 }

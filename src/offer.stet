@@ -1,8 +1,10 @@
 // How far to go toward one fallback.
 
+import ./advising { does_no_harm }
 import ./decision { blend }
 import ./outlook { is_tiny_move }
 import ./prospect { Prospect }
+import ./rules { lies_between }
 
 // A command on the way to a fallback, and the position of the limit that needed the longest move.
 pub data Offer { command: List<F64>, needed_by: Size }
@@ -10,6 +12,11 @@ pub data Offer { command: List<F64>, needed_by: Size }
 // Returns none if the fallback offers no move beyond rounding.
 pub fn offer_toward(prospects: [Prospect], previous: [F64], fallback: [F64]) -> Offer? {
   require previous.size == fallback.size
+
+  claim if result is some(offer) {
+    lies_between(previous, offer.command, fallback)
+      and does_no_harm(prospects, previous, offer.command)
+  }
 
   needs = prospects.map(prospect => prospect.need(previous, fallback))
   longest = try needs.map(need => need.to_margin).max()
@@ -32,6 +39,8 @@ pub fn offer_toward(prospects: [Prospect], previous: [F64], fallback: [F64]) -> 
 
 fn toward(from: [F64], to: [F64], fraction: F64) -> List<F64> {
   require from.size == to.size
+
+  claim lies_between(from, result, to)
 
   List.filled_by(to.size, i => blend(from[i], to[i], fraction))
 }

@@ -1,9 +1,11 @@
 // Where a command would leave one limit's output, if it were held for good. Unlike an Outlook, this
 // ignores passing overshoots, margins that misses have widened, and readings that may be a glitch.
 
+import ./advising { lasting_effect, lasting_excess, lasting_push, leaves_breach, settled }
 import ./limit { LastingBreach, Limit, max_rounding }
 import ./matrix
 import ./predictor { Forecast, rounding_fraction }
+import ./terms { excess_of }
 
 pub data Prospect {
   limit: Limit,
@@ -29,14 +31,32 @@ pub fn Prospect.new(
   earlier_offsets: [F64],
   previous: [F64],
 ) -> Prospect {
+  proved require limit.bound.is_finite() and limit.min_margin >= 0.0 and band_width >= 0.0
+
+  claim advising.is_fair(result, limit, forecast)
+  claim identical(result.offset, forecast.offset)
+    or any earlier in earlier_offsets { identical(result.offset, earlier) }
+  claim {
+    least = lasting_excess(result, result.offset, previous)
+    least <= lasting_excess(result, forecast.offset, previous)
+      and every earlier in earlier_offsets { least <= lasting_excess(result, earlier, previous) }
+  }
+
   gains = forecast.step_responses.map(response => response[response.size - 1])
   swings = forecast.step_responses.map(response => matrix.peak(response))
-  var offset = forecast.offset
-  for earlier in earlier_offsets {
-    if limit.excess(settle(earlier, gains, previous))
-        < limit.excess(settle(offset, gains, previous)) {
-      offset = earlier
+  var offset = forecast.offset, least = limit.excess(settle(forecast.offset, gains, previous))
+  for at, earlier in earlier_offsets {
+    invariant identical(least, excess_of(limit, settled(offset, gains, previous)))
+    invariant least <= excess_of(limit, settled(forecast.offset, gains, previous))
+    invariant every done in earlier_offsets[..at] {
+      least <= excess_of(limit, settled(done, gains, previous))
     }
+
+    invariant identical(offset, forecast.offset)
+      or any done in earlier_offsets { identical(offset, done) }
+
+    excess = limit.excess(settle(earlier, gains, previous))
+    if excess < least { (offset, least) = (earlier, excess) }
   }
 
   rounding = forecast.rounding_with(offset) + rounding_fraction * limit.size()
@@ -53,6 +73,8 @@ pub fn Prospect.new(
 fn settle(offset: F64, gains: [F64], command: [F64]) -> F64 {
   require gains.size == command.size
 
+  claim identical(result, settled(offset, gains, command))
+
   var value = offset
   for input, level in command { value += level * gains[input] }
   value
@@ -63,7 +85,11 @@ fn Prospect.depth(self, command: [F64]) -> F64 {
   @limit.excess(settle(@offset, @gains, command)) + @limit.min_margin
 }
 
-pub fn Prospect.is_breached(self, command: [F64]) -> Bool { @depth(command) > @tolerance }
+pub fn Prospect.is_breached(self, command: [F64]) -> Bool {
+  claim result == leaves_breach(self, command)
+
+  @depth(command) > @tolerance
+}
 
 // The depth to aim at. An output that first moves the wrong way could never leave a depth of 0.
 fn Prospect.target(self) -> F64 { -@tolerance / 2.0 }
@@ -71,19 +97,22 @@ fn Prospect.target(self) -> F64 { -@tolerance / 2.0 }
 // How much a move adds to the depth. Subtracting depths would lose a small move beside a huge
 // offset.
 fn Prospect.push(self, from: [F64], to: [F64]) -> F64 {
-  @limit.outward(settle(0.0, @gains, changes(from, to)))
-}
+  claim identical(result, lasting_push(self, from, to))
 
-fn changes(from: [F64], to: [F64]) -> List<F64> {
-  require from.size == to.size
+  var effect = 0.0
+  for input, level in to {
+    invariant identical(effect, lasting_effect(@gains, from, to[..input]))
 
-  List.filled_by(to.size, input => to[input] - from[input])
+    effect += (level - from[input]) * @gains[input]
+  }
+
+  @limit.outward(effect)
 }
 
 // An output that only swings never ends exactly where it began, and nor does one in which the
 // inputs cancel. So the easing has to be more than the rounding of those swings too.
 pub fn Prospect.eases_breach(self, from: [F64], to: [F64]) -> Bool {
-  swing = matrix.magnitude(@swings, changes(from, to))
+  swing = matrix.magnitude(@swings, List.filled_by(to.size, input => to[input] - from[input]))
   @is_breached(from) and -@push(from, to) > max(@tolerance, rounding_fraction * swing)
 }
 

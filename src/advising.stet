@@ -1,0 +1,164 @@
+// The rules about advice, numbered as in NOTES.md. They call none of the code that they judge.
+
+import ./advice { Advice }
+import ./fallback { Fallback }
+import ./limit { LastingBreach, Limit }
+import ./misses { Misses }
+import ./predictor { Forecast }
+import ./prospect { Prospect }
+import ./terms { excess_of, size_of }
+
+// Where an output ends up, if a command is held for good.
+pub spec fn settled(offset: F64, gains: [F64], command: [F64]) -> F64 {
+  level = command.last() else return offset
+  input = command.size - 1
+  settled(offset, gains, command[..input]) + level * (gains.get(input) else 0.0)
+}
+
+// What a change of command adds to that.
+pub spec fn lasting_effect(gains: [F64], from: [F64], to: [F64]) -> F64 {
+  level = to.last() else return 0.0
+  input = to.size - 1
+  change = level - (from.get(input) else 0.0)
+  lasting_effect(gains, from, to[..input]) + change * (gains.get(input) else 0.0)
+}
+
+pub spec fn lasting_excess(prospect: Prospect, offset: F64, command: [F64]) -> F64 {
+  excess_of(prospect.limit, settled(offset, prospect.gains, command))
+}
+
+pub spec fn leaves_breach(prospect: Prospect, command: [F64]) -> Bool {
+  lasting_excess(prospect, prospect.offset, command) + prospect.limit.min_margin
+    > prospect.tolerance
+}
+
+pub spec fn leaves_none(prospects: [Prospect], command: [F64]) -> Bool {
+  every prospect in prospects { not leaves_breach(prospect, command) }
+}
+
+pub spec fn lasting_push(prospect: Prospect, from: [F64], to: [F64]) -> F64 {
+  effect = lasting_effect(prospect.gains, from, to)
+  if prospect.limit.side is :upper { effect } else { -effect }
+}
+
+// Whether a prospect is of this limit and this forecast's gains, and excuses no more than a
+// millionth.
+pub spec fn is_fair(prospect: Prospect, limit: Limit, forecast: Forecast) -> Bool {
+  identical(prospect.limit, limit)
+    and prospect.gains.size == forecast.step_responses.size
+    and (every input, gain in prospect.gains {
+      forecast.step_responses[input].last() is some(last) and identical(gain, last)
+    })
+    and prospect.tolerance >= 0.0
+    and if size_of(limit) > 0.0 { prospect.tolerance <= 1e-6 * size_of(limit) }
+}
+
+// Whether a prospect goes by the kindest of this offset and the last three that were recorded.
+pub spec fn is_kindest(prospect: Prospect, offset: F64, misses: Misses, previous: [F64]) -> Bool {
+  (from, to) = (max(misses.history.size - 3, 0), misses.history.size)
+  least = lasting_excess(prospect, prospect.offset, previous)
+  (identical(prospect.offset, offset)
+      or any at in from..to { identical(prospect.offset, misses.history[at].offset) })
+    and least <= lasting_excess(prospect, offset, previous)
+    and every at in from..to {
+      least <= lasting_excess(prospect, misses.history[at].offset, previous)
+    }
+}
+
+// Rule 13. By any one of those four readings, holding would keep the limit and its min_margin.
+pub spec fn has_good_reading(
+  prospect: Prospect,
+  offset: F64,
+  misses: Misses,
+  previous: [F64],
+) -> Bool {
+  lasting_excess(prospect, offset, previous) <= -prospect.limit.min_margin
+    or any at in max(misses.history.size - 3, 0)..misses.history.size {
+      lasting_excess(prospect, misses.history[at].offset, previous) <= -prospect.limit.min_margin
+    }
+}
+
+pub proof fn trusts_a_good_reading(
+  prospect: Prospect,
+  offset: F64,
+  misses: Misses,
+  previous: [F64],
+) {
+  require prospect.limit.min_margin.is_finite() and prospect.tolerance >= 0.0
+  require is_kindest(prospect, offset, misses, previous)
+  require has_good_reading(prospect, offset, misses, previous)
+
+  claim not leaves_breach(prospect, previous)
+
+  prove lasting_excess(prospect, prospect.offset, previous) <= -prospect.limit.min_margin
+}
+
+pub spec fn is_usable(fallback: Fallback, inputs: Int) -> Bool {
+  fallback.levels.size == inputs and every level in fallback.levels {
+    if level is some(value) { value.is_finite() }
+  }
+}
+
+// Each input lies between its two ends, provided that those are finite.
+pub spec fn heads_for(fallback: Fallback, previous: [F64], command: [F64]) -> Bool {
+  command.size == previous.size == fallback.levels.size and every input, from in previous {
+    to = fallback.levels[input] else from
+    if from.is_finite() and to.is_finite() {
+      from <= command[input] <= to or to <= command[input] <= from
+    }
+  }
+}
+
+// Any lasting breach that a command leaves was there already, and is no deeper, apart from
+// rounding.
+pub spec fn does_no_harm(prospects: [Prospect], previous: [F64], command: [F64]) -> Bool {
+  every prospect in prospects {
+    if leaves_breach(prospect, command) {
+      leaves_breach(prospect, previous)
+        and lasting_push(prospect, previous, command) <= prospect.tolerance
+    }
+  }
+}
+
+// Rule 11, apart from going no further than it takes.
+pub spec fn retreats_safely(
+  prospects: [Prospect],
+  previous: [F64],
+  fallbacks: [Fallback],
+  advice: Advice,
+) -> Bool {
+  if advice is :full(retreat) | :partial(retreat) {
+    (any fallback in fallbacks { identical(fallback, retreat.fallback) })
+      and heads_for(retreat.fallback, previous, retreat.command)
+      and does_no_harm(prospects, previous, retreat.command)
+      and (advice is :full(_)) == leaves_none(prospects, retreat.command)
+  }
+}
+
+// Advice that isn't full names the first limit that it leaves in lasting breach.
+pub spec fn names_a_breach(prospects: [Prospect], previous: [F64], advice: Advice) -> Bool {
+  match advice {
+    :not_needed => true
+    :full(retreat) => any prospect in prospects { describes(retreat.breach, prospect, previous) }
+    :partial(retreat) => names_the_first(retreat.breach, prospects, previous, retreat.command)
+    :stuck(breach) => names_the_first(breach, prospects, previous, previous)
+  }
+}
+
+spec fn names_the_first(
+  breach: LastingBreach,
+  prospects: [Prospect],
+  previous: [F64],
+  command: [F64],
+) -> Bool {
+  any at, prospect in prospects {
+    describes(breach, prospect, previous)
+      and leaves_breach(prospect, command)
+      and leaves_none(prospects[..at], command)
+  }
+}
+
+spec fn describes(breach: LastingBreach, prospect: Prospect, previous: [F64]) -> Bool {
+  identical(breach.limit, prospect.limit)
+    and identical(breach.settles_at, settled(prospect.offset, prospect.gains, previous))
+}
