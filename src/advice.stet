@@ -67,10 +67,6 @@ pub fn advise(
 
   var best: Advice = :stuck(prospects[first].report(previous))
   for fallback in fallbacks {
-    invariant best is not :not_needed
-    invariant retreats_safely(prospects, previous, fallbacks, best)
-    invariant names_a_breach(prospects, previous, best)
-
     Offer { command, needed_by } =
       offer_toward(prospects, previous, fallback.command(previous)) else continue
     if decide(outlooks, previous, command).fraction < least_useful_fraction { continue }

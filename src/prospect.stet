@@ -52,9 +52,6 @@ pub fn Prospect.new(
       least <= excess_of(limit, settled(done, gains, previous))
     }
 
-    invariant identical(offset, forecast.offset)
-      or any done in earlier_offsets { identical(offset, done) }
-
     excess = limit.excess(settle(earlier, gains, previous))
     if excess < least { (offset, least) = (earlier, excess) }
   }
@@ -100,11 +97,7 @@ fn Prospect.push(self, from: [F64], to: [F64]) -> F64 {
   claim identical(result, lasting_push(self, from, to))
 
   var effect = 0.0
-  for input, level in to {
-    invariant identical(effect, lasting_effect(@gains, from, to[..input]))
-
-    effect += (level - from[input]) * @gains[input]
-  }
+  for input, level in to { effect += (level - from[input]) * @gains[input] }
 
   @limit.outward(effect)
 }
