@@ -1,6 +1,6 @@
-// Times a decision for models of several sizes.
+// Times a decision, and advice, for models of several sizes.
 
-import governor { Governor, Limit, Model }
+import governor { Fallback, Governor, Limit, Model }
 
 // A chain of lags, whose last four stages at most are its outputs.
 fn chain(states: Size, pole: F64) -> Model {
@@ -27,6 +27,17 @@ fn time_decisions(name: Str, model: Model) {
 
   each_took = (Clock.monotonic() - start) / 50
   Console.print("{name}: horizon {model.horizon}, {trimmed} trimmed, {each_took.micros()} us each")
+
+  // The first fallback falls short, so both are tried.
+  fallbacks = [Fallback("low", [-0.5]), Fallback("lowest", [-5.0])]
+  (fresh, breached) = (Governor.new(model, limits, [0.0]), List.filled(model.outputs, 2.0))
+  asked = Clock.monotonic()
+  var advised = 0
+  for _ in 0..50 {
+    if fresh.advise([5.0], breached, fallbacks) is :full(_) { advised += 1 }
+  }
+
+  Console.print("  {advised} advised, {((Clock.monotonic() - asked) / 50).micros()} us each")
 }
 
 fn main() {
