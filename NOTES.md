@@ -1,7 +1,10 @@
 # Notes
 
 ## Open questions
-None.
+- **Should a step have more room to carry out advice, once a breach is nearly gone?** Take an output
+  that a move first raises by 1 and then lowers by 0.25 for good, at 12 against a limit of 10. Its
+  advice is full, but a recovery may only double what's left of the breach. So it stalls at 10.000004,
+  unsafe, and the advice turns to stuck. More room would change a step's answers.
 
 ## Rules that must always hold
 1. A request that's predicted to keep every limit by its current margin passes unchanged.

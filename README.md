@@ -2,7 +2,7 @@
 
 A Stet package that sits between a controller and its process, and trims each command just enough
 to keep the predicted outputs within their limits. It widens its margins when predictions miss, and
-names the limit behind every intervention.
+names the limit behind every intervention. If holding isn't enough, it advises how far to back off.
 
 ## Using it
 
@@ -49,6 +49,8 @@ demo/main.stet runs a whole loop against a process that differs from its model.
 | `Limit.at_most(name, output, bound)`, `Limit.at_least` | Limits an output, with an optional `min_margin`. To limit a command, make it an output through `d`. |
 | `Governor.new(model, limits, command, options)` | Starts with the process at rest. `Options { margin_factor, window }` is optional. |
 | `step(request, measured)` | Returns a Decision: the `command` to send, the `fraction` of the change that it is, the limit that it was `limited_by`, and a `status`. |
+| `advise(request, measured, fallbacks)` | Returns Advice on how far to back off, and changes nothing. |
+| `Fallback(name, levels)` | A command to back off toward. Each input has a value, or `none` to leave it as it is. |
 | `bypass(command)` | Records a sample in which you chose the command, as in a manual override. |
 | `command()`, `margins()` | The last command, and each limit's margin. |
 
@@ -82,16 +84,71 @@ an override, and with nothing left to count they're just `min_margin`.
 In bench/main.stet, a decision takes about 40 µs for 2 states and a horizon of 600 samples, 0.6 ms
 for 20 states and 3,400 samples, and 160 ms for 2 states and a million samples.
 
+## Backing off
+
+A step only trims your request, so a process that's stronger than its model can settle past a limit.
+To bring it back, ask for advice before every step, with your fallbacks, best first. A step may trim an
+advised command like any other, so keep asking.
+
+```stet
+import control/governor { Fallback, Governor, Limit, Model }
+
+fn main() {
+  model = Model.discrete([[0.5]], [[0.5]], [[1.0]])
+  var governor = Governor.new(model, [Limit.at_most("top", 0, 10.0, min_margin: 1.0)], [8.0])
+  fallbacks = [Fallback("low", [6.0]), Fallback("off", [0.0])]
+
+  request = [11.0]
+  for reading in [12.0, 10.5] {
+    advice = governor.advise(request, [reading], fallbacks)
+    decision = governor.step(advice.command() else request, [reading])
+    Console.print("{advice}")
+    Console.print("  send {decision.command[0].to_fixed(2)}")
+  }
+}
+```
+```text
+request [5], toward 'off', to clear top: 12 if held (limit 10, min_margin 1)
+  send 5.00
+no advice is needed
+  send 5.00
+```
+
+| Advice | When | The limit that it names |
+|-|-|-|
+| `:not_needed` | The command that a step would send for your request leaves no lasting breach. | |
+| `:full(retreat)` | An offer leaves none. This is the first that does. | The one that needed the longest move, or the first in a tie |
+| `:partial(retreat)` | Every offer leaves one. This is the first offer. | The first that's left in lasting breach |
+| `:stuck(breach)` | There's no offer. Raise an alarm. | The first that holding leaves in lasting breach |
+
+A retreat has a `command`, its `fallback` and a `breach`. That gives the `limit`, and where its output
+`settles_at` under holding. `advise` refuses what `step` would, and any fallback that has the wrong
+size or a value that isn't finite. With two fallbacks, it takes about as long as a step.
+
+A command leaves a *lasting breach* if, held for good, it would leave an output past a limit or inside
+its `min_margin`, by more than rounding. Passing overshoots and widened margins don't count. Each
+limit goes by the offset from the model that's kindest to it, among this measurement and the last
+three that steps took. So a glitch of three samples is ignored, and a real jump waits for its fourth
+reading, however long you bypass.
+
+Each fallback offers a command on the straight line from the previous command to itself. It goes just
+far enough to end every lasting breach that this direction eases, and no further than the fallback. It
+stops sooner where it would start another, and doesn't move if it would deepen one. An offer is passed
+over if it doesn't move beyond rounding, or if a step would let through less than a millionth of it.
+
 ## What it can't do, and what you can do about it
 
-- **It never backs off by itself,** since a command always lies on the way to the request. So it
-  doesn't replace a trip or a relief valve.
+- **It never backs off by itself,** since a command always lies on the way to the request. Ask for
+  advice, and request that. Even so, it doesn't replace a trip or a relief valve.
+- **Advice can get stuck just past a limit,** if the output first moves the wrong way by more than it
+  gains. A step may only double a breach, so its room runs out as the breach does. `bypass` a small
+  step toward the fallback, and then follow the advice again.
 - **Limits are checked at the samples,** so sample well above the process's fastest ringing.
 - **It has no miss to go by at the start, or after a long override.** Set `min_margin` to cover your
   model's error in that first move.
 - **The first reading is believed,** at the start and after a long override, so a glitch there can let
-  a harmful request through. If your sensor glitches, request `command()` for the first three samples,
-  and keep `window` at 3 or more.
+  a harmful request through. At the start, it can bring needless advice too. If your sensor glitches,
+  request `command()` for the first three samples, and keep `window` at 3 or more.
 - **A request that eases a breach by less than it swings the output may be approached slowly,** and
   never quite reached. For a faster way out, request enough to end the breach, or use `bypass`.
 - **A recovery's room goes by the whole request, even if another limit will stop it.** With a lasting
@@ -159,6 +216,18 @@ Four rules are checked on every call, and it's proved that no move gets past tha
 All four overlook a push of up to a thousandth of the rounding that the status excuses. If a trimmed
 command fails the check, the governor tries slightly smaller fractions, and then holds.
 
+These are proved of `advise`, given the forecasts. It can't change the governor, which it only reads.
+- Each input of an advised command lies between its previous command and one of your fallbacks.
+- Full advice leaves no lasting breach. Partial and stuck advice name the first limit that's left in
+  one. A named limit comes with where holding would leave its output.
+- Each limit goes by the kindest of its last four offsets. If every limit has one by which holding
+  keeps its `min_margin`, advice isn't needed, whatever the others are.
+- A lasting breach's rounding is at most a millionth of the limit's size, unless that size is 0.
+- It refuses just the signals and fallbacks that have the wrong size or aren't finite.
+
+That an advised command starts no lasting breach, and deepens none by more than that rounding, is
+checked on every call. It's proved that no advice gets past that check.
+
 The proofs stop at the forecast, so the rest is only tested:
 - That a forecast follows the model and looks far enough ahead, and that an offset is right.
 - The test of stability, and the sampling of continuous models.
@@ -169,8 +238,11 @@ The proofs stop at the forecast, so the rest is only tested:
   that it gets there, and the wait for a glitch. The claim about the largest fraction copies the
   code's arithmetic for that room, so tests check it against simulation, from both sides.
 - Where overlapping margins met.
+- That advice is on the straight line and goes just far enough, which fallback it takes, and which
+  limit full advice names. That it's stuck only with no offer, and sees what a step would really do.
 - That a breach describes the right command's forecast, its text, and which of several the status
   names. It's proved to give the worst point of the forecast that it describes.
 
 Most of those tests compare each decision with plain simulation of random processes. They have one to
 three inputs and outputs, dead time, a slow state or a continuous model, and random limits and units.
+Advice is compared with a plain adviser on the same processes.

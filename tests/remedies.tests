@@ -1,6 +1,6 @@
 // What README.md says that the governor can't do, and that the remedy which it gives works.
 
-import governor { Governor, Limit, Model }
+import governor { Fallback, Governor, Limit, Model }
 import ./plants { Plant, drum, kick, lag, run }
 
 test "a request that another limit will stop earns a recovery's room, unless it's cut to fit" {
@@ -29,6 +29,28 @@ test "an output that rests exactly on its margin leaves it after a small bypass"
 
   expect run(edit governor, edit plant, 2.0, 60).outputs.all(output => output <= 9.0)
   expect governor.command() == [2.0]
+}
+
+// Requests the advised command whenever there is one, and otherwise holds.
+fn follow_advice(edit governor: Governor, edit plant: Plant, fallback: Fallback) {
+  for _ in 0..200 {
+    advice = governor.advise(plant.command, plant.measure(), [fallback])
+    plant.apply(governor.step(advice.command() else plant.command, plant.measure()).command)
+  }
+}
+
+test "an output that kicks hard the wrong way gets stuck at its limit, until a small bypass" {
+  var plant = Plant { ..kick(1.25), disturbance: 12.0 }
+  var governor = Governor.new(plant.model(), [Limit.at_most("top", 0, 10.0, 1.0)], [0.0])
+  open = Fallback("open", [100.0])
+  follow_advice(edit governor, edit plant, open)
+  expect 10.0 < plant.measure()[0] < 10.00001
+  expect governor.advise(plant.command, plant.measure(), [open]) is :stuck(_)
+
+  governor.bypass([plant.command[0] + 0.01])
+  plant.apply(governor.command())
+  follow_advice(edit governor, edit plant, open)
+  expect plant.measure()[0].is_near(9.0, 1e-6)
 }
 
 test "a command that overflows the model leaves it holding, unless a limit keeps it out" {
