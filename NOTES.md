@@ -1,10 +1,10 @@
 # Notes
 
 ## Open questions
-- **Should a step have more room to carry out advice, once a breach is nearly gone?** Take an output
-  that a move first raises by 1 and then lowers by 0.25 for good, at 12 against a limit of 10. Its
-  advice is full, but a recovery may only double what's left of the breach. So it stalls at 10.000004,
-  unsafe, and the advice turns to stuck. More room would change a step's answers.
+- **Should a jump just before a dropout keep its margin wide until the sensor is back?** The latest
+  reading's offset is carried, even if it was a glitch, and its miss lasts only a window (rule 6). Take
+  a process at 4 that reads 4, then -21, and then nothing, against a limit of 10. Once the window has
+  passed, a request of 30 is sent and labeled safe. Holding the margin would change rule 6.
 
 ## Rules that must always hold
 1. A request that's predicted to keep every limit by its current margin passes unchanged.
@@ -27,6 +27,10 @@
     lasting breach. Full advice leaves none, and moves no further than that takes.
 12. Asking for advice, however often, changes nothing in the governor.
 13. A glitch of up to three samples, after a good reading, never gets a healthy process backed off.
+14. An output whose reading is missing keeps its limits, and is predicted from the offset of its latest
+    reading in a step. If it has had none, the call is refused and changes nothing.
+15. A missing reading changes no other output's offset or margins, and doesn't by itself change the
+    status.
 
 ## Other rules
 - A safe request passes when holding isn't safe, but isn't labeled safe. The status reports the limit.
@@ -48,7 +52,7 @@
 - A prediction starts at the current sample, so a measurement past a limit is unsafe at once.
 - If an output's margins have grown to overlap, it may still be moved toward where they met. That's
   halfway between its limits, once each is drawn in by its `min_margin`.
-- A jump in a measurement widens the margins at once, if the measurement before it is in the window.
+- A jump in a measurement widens the margins at once, if the step before it is in the window.
   Either way, it gives a recovery no extra room until it has outlasted three measured samples, in case
   it's a glitch. Bypassed samples confirm nothing, however many there are.
 - An output that first moves the wrong way leaves a limit slowly.
@@ -72,3 +76,8 @@
   rounding, and there would be no limit to name.
 - A fallback so far off that its effect on an output overflows doesn't ease that output.
 - Advice checks the request, then the measurement, then each fallback, and reports the first fault.
+  An output that has never been read comes last, there and in a step.
+- A step predicts an output whose reading is missing, and that prediction can miss. So a reading that
+  comes back at another offset widens the margins, however long it was gone.
+- A missing reading confirms no jump, for a recovery or for advice. Both go by the output's last four
+  real readings.
