@@ -83,7 +83,9 @@ pub fn Governor.new(
     identical(result.limits, limits)
       and identical(result.margin_factor, options.margin_factor)
       and every misses in result.misses {
-        misses.history.is_empty() and misses.window == (options.window else default_window(model))
+        misses.history.is_empty()
+          and misses.taken.is_empty()
+          and misses.window == (options.window else default_window(model))
       }
   }
 
@@ -159,7 +161,7 @@ pub fn Governor.step(edit self, request: [F64], measured: [F64]) -> Decision fai
     ahead = (old @predictor).forecasts(measured)
     every output, misses in @misses {
       misses.history.last() is some(latest)
-        and (old @misses)[output].leads_to(misses, [latest])
+        and (old @misses)[output].leads_to(misses, [latest], [latest])
         and latest.sample == misses.now
         and identical(latest.offset, ahead[output].offset)
         and latest.rounding <= ahead[output].rounding
@@ -308,7 +310,7 @@ pub fn Governor.bypass(edit self, command: [F64]) fails SignalError {
   claim if fails { identical(self, old self) }
   claim if succeeds { identical(@command(), command) }
   claim if succeeds {
-    every output, misses in @misses { (old @misses)[output].leads_to(misses, []) }
+    every output, misses in @misses { (old @misses)[output].leads_to(misses, [], []) }
   }
 
   check_signal(:command, command, @predictor.model.inputs)

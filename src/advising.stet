@@ -55,13 +55,13 @@ pub spec fn is_fair(prospect: Prospect, limit: Limit, forecast: Forecast) -> Boo
 
 // Whether a prospect goes by the kindest of this offset and the last three that were recorded.
 pub spec fn is_kindest(prospect: Prospect, offset: F64, misses: Misses, previous: [F64]) -> Bool {
-  (from, to) = (max(misses.history.size - 3, 0), misses.history.size)
+  (from, to) = (max(misses.taken.size - 3, 0), misses.taken.size)
   least = lasting_excess(prospect, prospect.offset, previous)
   (identical(prospect.offset, offset)
-      or any at in from..to { identical(prospect.offset, misses.history[at].offset) })
+      or any at in from..to { identical(prospect.offset, misses.taken[at].offset) })
     and least <= lasting_excess(prospect, offset, previous)
     and every at in from..to {
-      least <= lasting_excess(prospect, misses.history[at].offset, previous)
+      least <= lasting_excess(prospect, misses.taken[at].offset, previous)
     }
 }
 
@@ -73,8 +73,8 @@ pub spec fn has_good_reading(
   previous: [F64],
 ) -> Bool {
   lasting_excess(prospect, offset, previous) <= -prospect.limit.min_margin
-    or any at in max(misses.history.size - 3, 0)..misses.history.size {
-      lasting_excess(prospect, misses.history[at].offset, previous) <= -prospect.limit.min_margin
+    or any at in max(misses.taken.size - 3, 0)..misses.taken.size {
+      lasting_excess(prospect, misses.taken[at].offset, previous) <= -prospect.limit.min_margin
     }
 }
 

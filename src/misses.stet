@@ -14,20 +14,26 @@ pub type Misses {
   pub readonly window: Size,
   // The number of the latest sample, whether it was measured or not.
   pub readonly now: Int = 0,
-  // The latest measured samples, oldest first. They cover both the window and a glitch.
+  // What the latest predictions went by, oldest first. They cover the window.
+  predictions: Deque<Reading> = Deque(),
+  // The latest of those that were really measured. They're more than a glitch can spoil.
   readings: Deque<Reading> = Deque(),
-  // Every reading that there has ever been, for the claims.
+  // Every prediction and every real reading that there has ever been, for the claims.
   pub readonly history: ProofOnly<List<Reading>> = proof_only([]),
+  pub readonly taken: ProofOnly<List<Reading>> = proof_only([]),
 }
   claim every later, reading in @history {
     reading.sample <= @now - (@history.size - 1 - later)
       and every earlier in 0..later { @history[earlier].sample < reading.sample }
   }
-  claim @readings.size <= @history.size
-  claim every at in 0..@readings.size {
-    identical(@readings[at], @history[@history.size - @readings.size + at])
-  }
-  claim @readings.size == @history.size or @readings.size > max(@window, longest_glitch)
+  claim is_tail(@predictions, @history) and is_tail(@readings, @taken)
+  claim @predictions.size == @history.size or @predictions.size > @window
+  claim @readings.size == min(@taken.size, longest_glitch + 1)
+
+spec fn is_tail(kept: Deque<Reading>, all: [Reading]) -> Bool {
+  kept.size <= all.size
+    and every at in 0..kept.size { identical(kept[at], all[all.size - kept.size + at]) }
+}
 
 // An offset is only known to within its rounding.
 pub data Reading { sample: Int, offset: F64, rounding: Rounding }
@@ -39,11 +45,17 @@ pub spec fn is_miss(high: Reading, low: Reading) -> Bool {
   high.offset - high.rounding > low.offset + low.rounding
 }
 
-// Whether `after` is one sample on from this, and has gained just these readings.
-pub spec fn Misses.leads_to(self, after: Misses, readings: [Reading]) -> Bool {
+// Whether `after` is one sample on from this, and has gained just these predictions and readings.
+pub spec fn Misses.leads_to(
+  self,
+  after: Misses,
+  predictions: [Reading],
+  readings: [Reading],
+) -> Bool {
   after.now == @now + 1
     and after.window == @window
-    and identical(after.history, @history + readings)
+    and identical(after.history, @history + predictions)
+    and identical(after.taken, @taken + readings)
 }
 
 // Counts the predictions that were made in the last `window` samples.
@@ -51,18 +63,33 @@ pub fn Misses.new(window: Size) -> Misses { Misses { window } }
 
 // Moves on to a sample that was measured.
 pub fn Misses.record(edit self, offset: F64, rounding: Rounding) {
-  claim (old self).leads_to(self, [Reading { sample: @now, offset, rounding }])
+  claim {
+    gained = Reading { sample: @now, offset, rounding }
+    (old self).leads_to(self, [gained], [gained])
+  }
 
-  @now += 1
+  @predict(offset, rounding)
   reading = Reading { sample: @now, offset, rounding }
-  if @readings.size > max(@window, longest_glitch) { @readings.pop_front() }
+  if @readings.size > longest_glitch { @readings.pop_front() }
   @readings.push_back(reading)
-  @history = proof_only(@history + [reading])
+  @taken = proof_only(@taken + [reading])
 }
 
-// Moves on to a sample that wasn't measured. It makes no prediction and no miss.
+// Moves on to a sample that's predicted from this offset. Measured or not, that can turn out to
+// miss.
+pub fn Misses.predict(edit self, offset: F64, rounding: Rounding) {
+  claim (old self).leads_to(self, [Reading { sample: @now, offset, rounding }], [])
+
+  @now += 1
+  prediction = Reading { sample: @now, offset, rounding }
+  if @predictions.size > @window { @predictions.pop_front() }
+  @predictions.push_back(prediction)
+  @history = proof_only(@history + [prediction])
+}
+
+// Moves on to a sample that was bypassed. It makes no prediction and no miss.
 pub fn Misses.skip(edit self) {
-  claim (old self).leads_to(self, [])
+  claim (old self).leads_to(self, [], [])
 
   @now += 1
 }
@@ -84,19 +111,19 @@ pub fn Misses.worst(self) -> F64 {
   }
 
   var first = 0
-  while first < @readings.size and @readings[first].sample < @now - @window { first += 1 }
-  @spread_from(first)
+  while first < @predictions.size and @predictions[first].sample < @now - @window { first += 1 }
+  spread_from(@predictions, first)
 }
 
 // How much of the latest offset is too new to tell from a sensor's glitch. Time alone confirms
 // nothing, so this counts readings, however old they are.
-pub fn Misses.doubt(self) -> F64 { @spread_from(max(@readings.size - longest_glitch - 1, 0)) }
+pub fn Misses.doubt(self) -> F64 { spread_from(@readings, 0) }
 
 // The last few offsets that were measured. With the next one, they're more than a glitch can spoil.
 pub fn Misses.last_offsets(self) -> List<F64> {
-  claim result.size == min(@history.size, 3)
+  claim result.size == min(@taken.size, 3)
   claim every at, offset in result {
-    identical(offset, @history[@history.size - result.size + at].offset)
+    identical(offset, @taken[@taken.size - result.size + at].offset)
   }
 
   count = min(@readings.size, longest_glitch)
@@ -104,51 +131,51 @@ pub fn Misses.last_offsets(self) -> List<F64> {
 }
 
 // This is 0 if rounding explains all of the spread, as it does if one value fits every reading.
-fn Misses.spread_from(self, first: Size) -> F64 {
+fn spread_from(readings: Deque<Reading>, first: Size) -> F64 {
   claim result >= 0.0
-  claim every high in first..@readings.size {
-    every low in first..@readings.size {
-      if is_miss(@readings[high], @readings[low]) {
-        @readings[high].offset - @readings[low].offset <= result
+  claim every high in first..readings.size {
+    every low in first..readings.size {
+      if is_miss(readings[high], readings[low]) {
+        readings[high].offset - readings[low].offset <= result
       }
     }
   }
 
-  claim result == 0.0 or any high in first..@readings.size {
-    any low in first..@readings.size { result == @readings[high].offset - @readings[low].offset }
+  claim result == 0.0 or any high in first..readings.size {
+    any low in first..readings.size { result == readings[high].offset - readings[low].offset }
   }
 
   var lowest = F64.infinity(), highest = -F64.infinity()
   var fits_from = -F64.infinity(), fits_to = F64.infinity()
-  for at in first..@readings.size {
+  for at in first..readings.size {
     invariant lowest <= fits_to and fits_from <= highest
     invariant lowest == F64.infinity()
-      or any low in first..at { identical(lowest, @readings[low].offset) }
+      or any low in first..at { identical(lowest, readings[low].offset) }
     invariant highest == -F64.infinity()
-      or any high in first..at { identical(highest, @readings[high].offset) }
+      or any high in first..at { identical(highest, readings[high].offset) }
     invariant every done in first..at {
-      Reading { offset, rounding, .. } = @readings[done]
+      Reading { offset, rounding, .. } = readings[done]
       not (offset < lowest
         or offset > highest
         or offset - rounding > fits_from
         or offset + rounding < fits_to)
     }
 
-    Reading { offset, rounding, .. } = @readings[at]
+    Reading { offset, rounding, .. } = readings[at]
     if offset < lowest { lowest = offset }
     if offset > highest { highest = offset }
     if offset - rounding > fits_from { fits_from = offset - rounding }
     if offset + rounding < fits_to { fits_to = offset + rounding }
   }
 
-  prove every high in first..@readings.size {
-    every low in first..@readings.size {
-      if is_miss(@readings[high], @readings[low]) {
-        @readings[high].offset - @readings[low].offset <= highest - lowest
+  prove every high in first..readings.size {
+    every low in first..readings.size {
+      if is_miss(readings[high], readings[low]) {
+        readings[high].offset - readings[low].offset <= highest - lowest
       }
     }
   } by {
-    widening(@readings[high].offset, @readings[low].offset, highest, lowest)
+    widening(readings[high].offset, readings[low].offset, highest, lowest)
   }
 
   if fits_from <= fits_to { 0.0 } else { highest - lowest }
