@@ -11,7 +11,7 @@ import ./src/limit as bounds
 import ./src/misses { Misses }
 import ./src/model as models
 import ./src/outlook { Outlook }
-import ./src/predictor { Forecast, Predictor, rounding_fraction }
+import ./src/predictor { Forecast, Predictor, Source, rounding_fraction }
 import ./src/prospect { Prospect }
 import ./src/rules
 import ./src/terms
@@ -32,7 +32,12 @@ pub type Retreat = advice.Retreat
 pub type LastingBreach = bounds.LastingBreach
 
 pub type Signal = command | request | measurement
-pub type SignalError = wrong_size(Signal) | not_finite(Signal)
+
+pub type SignalError =
+  | wrong_size(Signal)
+  | not_finite(Signal)
+  // This output's reading is missing, and no step has taken one yet. Outputs count from 0.
+  | never_read(Size)
 
 pub SignalError is Shown {
   fn text(self) -> Text {
@@ -40,6 +45,7 @@ pub SignalError is Shown {
       :wrong_size(:measurement) => "a measurement needs one value for each of the model's outputs"
       :wrong_size(signal) => "a {signal.name} needs one value for each of the model's inputs"
       :not_finite(signal) => "the {signal.name} has a value that isn't finite"
+      :never_read(output) => "output {output}'s reading is missing, and no step has taken one yet"
     }
   }
 }
@@ -53,6 +59,9 @@ pub data Options {
   margin_factor: MarginFactor = 1.5,
   // How many samples count as recent, governed or bypassed. None chooses `default_window`.
   window: Window? = none,
+  // Whether a NaN in a measurement is a missing reading. The model then carries that output, at the
+  // offset of its latest reading, and can't see a new load on it.
+  allows_missing_readings: Bool = false,
 }
 
 // Long enough for an error in the model to show in full: about seven of its slowest time constants,
@@ -65,11 +74,14 @@ pub type Governor {
   // There's one for each output.
   misses: List<Misses>,
   margin_factor: MarginFactor,
+  allows_missing_readings: Bool,
 }
   claim @misses.size == @predictor.model.outputs
   claim bounds.are_enforceable(@limits, @misses.size)
   claim every method {
-    identical(@limits, old @limits) and identical(@margin_factor, old @margin_factor)
+    identical(@limits, old @limits)
+      and identical(@margin_factor, old @margin_factor)
+      and @allows_missing_readings == old @allows_missing_readings
   }
 
 // Starts governing a process that is at rest under `command`.
@@ -82,6 +94,7 @@ pub fn Governor.new(
   claim if succeeds {
     identical(result.limits, limits)
       and identical(result.margin_factor, options.margin_factor)
+      and result.allows_missing_readings == options.allows_missing_readings
       and every misses in result.misses {
         misses.history.is_empty()
           and misses.taken.is_empty()
@@ -93,7 +106,8 @@ pub fn Governor.new(
   check_signal(:command, command, model.inputs)
   misses = List.filled(model.outputs, Misses.new(options.window else default_window(model)))
   predictor = Predictor.new(model, command)
-  Governor { predictor, limits, misses, margin_factor: options.margin_factor }
+  Options { margin_factor, allows_missing_readings, .. } = options
+  Governor { predictor, limits, misses, margin_factor, allows_missing_readings }
 }
 
 // Each limit's current margin, in the order that the limits were given.
@@ -136,14 +150,13 @@ pub fn Governor.command(self) -> List<F64> { @predictor.command }
 // decision's command to the process. A call that fails changes nothing, so see `bypass`.
 pub fn Governor.step(edit self, request: [F64], measured: [F64]) -> Decision fails SignalError {
   claim succeeds
-    == (is_valid(request, old @predictor.model.inputs)
-      and is_valid(measured, old @predictor.model.outputs))
+    == (is_valid(request, old @predictor.model.inputs) and (old self).accepts(measured))
   claim if fails { identical(self, old self) }
   claim if succeeds { identical(@command(), result.command) }
 
   spec previous = (old self).command()
   claim if succeeds {
-    judged = @outlooks((old @predictor).forecasts(measured))
+    judged = @outlooks((old self).forecasts(measured))
     rules.passes_what_is_safe(judged, request, result)
       and rules.lies_between(previous, result.command, request)
       and rules.gives_its_fraction(previous, request, result)
@@ -156,48 +169,69 @@ pub fn Governor.step(edit self, request: [F64], measured: [F64]) -> Decision fai
       and rules.costs_no_more_than_it_gains(judged, previous, request, result.command)
   }
 
-  // Each output's offset is recorded, and its misses grow one sample older.
   claim if succeeds {
-    ahead = (old @predictor).forecasts(measured)
+    ahead = (old self).forecasts(measured)
     every output, misses in @misses {
-      misses.history.last() is some(latest)
-        and (old @misses)[output].leads_to(misses, [latest], [latest])
-        and latest.sample == misses.now
-        and identical(latest.offset, ahead[output].offset)
-        and latest.rounding <= ahead[output].rounding
-        and bounds.is_negligible(latest.rounding, output, @limits)
+      rules.records(ahead[output], (old @misses)[output], misses, output, @limits)
     }
   }
 
-  // Whatever the model says, and whatever came before, a measured breach raises the alarm.
+  // Whatever the model says, and whatever came before, a measured breach raises the alarm. So does
+  // a breach by the value that stands in for a missing reading.
   claim if succeeds and result.status is not :unsafe(_) {
-    every limit in @limits { rules.is_nearly_kept(limit, measured[limit.output]) }
+    ahead = (old self).forecasts(measured)
+    every limit in @limits {
+      reading = measured[limit.output]
+      rules.is_nearly_kept(
+        limit,
+        if reading.is_nan() { ahead[limit.output].measured } else { reading },
+      )
+    }
   }
 
   check_signal(:request, request, @predictor.model.inputs)
-  check_signal(:measurement, measured, @predictor.model.outputs)
+  @check_measurement(measured)
 
-  forecasts = @predictor.forecasts(measured)
+  forecasts = @forecasts(measured)
   @record(forecasts)
   outlooks = @outlooks(forecasts)
   decision = decisions.decide(outlooks, @predictor.command, request)
   prove every at, limit in @limits {
-    decision.status is :unsafe(_) or rules.is_nearly_kept(limit, measured[limit.output])
+    decision.status is :unsafe(_) or rules.is_nearly_kept(limit, forecasts[limit.output].measured)
   } by {
     rules.hides_no_breach(outlooks, previous, decision.status)
-    prove identical(terms.held(outlooks[at].forecast, previous, 0), measured[limit.output])
+    prove identical(
+      terms.held(outlooks[at].forecast, previous, 0),
+      forecasts[limit.output].measured,
+    )
   }
 
   @predictor.advance(decision.command)
   decision
 }
 
+fn Governor.forecasts(self, measured: [F64]) -> List<Forecast> fails SignalError {
+  require measured.size == @misses.size
+
+  sources = List.filled_by(measured.size, output => {
+    if not measured[output].is_nan() { return Source.measured(measured[output]) }
+    latest = @misses[output].latest() else fail SignalError.never_read(output)
+    Source.carried(latest)
+  })
+
+  @predictor.forecasts(sources)
+}
+
 fn Governor.record(edit self, forecasts: [Forecast]) {
   require forecasts.size == @misses.size
 
   for output, forecast in forecasts {
-    rounding = min(forecast.rounding, bounds.max_rounding_of_output(output, @limits))
-    @misses[output].record(forecast.offset, rounding)
+    if forecast.is_carried {
+      @misses[output].carry()
+    } else {
+      rounding = min(forecast.rounding, bounds.max_rounding_of_output(output, @limits))
+      @misses[output].record(forecast.offset, rounding)
+    }
   }
 }
 
@@ -238,14 +272,14 @@ pub fn Governor.advise(self, request: [F64], measured: [F64], fallbacks: [Fallba
       and is_valid(measured, @predictor.model.outputs)
       and every given in fallbacks { advising.is_usable(given, @predictor.model.inputs) })
   claim if succeeds {
-    judged = @prospects(@predictor.forecasts(measured))
+    judged = @prospects(@forecasts(measured))
     advising.retreats_safely(judged, @command(), fallbacks, result)
       and advising.names_a_breach(judged, @command(), result)
   }
 
   // One good reading in the last four is enough for each limit, however wild the others are.
   claim if succeeds and result is not :not_needed {
-    ahead = @predictor.forecasts(measured)
+    ahead = @forecasts(measured)
     any prospect in @prospects(ahead) {
       output = prospect.limit.output
       not advising.has_good_reading(prospect, ahead[output].offset, @misses[output], @command())
@@ -257,7 +291,7 @@ pub fn Governor.advise(self, request: [F64], measured: [F64], fallbacks: [Fallba
   fallback.check_fallbacks(fallbacks, @predictor.model.inputs)
 
   // A step's margins would count this measurement, so a copy takes it.
-  forecasts = @predictor.forecasts(measured)
+  forecasts = @forecasts(measured)
   var stepping = copy self
   stepping.record(forecasts)
   outlooks = stepping.outlooks(forecasts)
@@ -303,7 +337,7 @@ fn Governor.prospects(self, forecasts: [Forecast]) -> List<Prospect> {
 }
 
 // Call this in place of `step` for a sample in which you chose the command yourself, as in a manual
-// override or while a sensor is out. It keeps the model in time with the process, makes earlier
+// override or after a refused step. It keeps the model in time with the process, makes earlier
 // misses one sample older, and checks no limit.
 pub fn Governor.bypass(edit self, command: [F64]) fails SignalError {
   claim succeeds == is_valid(command, old @predictor.model.inputs)
@@ -316,6 +350,20 @@ pub fn Governor.bypass(edit self, command: [F64]) fails SignalError {
   check_signal(:command, command, @predictor.model.inputs)
   for edit misses in @misses { misses.skip() }
   @predictor.advance(command)
+}
+
+fn Governor.check_measurement(self, measured: [F64]) fails SignalError {
+  if measured.size != @predictor.model.outputs { fail :wrong_size(:measurement) }
+  if not measured.all(value => value.is_finite() or (@allows_missing_readings and value.is_nan())) {
+    fail :not_finite(:measurement)
+  }
+}
+
+spec fn Governor.accepts(self, measured: [F64]) -> Bool {
+  measured.size == @misses.size and every output, value in measured {
+    value.is_finite()
+      or (@allows_missing_readings and value.is_nan() and not @misses[output].taken.is_empty())
+  }
 }
 
 fn check_signal(signal: Signal, values: [F64], size: Size) fails SignalError {

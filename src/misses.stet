@@ -75,9 +75,18 @@ pub fn Misses.record(edit self, offset: F64, rounding: Rounding) {
   @taken = proof_only(@taken + [reading])
 }
 
-// Moves on to a sample that's predicted from this offset. Measured or not, that can turn out to
-// miss.
-pub fn Misses.predict(edit self, offset: F64, rounding: Rounding) {
+// Moves on to a sample whose reading is missing. It's predicted from the latest reading, so it
+// shows no miss itself, but the next reading may show that it missed.
+pub fn Misses.carry(edit self) {
+  claim (old @taken).last() is some(latest)
+    and (old self).leads_to(self, [Reading { ..latest, sample: @now }], [])
+
+  Reading { offset, rounding, .. } =
+    @latest() else panic("only an output that's been read is carried")
+  @predict(offset, rounding)
+}
+
+fn Misses.predict(edit self, offset: F64, rounding: Rounding) {
   claim (old self).leads_to(self, [Reading { sample: @now, offset, rounding }], [])
 
   @now += 1
@@ -118,6 +127,16 @@ pub fn Misses.worst(self) -> F64 {
 // How much of the latest offset is too new to tell from a sensor's glitch. Time alone confirms
 // nothing, so this counts readings, however old they are.
 pub fn Misses.doubt(self) -> F64 { spread_from(@readings, 0) }
+
+// The latest real reading, however old it is.
+pub fn Misses.latest(self) -> Reading? {
+  claim match result {
+    none => @taken.is_empty()
+    some(reading) => @taken.last() is some(last) and identical(reading, last)
+  }
+
+  @readings.last()
+}
 
 // The last few offsets that were measured. With the next one, they're more than a glitch can spoil.
 pub fn Misses.last_offsets(self) -> List<F64> {

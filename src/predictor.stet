@@ -4,6 +4,7 @@
 // model is that output's offset, and a prediction assumes that the latest offset will last.
 
 import ./matrix { add_scaled }
+import ./misses { Reading }
 import ./model { Model }
 import ./terms { added, held, predicted }
 
@@ -24,13 +25,18 @@ pub type Predictor {
   pub readonly command: List<F64>,
 }
 
+// What a forecast starts from: this sample's reading, or else the offset of an earlier one.
+pub type Source = measured(F64) | carried(Reading)
+
 // The future of one output, for any command that's held from now on.
 pub data Forecast {
   // The output at each sample, starting with this one, if the command were zero.
   drift: List<F64>,
   step_responses: Frozen<List<List<F64>>>,
+  // The output at this sample. If its offset is carried, this stands in for the missing reading.
   measured: F64,
   offset: F64,
+  is_carried: Bool = false,
   // How much of a prediction or of the offset may be rounding, going by their present sizes.
   rounding: Rounding,
   // How much rounding may be left over from when the output was larger. This is a reason to keep
@@ -53,13 +59,18 @@ pub fn Predictor.new(take model: Model, command: [F64]) -> Predictor {
   Predictor { model, step_responses, state, scales, command }
 }
 
-// Returns a forecast for each output, given their values just before the next command.
-pub fn Predictor.forecasts(self, measured: [F64]) -> List<Forecast> {
-  require measured.size == @model.outputs
+// Returns a forecast for each output, given what's known of it just before the next command.
+pub fn Predictor.forecasts(self, sources: [Source]) -> List<Forecast> {
+  require sources.size == @model.outputs
 
-  claim result.size == measured.size
+  claim result.size == sources.size
   claim every output, forecast in result {
-    identical(forecast.measured, measured[output]) and forecast.drift.size > 0
+    forecast.drift.size > 0 and match sources[output] {
+      :measured(value) => not forecast.is_carried and identical(forecast.measured, value)
+      :carried(reading) => forecast.is_carried
+        and identical(forecast.offset, reading.offset)
+        and identical(forecast.measured, @modeled(output) + reading.offset)
+    }
   }
 
   var drifts = @model.response(@state, List.filled(@model.inputs, 0.0))
@@ -67,15 +78,20 @@ pub fn Predictor.forecasts(self, measured: [F64]) -> List<Forecast> {
   // The last sample stands for all later time. What's left of a huge state there is negligible
   // beside that state, but could still hide a breach.
   for edit drift in drifts { drift[@model.horizon] = 0.0 }
-  List.filled_by(measured.size, output => {
-    offset = measured[output] - @model.output(output, @state, @command)
+  List.filled_by(sources.size, output => {
+    (measured, offset) = match sources[output] {
+      :measured(value) => (value, value - @modeled(output))
+      :carried(reading) => (@modeled(output) + reading.offset, reading.offset)
+    }
+
     scale = @model.output_scale(output, @state, @command)
     peak_drift = matrix.peak(drifts[output])
     Forecast {
       drift: drifts[output].map(value => value + offset),
       step_responses: @step_responses[output],
-      measured: measured[output],
+      measured,
       offset,
+      is_carried: sources[output] is :carried(_),
       rounding: rounding_of(peak_drift, offset.abs() + scale),
       residue: rounding_of(0.0, @model.output_scale(output, @scales, @command)),
       scale,
@@ -83,6 +99,9 @@ pub fn Predictor.forecasts(self, measured: [F64]) -> List<Forecast> {
     }
   })
 }
+
+// The model's value for an output, just before the next command.
+pub fn Predictor.modeled(self, output: Size) -> F64 { @model.output(output, @state, @command) }
 
 // The drift counts too, since a command can cancel it. A scale that overflowed excuses nothing.
 fn rounding_of(peak_drift: F64, scale: F64) -> Rounding {

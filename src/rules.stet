@@ -1,9 +1,10 @@
 // The rules about a decision, numbered as in NOTES.md, which `decide` and `Governor.step` claim.
 
 import ./decision { Decision, Status }
-import ./limit { Breach, Limit }
+import ./limit { Breach, Limit, is_negligible }
 import ./misses { Misses, is_miss }
 import ./outlook { Outlook }
+import ./predictor { Forecast }
 import ./terms {
   break_even, clears, excess_of, excused, held, holds_within, is_within, size_of, spares,
   stays_in_breach, where_margins_met,
@@ -153,6 +154,29 @@ pub spec fn costs_no_more_than_it_gains(
       or (stays_in_breach(outlook, previous)
         and spares(outlook, previous, command, break_even(outlook, previous, request)))
   }
+}
+
+// Rule 15. A step ages an output's misses by a sample, and adds the offset of that output's own
+// forecast. A carried offset repeats the latest reading, and isn't counted as another.
+pub spec fn records(
+  forecast: Forecast,
+  before: Misses,
+  after: Misses,
+  output: Int,
+  limits: [Limit],
+) -> Bool {
+  added = after.history.last() else return false
+  added.sample == after.now
+    and identical(added.offset, forecast.offset)
+    and if forecast.is_carried {
+      before.leads_to(after, [added], [])
+        and before.taken.last() is some(latest)
+        and added.rounding == latest.rounding
+    } else {
+      before.leads_to(after, [added], [added])
+        and added.rounding <= forecast.rounding
+        and is_negligible(added.rounding, output, limits)
+    }
 }
 
 // A breach gives the worst of a path, and the first sample that's as bad, apart from rounding.

@@ -1,0 +1,129 @@
+// With the option on, the model carries an output whose reading is missing.
+
+import governor { Governor, Limit, Model, Options, SignalError }
+
+const missing = F64.nan()
+const top = Limit.at_most("top", 0, 10.0, min_margin: 1.0)
+const top2 = Limit { ..top, name: "top2", output: 1 }
+const carrying = Options { allows_missing_readings: true }
+
+fn one_zone(command: F64 = 4.0, limit: Limit = top, options: Options = carrying) -> Governor {
+  Governor.new(Model.discrete([[0.5]], [[0.5]], [[1.0]]), [limit], [command], options)
+}
+
+fn two_zones() -> Governor {
+  halves: List<List<F64>> = [[0.5, 0.0], [0.0, 0.5]]
+  model = Model.discrete(halves, halves, [[1.0, 0.0], [0.0, 1.0]])
+  Governor.new(model, [top, top2], [4.0, 4.0], carrying)
+}
+
+// It has governed a sample for each reading, with a request of 4.
+fn after_reading(readings: [F64], options: Options = carrying) -> Governor {
+  var governor = one_zone(options: options)
+  for reading in readings { expect governor.step([4.0], [reading]).command == [4.0] }
+  governor
+}
+
+fn are_near(values: [F64], due: [F64]) -> Bool {
+  values.size == due.size and every at, value in values { value.is_near(due[at], 1e-6) }
+}
+
+test "an output is predicted from the offset of its latest reading, on either side" {
+  (limit, sign) = each((top, 1.0), (Limit.at_least("top", 0, -10.0, min_margin: 1.0), -1.0))
+  var governor = one_zone(4.0 * sign, limit)
+  _ = governor.step([4.0 * sign], [6.0 * sign])
+  decision = governor.step([11.0 * sign], [missing])
+  expect are_near(decision.command, [7.0 * sign]) and decision.fraction.is_near(3.0 / 7.0, 1e-6)
+  expect decision.is_safe()
+  expect decision.limited_by is some(breach)
+    and breach.limit == limit
+    and breach.predicted.is_near(13.0 * sign, 1e-6)
+    and breach.margin == 1.0
+}
+
+test "a safe request passes without a reading" {
+  decision = after_reading([6.0]).step([6.5], [missing])
+  expect decision.command == [6.5] and decision.limited_by is none and decision.is_safe()
+}
+
+test "a carried output moves with the model, and that isn't a miss" {
+  var governor = one_zone()
+  for (request, reading, sent) in [
+    (6.0, 6.0, 6.0),
+    (6.0, missing, 6.0),
+    (11.0, missing, 7.0),
+    (11.0, 8.25, 7.0),
+  ] {
+    decision = governor.step([request], [reading])
+    expect are_near(decision.command, [sent]) and decision.is_safe() and governor.margins() == [1.0]
+  }
+}
+
+test "a reading that comes back at another offset is a miss, however long it was gone" {
+  var governor = after_reading([6.0] + List.filled(each(2, 200), missing))
+  expect are_near(governor.step([11.0], [7.0]).command, [4.5])
+  expect are_near(governor.margins(), [2.5])
+}
+
+test "an earlier miss lasts just its window while readings are missing" {
+  var governor = after_reading([6.0, 7.0], Options { ..carrying, window: 3 })
+  for margin in [2.5, 2.5, 1.0] {
+    _ = governor.step([4.0], [missing])
+    expect are_near(governor.margins(), [margin])
+  }
+}
+
+test "each zone keeps its own offset and margin" {
+  (request, sent, limit) = each(([11.0, 4.0], [6.5, 4.0], top), ([4.0, 11.0], [4.0, 7.0], top2))
+  var governor = two_zones()
+  if each(false, true) {
+    expect governor.step([4.0, 4.0], [4.0, missing]) fails :never_read(1)
+    expect governor.step([4.0, 4.0], [missing, 6.0]) fails :never_read(0)
+    expect governor.step([4.0, 4.0], [missing, F64.infinity()]) fails :not_finite(:measurement)
+  }
+
+  _ = governor.step([4.0, 4.0], [4.0, 6.0])
+  decision = governor.step(request, [5.0, missing])
+  expect are_near(governor.margins(), [2.5, 1.0])
+  expect are_near(decision.command, sent) and decision.limited_by?.limit == limit
+}
+
+test "a carried output sets the status" {
+  var governor = one_zone(8.0)
+  _ = governor.step([8.0], [12.0])
+  decision = governor.step([11.0], [missing])
+  expect decision.command == [8.0]
+  expect decision.status is :unsafe(breach)
+    and breach.limit == top
+    and breach.predicted.is_near(12.0, 1e-6)
+  expect after_reading([9.5]).step([4.0], [missing]).status is :marginal(_)
+}
+
+test "an offset outlasts a long override" {
+  var governor = after_reading([6.0])
+  for _ in 0..100 { governor.bypass([5.0]) }
+  decision = governor.step([11.0], [missing])
+  expect are_near(decision.command, [7.0]) and decision.is_safe()
+}
+
+test "the first output that has never been read is named" {
+  var governor = one_zone()
+  if each(false, true) { governor.bypass([4.0]) }
+  expect governor.step([4.0], [missing]) fails :never_read(0)
+  expect two_zones().step([4.0, 4.0], [missing, missing]) fails :never_read(0)
+  expect "{SignalError.never_read(1)}"
+    == "output 1's reading is missing, and no step has taken one yet"
+}
+
+test "other faults are still refused, ahead of an output that has never been read" {
+  var governor = each(one_zone(), after_reading([6.0]))
+  expect governor.step([4.0], [each(1.0, -1.0) * F64.infinity()]) fails :not_finite(:measurement)
+  expect governor.step([F64.nan()], [missing]) fails :not_finite(:request)
+  expect governor.step([4.0, 4.0], [missing]) fails :wrong_size(:request)
+  expect governor.step([4.0], [missing, missing]) fails :wrong_size(:measurement)
+  expect governor.bypass([F64.nan()]) fails :not_finite(:command)
+}
+
+test "the option is off by default" {
+  expect after_reading([6.0], Options {}).step([4.0], [missing]) fails :not_finite(:measurement)
+}
