@@ -269,7 +269,7 @@ pub fn Governor.advise(self, request: [F64], measured: [F64], fallbacks: [Fallba
     fails SignalError | FallbackError {
   claim succeeds
     == (is_valid(request, @predictor.model.inputs)
-      and is_valid(measured, @predictor.model.outputs)
+      and @accepts(measured)
       and every given in fallbacks { advising.is_usable(given, @predictor.model.inputs) })
   claim if succeeds {
     judged = @prospects(@forecasts(measured))
@@ -282,12 +282,12 @@ pub fn Governor.advise(self, request: [F64], measured: [F64], fallbacks: [Fallba
     ahead = @forecasts(measured)
     any prospect in @prospects(ahead) {
       output = prospect.limit.output
-      not advising.has_good_reading(prospect, ahead[output].offset, @misses[output], @command())
+      not advising.has_good_reading(prospect, ahead[output], @misses[output], @command())
     }
   }
 
   check_signal(:request, request, @predictor.model.inputs)
-  check_signal(:measurement, measured, @predictor.model.outputs)
+  @check_measurement(measured)
   fallback.check_fallbacks(fallbacks, @predictor.model.inputs)
 
   // A step's margins would count this measurement, so a copy takes it.
@@ -299,7 +299,7 @@ pub fn Governor.advise(self, request: [F64], measured: [F64], fallbacks: [Fallba
   prove every at, limit in @limits {
     if advising.has_good_reading(
       prospects[at],
-      forecasts[limit.output].offset,
+      forecasts[limit.output],
       @misses[limit.output],
       @command(),
     ) {
@@ -308,7 +308,7 @@ pub fn Governor.advise(self, request: [F64], measured: [F64], fallbacks: [Fallba
   } by {
     advising.trusts_a_good_reading(
       prospects[at],
-      forecasts[limit.output].offset,
+      forecasts[limit.output],
       @misses[limit.output],
       @command(),
     )
@@ -326,12 +326,12 @@ fn Governor.prospects(self, forecasts: [Forecast]) -> List<Prospect> {
   claim every at, limit in @limits {
     forecast = forecasts[limit.output]
     advising.is_fair(result[at], limit, forecast)
-      and advising.is_kindest(result[at], forecast.offset, @misses[limit.output], @command())
+      and advising.is_kindest(result[at], forecast, @misses[limit.output], @command())
   }
 
   @limits.map(limit => {
     band_width = bounds.band_width(limit, @limits)
-    earlier = @misses[limit.output].last_offsets()
+    earlier = @misses[limit.output].last_offsets(forecasts[limit.output].is_carried)
     Prospect.new(limit, band_width, forecasts[limit.output], earlier, @predictor.command)
   })
 }

@@ -53,13 +53,23 @@ pub spec fn is_fair(prospect: Prospect, limit: Limit, forecast: Forecast) -> Boo
     and if size_of(limit) > 0.0 { prospect.tolerance <= 1e-6 * size_of(limit) }
 }
 
-// Whether a prospect goes by the kindest of this offset and the last three that were recorded.
-pub spec fn is_kindest(prospect: Prospect, offset: F64, misses: Misses, previous: [F64]) -> Bool {
-  (from, to) = (max(misses.taken.size - 3, 0), misses.taken.size)
+// Where the last four real readings begin. This sample's is one of them, unless it's missing.
+spec fn first_counted(forecast: Forecast, misses: Misses) -> Int {
+  max(misses.taken.size - if forecast.is_carried { 4 } else { 3 }, 0)
+}
+
+// Whether a prospect goes by the kindest of this sample's offset and those readings.
+pub spec fn is_kindest(
+  prospect: Prospect,
+  forecast: Forecast,
+  misses: Misses,
+  previous: [F64],
+) -> Bool {
+  (from, to) = (first_counted(forecast, misses), misses.taken.size)
   least = lasting_excess(prospect, prospect.offset, previous)
-  (identical(prospect.offset, offset)
+  (identical(prospect.offset, forecast.offset)
       or any at in from..to { identical(prospect.offset, misses.taken[at].offset) })
-    and least <= lasting_excess(prospect, offset, previous)
+    and least <= lasting_excess(prospect, forecast.offset, previous)
     and every at in from..to {
       least <= lasting_excess(prospect, misses.taken[at].offset, previous)
     }
@@ -68,25 +78,25 @@ pub spec fn is_kindest(prospect: Prospect, offset: F64, misses: Misses, previous
 // Rule 13. By any one of those four readings, holding would keep the limit and its min_margin.
 pub spec fn has_good_reading(
   prospect: Prospect,
-  offset: F64,
+  forecast: Forecast,
   misses: Misses,
   previous: [F64],
 ) -> Bool {
-  lasting_excess(prospect, offset, previous) <= -prospect.limit.min_margin
-    or any at in max(misses.taken.size - 3, 0)..misses.taken.size {
+  lasting_excess(prospect, forecast.offset, previous) <= -prospect.limit.min_margin
+    or any at in first_counted(forecast, misses)..misses.taken.size {
       lasting_excess(prospect, misses.taken[at].offset, previous) <= -prospect.limit.min_margin
     }
 }
 
 pub proof fn trusts_a_good_reading(
   prospect: Prospect,
-  offset: F64,
+  forecast: Forecast,
   misses: Misses,
   previous: [F64],
 ) {
   require prospect.limit.min_margin.is_finite() and prospect.tolerance >= 0.0
-  require is_kindest(prospect, offset, misses, previous)
-  require has_good_reading(prospect, offset, misses, previous)
+  require is_kindest(prospect, forecast, misses, previous)
+  require has_good_reading(prospect, forecast, misses, previous)
 
   claim not leaves_breach(prospect, previous)
 

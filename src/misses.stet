@@ -138,14 +138,15 @@ pub fn Misses.latest(self) -> Reading? {
   @readings.last()
 }
 
-// The last few offsets that were measured. With the next one, they're more than a glitch can spoil.
-pub fn Misses.last_offsets(self) -> List<F64> {
-  claim result.size == min(@taken.size, 3)
+// The earlier offsets that advice goes by. They make four real readings with this sample's, or
+// without it if it's missing, and that's more than a glitch can spoil.
+pub fn Misses.last_offsets(self, is_missing: Bool) -> List<F64> {
+  claim result.size == min(@taken.size, if is_missing { 4 } else { 3 })
   claim every at, offset in result {
     identical(offset, @taken[@taken.size - result.size + at].offset)
   }
 
-  count = min(@readings.size, longest_glitch)
+  count = if is_missing { @readings.size } else { min(@readings.size, longest_glitch) }
   List.filled_by(count, at => @readings[@readings.size - count + at].offset)
 }
 

@@ -1,10 +1,13 @@
 // With the option on, the model carries an output whose reading is missing.
 
-import governor { Governor, Limit, Model, Options, SignalError }
+import governor { Fallback, FallbackError, Governor, Limit, Model, Options, SignalError }
+import ./advice { brief }
+import ./plants { drum, run }
 
 const missing = F64.nan()
 const top = Limit.at_most("top", 0, 10.0, min_margin: 1.0)
 const top2 = Limit { ..top, name: "top2", output: 1 }
+const off = Fallback("off", [0.0])
 const carrying = Options { allows_missing_readings: true }
 
 fn one_zone(command: F64 = 4.0, limit: Limit = top, options: Options = carrying) -> Governor {
@@ -126,4 +129,57 @@ test "other faults are still refused, ahead of an output that has never been rea
 
 test "the option is off by default" {
   expect after_reading([6.0], Options {}).step([4.0], [missing]) fails :not_finite(:measurement)
+}
+
+test "advice goes by the carried offset" {
+  var governor = one_zone(8.0)
+  _ = governor.step([8.0], [12.0])
+  advice = governor.advise([11.0], [missing], [off])
+  expect brief(advice) == "full [5] by off for top"
+  expect advice is :full(retreat) and retreat.breach.settles_at.is_near(12.0, 1e-6)
+}
+
+test "a reading that only advice has seen isn't carried" {
+  var governor = one_zone()
+  if each(false, true) { _ = governor.advise([4.0], [6.0], [off]) }
+  expect governor.advise([4.0], [missing], [off]) fails :never_read(0)
+  expect governor.step([4.0], [missing]) fails :never_read(0)
+}
+
+test "advice reports every other fault first, even a fallback's" {
+  governor = each(one_zone(), after_reading([6.0]))
+  faulty = each(Fallback("bad", [F64.nan()]), Fallback("bad", [0.0, 0.0]))
+  expect governor.advise([4.0], [missing], [off, faulty]) fails FallbackError(_)
+  expect governor.advise([F64.nan()], [missing], [off]) fails SignalError.not_finite(:request)
+  expect governor.advise([4.0], [F64.infinity()], [faulty]) fails SignalError.not_finite(
+    :measurement
+  )
+  expect after_reading([6.0], Options {})
+    .advise([4.0], [missing], [off]) fails SignalError.not_finite(:measurement)
+}
+
+test "missing readings don't get a glitch backed off, or put off a real jump's fourth reading" {
+  gap = List.filled(each(1, 3, 100), missing)
+  var governor = after_reading([4.0] + gap + [12.0] + gap + [12.0, 12.0])
+  for _ in gap {
+    expect governor.advise([4.0], [missing], [off]) is :not_needed
+    expect governor.step([4.0], [missing]).status is :unsafe(_)
+  }
+
+  expect brief(governor.advise([4.0], [12.0], [off])) == "full [1] by off for top"
+  _ = governor.step([4.0], [12.0])
+  expect brief(governor.advise([4.0], [missing], [off])) == "full [1] by off for top"
+}
+
+test "a recovery goes on without readings only if real ones confirmed the jump" {
+  var plant = drum()
+  var governor = Governor.new(plant.model(), [Limit { ..top, min_margin: 0.0 }], [0.0], carrying)
+  _ = run(edit governor, edit plant, 20.0, 300)
+  held = governor.command()[0]
+
+  plant.disturbance = 1.0
+  readings = each(1..=4)
+  _ = run(edit governor, edit plant, held, readings)
+  for _ in 0..100 { _ = governor.step([-50.0], [missing]) }
+  expect governor.command() == [if readings < 4 { held } else { -50.0 }]
 }
