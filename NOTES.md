@@ -81,3 +81,5 @@
   comes back at another offset widens the margins, however long it was gone.
 - A missing reading confirms no jump, for a recovery or for advice. Both go by the output's last four
   real readings.
+- A carried offset that was only rounding when it was read still counts as rounding, however much the
+  output shrinks meanwhile.

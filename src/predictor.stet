@@ -28,6 +28,12 @@ pub type Predictor {
 // What a forecast starts from: this sample's reading, or else the offset of an earlier one.
 pub type Source = measured(F64) | carried(Reading)
 
+// An offset that was only rounding when it was read is still rounding once the output has shrunk.
+fn Source.inherited_rounding(self) -> Rounding {
+  :carried(Reading { offset, rounding, .. }) = self else return 0.0
+  if offset.abs() <= rounding { offset.abs() } else { 0.0 }
+}
+
 // The future of one output, for any command that's held from now on.
 pub data Forecast {
   // The output at each sample, starting with this one, if the command were zero.
@@ -45,6 +51,8 @@ pub data Forecast {
   // The sizes behind `rounding`, apart from the offset: the model's terms, and its largest drift.
   scale: F64 = 0.0,
   peak_drift: F64 = 0.0,
+  // The part of `rounding` that came with a carried offset.
+  inherited: Rounding = 0.0,
 }
 
 // Starts with the process at rest under `command`.
@@ -86,16 +94,18 @@ pub fn Predictor.forecasts(self, sources: [Source]) -> List<Forecast> {
 
     scale = @model.output_scale(output, @state, @command)
     peak_drift = matrix.peak(drifts[output])
+    inherited = sources[output].inherited_rounding()
     Forecast {
       drift: drifts[output].map(value => value + offset),
       step_responses: @step_responses[output],
       measured,
       offset,
       is_carried: sources[output] is :carried(_),
-      rounding: rounding_of(peak_drift, offset.abs() + scale),
+      rounding: rounding_of(peak_drift, offset.abs() + scale) + inherited,
       residue: rounding_of(0.0, @model.output_scale(output, @scales, @command)),
       scale,
       peak_drift,
+      inherited,
     }
   })
 }
@@ -120,7 +130,7 @@ pub fn Predictor.advance(edit self, command: [F64]) {
 
 // What `rounding` would be, if the output had been measured at another offset.
 pub fn Forecast.rounding_with(self, offset: F64) -> Rounding {
-  rounding_of(@peak_drift, offset.abs() + @scale)
+  rounding_of(@peak_drift, offset.abs() + @scale) + @inherited
 }
 
 // The output at each sample from now to the horizon, by when it has settled.

@@ -34,7 +34,8 @@ fn search(passes: fn(F64) -> Bool) -> F64 {
   high
 }
 
-// `offsets` has a list for each sample that a step took, and then one for this sample.
+// `offsets` has a list for each sample that a step took, and then one for this sample. A missing
+// reading has a NaN.
 data Adviser { plant: Plant, shape: Shape, limits: List<Limit>, offsets: List<List<F64>> = [] }
 
 // `named` is the position of a limit.
@@ -45,7 +46,8 @@ fn Adviser.point(self, command: [F64]) -> Point {
   var future = copy @plant
   for _ in 0..2 * @shape.lookahead { future.apply(command) }
   levels = @limits.map(limit => {
-    offsets = @offsets.last_items(4).map(sample => sample[limit.output])
+    real = @offsets.map(sample => sample[limit.output]).filter(offset => not offset.is_nan())
+    offsets = real.last_items(4)
     kindest = if limit.side is :upper { offsets.min() } else { offsets.max() }
     future.measure()[limit.output] + (kindest else panic("this sample has an offset"))
   })
@@ -183,14 +185,13 @@ fn in_units(fallback: Fallback, units: [F64]) -> Fallback {
   )
 }
 
-test "advice agrees with a plain adviser" (seed: u32, shape: Shape) {
-  set_time_limit(120s)
+fn check_advice(seed: u32, shape: Shape, drops_out: Bool) {
   var rng = random.new(seed)
   (plant, flow) = draw_plant(edit rng, shape)
   var adviser = Adviser { plant, shape, limits: draw_limits(edit rng, plant) }
   units = draw_units(edit rng, plant)
   limits = adviser.limits.map(limit => scaled(limit, units.outputs[limit.output]))
-  options = Options { window: 1 + rng.below(6) }
+  options = Options { window: 1 + rng.below(6), allows_missing_readings: drops_out }
   var governor = Governor.new(units.model(plant, flow), limits, plant.command, options)
 
   var offsets = draw(edit rng, plant.c.size, 3.0)
@@ -203,8 +204,10 @@ test "advice agrees with a plain adviser" (seed: u32, shape: Shape) {
       continue
     }
 
-    adviser.offsets.push(offsets)
-    readings = List.filled_by(offsets.size, i => adviser.plant.measure()[i] + offsets[i])
+    may_drop = drops_out and not adviser.offsets.is_empty()
+    seen = offsets.map(offset => if may_drop and rng.chance(0.4) { F64.nan() } else { offset })
+    adviser.offsets.push(seen)
+    readings = List.filled_by(offsets.size, i => adviser.plant.measure()[i] + seen[i])
     (asked, measured) = (times(request, units.inputs), times(readings, units.outputs))
     fallbacks = draw_fallbacks(edit rng, request.size)
     advice = governor.advise(asked, measured, fallbacks.map(plain => in_units(plain, units.inputs)))
@@ -222,4 +225,14 @@ test "advice agrees with a plain adviser" (seed: u32, shape: Shape) {
     taken = if rng.chance(0.7) { advice.command() else asked } else { asked }
     adviser.plant.apply(over(governor.step(taken, measured).command, units.inputs))
   }
+}
+
+test "advice agrees with a plain adviser" (seed: u32, shape: Shape) {
+  set_time_limit(120s)
+  check_advice(seed, shape, drops_out: false)
+}
+
+test "they agree while sensors drop out" (seed: u32, shape: Shape) {
+  set_time_limit(120s)
+  check_advice(seed, shape, drops_out: true)
 }

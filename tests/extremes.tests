@@ -1,25 +1,30 @@
-import governor { Governor, Limit, Model }
+import governor { Governor, Limit, Model, Options }
 import ./plants { Plant, drum, run, spring }
 
-type Event = step(F64, F64) | bypass(F64)
+type Event = step(F64, F64?) | bypass(F64)
 
 test "no signal makes it panic, overshoot a request, or call a measured breach safe" (
   events: List<Event>,
   rings: Bool,
+  allows_missing_readings: Bool,
 ) {
   plant = if rings { spring() } else { drum() }
   limits = [Limit.at_most("top", 0, 10.0), Limit.at_least("floor", 0, -10.0)]
-  var governor = Governor.new(plant.model(), limits, [0.0])
+  var governor = Governor.new(plant.model(), limits, [0.0], Options { allows_missing_readings })
+  var can_carry = false
   for event in events {
     previous = governor.command()[0]
     match event {
       :bypass(command) => governor.bypass([command]) catch _ { expect not command.is_finite() }
-      :step(request, measured) => {
+      :step(request, reading) => {
+        measured = reading else F64.nan()
         decision = governor.step([request], [measured]) catch _ {
-          expect not (request.is_finite() and measured.is_finite())
+          expect not (request.is_finite()
+            and (measured.is_finite() or (can_carry and measured.is_nan())))
           continue
         }
 
+        can_carry = allows_missing_readings
         expect min(previous, request) <= decision.command[0] <= max(previous, request)
         expect 0.0 <= decision.fraction <= 1.0
         if measured.abs() > 10.001 { expect not decision.is_safe() }

@@ -1,6 +1,6 @@
 // What's put down to rounding mustn't grow into a real breach, a real miss or a real trim.
 
-import governor { Governor, Limit, Model }
+import governor { Governor, Limit, Model, Options }
 import ./plants { Plant, lag, run }
 
 // Output 0 is fast, and either rings or doesn't. Output 1 is very slow. Both settle at the command.
@@ -198,4 +198,27 @@ test "an overrange reading doesn't make a real push look like rounding" {
   var governor = Governor.new(lag().model(), [limit], [-5.0])
   _ = governor.step([-5.0], [-5.0])
   expect governor.step([500.0], [each(9.9e37, -9.9e37)]).command == [-5.0]
+}
+
+// Its one reading was at a command of `level`. Since then it has settled at a command of 0.
+fn after_shutting(limit: Limit, level: F64, reading: F64) -> Governor {
+  options = Options { allows_missing_readings: true }
+  var governor = Governor.new(lag().model(), [limit], [level], options)
+  _ = governor.step([level], [reading])
+  for _ in 0..500 { governor.bypass([0.0]) }
+  governor
+}
+
+test "a carried offset that's only rounding raises no alarm once the output has shrunk" {
+  var governor = after_shutting(Limit.at_least("floor", 0, 0.0), 5.0, 5.0 - 1e-10)
+  expect governor.advise([0.0], [F64.nan()], []) is :not_needed
+  expect governor.step([0.0], [F64.nan()]).is_safe()
+  expect governor.step([0.0], [-1e-10]).status is :unsafe(_)
+}
+
+test "one that's more than rounding, or than a millionth of the limit, isn't excused" {
+  (bound, level, offset) = each((0.0, 5.0, -1e-8), (-1.0, 1e10, -2.0))
+  var governor = after_shutting(Limit.at_least("floor", 0, bound), level, level + offset)
+  expect governor.advise([0.0], [F64.nan()], []) is :stuck(_)
+  expect governor.step([0.0], [F64.nan()]).status is :unsafe(_)
 }

@@ -52,7 +52,7 @@ pub fn draw_plant(edit rng: Rng, shape: Shape) -> (Plant, Flow?) {
 }
 
 // Adds a state that no output shows yet. `of_states` has a weight for the new state too.
-fn add_state(edit plant: Plant, take of_states: List<F64>, take of_inputs: List<F64>) {
+pub fn add_state(edit plant: Plant, take of_states: List<F64>, take of_inputs: List<F64>) {
   for edit row in plant.a { row.push(0.0) }
   for edit row in plant.c { row.push(0.0) }
   plant.a.push(of_states)

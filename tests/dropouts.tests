@@ -1,0 +1,95 @@
+// Checks the spec's rules on random plants whose sensors drop out.
+
+import governor { Governor, Limit, Options }
+import random
+import ./plants { Plant, draw }
+import ./rules { Judge, slack }
+import ./shapes { Shape, add_state, draw_limits, draw_plant }
+
+// Each output's offset at a step, which is none if its reading was missing, and the offset that it
+// was taken to have.
+data Sample { number: Int, measured: List<F64?>, assumed: List<F64> }
+
+// Checks each prediction in the window against every real reading since.
+fn due_margin(limit: Limit, samples: [Sample], oldest: Int) -> F64 {
+  var worst = 0.0
+  for at, made in samples {
+    if made.number < oldest { continue }
+    for since in samples[at..] {
+      offset = since.measured[limit.output] else continue
+      worst = max(worst, (offset - made.assumed[limit.output]).abs())
+    }
+  }
+
+  limit.min_margin + 1.5 * worst
+}
+
+// Adds its own offset to each output, by way of a state that stays at 1.
+fn shifted(take plant: Plant, offsets: [F64]) -> Plant {
+  last = plant.a.size
+  add_state(edit plant, List.filled(last, 0.0) + [1.0], List.filled(plant.command.size, 0.0))
+  plant.state[last] = 1.0
+  for output, edit row in plant.c { row[last] = offsets[output] }
+  plant
+}
+
+fn check_dropouts(seed: u32, shape: Shape, is_disturbed: Bool) {
+  var rng = random.new(seed)
+  var plant = draw_plant(edit rng, shape).0
+  judge = Judge { limits: draw_limits(edit rng, plant), lookahead: shape.lookahead }
+  window = 1 + rng.below(6)
+  options = Options { window, allows_missing_readings: true }
+  var governor = Governor.new(plant.model(), judge.limits, plant.command, options)
+
+  var loads = List.filled(plant.c.size, 0.0), assumed = copy loads
+  var is_out = List.filled(plant.c.size, false), samples = List<Sample>()
+  for number in 0..24 {
+    request = draw(edit rng, plant.command.size, 4.0)
+    if is_disturbed and rng.chance(0.2) { loads = draw(edit rng, loads.size, 0.5) }
+    if is_disturbed and rng.chance(0.15) {
+      governor.bypass(request)
+      plant.apply(request)
+      continue
+    }
+
+    measured = List.filled_by(loads.size, i => if is_out[i] { none } else { some(loads[i]) })
+    for i, edit offset in assumed { offset = measured[i] else offset }
+    samples.push(Sample { number, measured, assumed })
+
+    readings = List.filled_by(loads.size, i => plant.measure()[i] + (measured[i] else F64.nan()))
+    decision = governor.step(request, readings)
+    due = judge.limits.map(limit => due_margin(limit, samples, number - window))
+    for i, margin in governor.margins() { expect margin.is_near(due[i], slack) }
+    judge.check_rules(shifted(plant, assumed), request, decision, governor.margins())
+    expect is_disturbed or decision.is_safe()
+
+    plant.apply(decision.command)
+    for edit out in is_out {
+      out = rng.chance(if out { 0.8 } else { 0.3 })
+    }
+  }
+}
+
+test "the rules hold while sensors drop out" (seed: u32, shape: Shape, is_disturbed: Bool) {
+  set_time_limit(120s)
+  check_dropouts(seed, shape, is_disturbed)
+}
+
+test "a carried offset's rounding doesn't take a shrinking output past a limit of 0" {
+  check_dropouts(255, :fast, is_disturbed: false)
+}
+
+test "with no reading missing, the option changes no answer" (seed: u32) {
+  var rng = random.new(seed)
+  plant = draw_plant(edit rng, :fast).0
+  limits = draw_limits(edit rng, plant)
+  options = Options { allows_missing_readings: true }
+  var strict = Governor.new(plant.model(), limits, plant.command)
+  var carrying = Governor.new(plant.model(), limits, plant.command, options)
+  for _ in 0..16 {
+    (request, measured) =
+      (draw(edit rng, plant.command.size, 4.0), draw(edit rng, plant.c.size, 0.3))
+    expect carrying.advise(request, measured, []) == strict.advise(request, measured, [])
+    expect carrying.step(request, measured) == strict.step(request, measured)
+  }
+}
