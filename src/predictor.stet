@@ -14,7 +14,8 @@ pub const rounding_fraction = 1e-9
 pub type Rounding = F64 where it.is_finite() and it >= 0.0
 
 pub type Predictor {
-  pub readonly model: Model,
+  // Advice copies the governor, and the copy shares this.
+  pub readonly model: Frozen<Model>,
   // For each output, how it responds to a unit step in each input.
   step_responses: List<Frozen<List<List<F64>>>>,
   state: List<F64>,
@@ -64,7 +65,7 @@ pub fn Predictor.new(take model: Model, command: [F64]) -> Predictor {
 
   state = model.resting_state(command)
   scales = state.map(value => value.abs())
-  Predictor { model, step_responses, state, scales, command }
+  Predictor { model: Frozen.of(model), step_responses, state, scales, command }
 }
 
 // Returns a forecast for each output, given what's known of it just before the next command.
