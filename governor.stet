@@ -169,6 +169,7 @@ pub fn Governor.step(edit self, request: [F64], measured: [F64]) -> Decision fai
       and rules.costs_no_more_than_it_gains(judged, previous, request, result.command)
   }
 
+  // Each output's offset is recorded, and its misses grow one sample older.
   claim if succeeds {
     ahead = (old self).forecasts(measured)
     every output, misses in @misses {
@@ -213,11 +214,18 @@ pub fn Governor.step(edit self, request: [F64], measured: [F64]) -> Decision fai
 fn Governor.forecasts(self, measured: [F64]) -> List<Forecast> fails SignalError {
   require measured.size == @misses.size
 
-  sources = List.filled_by(measured.size, output => {
-    if not measured[output].is_nan() { return Source.measured(measured[output]) }
-    latest = @misses[output].latest() else fail SignalError.never_read(output)
-    Source.carried(latest)
-  })
+  claim if succeeds {
+    result.size == measured.size and every output, forecast in result {
+      rules.starts_from(forecast, measured[output], @predictor.modeled(output), @misses[output])
+    }
+  }
+
+  var sources = measured.map(value => Source.measured(value))
+  for output, edit source in sources {
+    if measured[output].is_nan() {
+      source = :carried(@misses[output].latest() else fail :never_read(output))
+    }
+  }
 
   @predictor.forecasts(sources)
 }

@@ -75,7 +75,9 @@ pub fn Predictor.forecasts(self, sources: [Source]) -> List<Forecast> {
   claim result.size == sources.size
   claim every output, forecast in result {
     forecast.drift.size > 0 and match sources[output] {
-      :measured(value) => not forecast.is_carried and identical(forecast.measured, value)
+      :measured(value) => not forecast.is_carried
+        and identical(forecast.offset, value - @modeled(output))
+        and identical(forecast.measured, value)
       :carried(reading) => forecast.is_carried
         and identical(forecast.offset, reading.offset)
         and identical(forecast.measured, @modeled(output) + reading.offset)

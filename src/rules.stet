@@ -156,6 +156,21 @@ pub spec fn costs_no_more_than_it_gains(
   }
 }
 
+// Rule 14. A forecast starts from its own output's reading. If that's missing, it starts from the
+// model's value, shifted by the offset of the latest real reading.
+pub spec fn starts_from(forecast: Forecast, reading: F64, modeled: F64, misses: Misses) -> Bool {
+  if reading.is_nan() {
+    latest = misses.taken.last() else return false
+    forecast.is_carried
+      and identical(forecast.offset, latest.offset)
+      and identical(forecast.measured, modeled + latest.offset)
+  } else {
+    not forecast.is_carried
+      and identical(forecast.offset, reading - modeled)
+      and identical(forecast.measured, reading)
+  }
+}
+
 // Rule 15. A step ages an output's misses by a sample, and adds the offset of that output's own
 // forecast. A carried offset repeats the latest reading, and isn't counted as another.
 pub spec fn records(
