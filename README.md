@@ -47,7 +47,7 @@ demo/main.stet runs a whole loop against a process that differs from its model.
 | `Model.discrete(a, b, c, d)` | Makes a state-space model with any number of inputs and outputs. `d` is optional. It fails unless the model settles within `max_horizon` samples, a million by default. |
 | `Model.continuous(period, a, b, c, d)` | The same, from differential equations. |
 | `Limit.at_most(name, output, bound)`, `Limit.at_least` | Limits an output, with an optional `min_margin`. To limit a command, make it an output through `d`. |
-| `Governor.new(model, limits, command, options)` | Starts with the process at rest. `Options { margin_factor, window }` is optional. |
+| `Governor.new(model, limits, command, options)` | Starts with the process at rest. `Options { margin_factor, window, allows_missing_readings }` is optional. |
 | `step(request, measured)` | Returns a Decision: the `command` to send, the `fraction` of the change that it is, the limit that it was `limited_by`, and a `status`. |
 | `advise(request, measured, fallbacks)` | Returns Advice on how far to back off, and changes nothing. |
 | `Fallback(name, levels)` | A command to back off toward. Each input has a value, or `none` to leave it as it is. |
@@ -136,6 +136,48 @@ far enough to end every lasting breach that this direction eases, and no further
 stops sooner where it would start another, and doesn't move if it would deepen one. An offer is passed
 over if it doesn't move beyond rounding, or if a step would let through less than a millionth of it.
 
+## When a reading is missing
+
+With `allows_missing_readings`, which is off by default, a NaN in a measurement means that this
+output's reading is missing. `step` and `advise` both accept it, for any number of outputs and samples.
+
+```stet
+import control/governor { Governor, Limit, Model, Options }
+
+fn main() {
+  model = Model.discrete([[0.5]], [[0.5]], [[1.0]])
+  limits = [Limit.at_most("top", 0, 10.0, min_margin: 1.0)]
+  var governor = Governor.new(model, limits, [4.0], Options { allows_missing_readings: true })
+
+  // The output reads 2 above the model, and then its sensor drops out.
+  for (request, reading) in [(4.0, 6.0), (11.0, F64.nan())] {
+    decision = governor.step([request], [reading])
+    Console.print("send {decision.command[0].to_fixed(2)}, {decision.status}")
+    if decision.limited_by is some(cause) { Console.print("  trimmed for {cause.limit.name}") }
+  }
+}
+```
+```text
+send 4.00, safe
+send 7.00, safe
+  trimmed for top
+```
+
+The output is taken to be at the model's value, shifted by the offset that it had at its latest reading
+in a step, however long ago that was. Its limits trim requests, set the status and are named as usual.
+
+**The governor can't see a new load on an output while its reading is missing.** The status can stay
+safe while the real output passes its limit, and margins narrow as earlier misses grow old. So raise
+your own alarm when a sensor stays out, and set `min_margin` to cover what could change meanwhile.
+
+- The predictions made meanwhile count toward the margins, so a reading that comes back at another
+  offset is a miss.
+- A missing reading confirms no jump. Advice and recoveries go by the last four real readings, so a jump
+  just before a dropout can be unsafe, and yet bring no advice until the sensor is back.
+- If no step has taken a reading of that output yet, the call fails with `:never_read(output)`, for the
+  first such output, and changes nothing. An infinite reading, a NaN anywhere else and a wrong size are
+  still refused, and are reported first.
+
 ## What it can't do, and what you can do about it
 
 - **It never backs off by itself,** since a command always lies on the way to the request. Ask for
@@ -148,7 +190,11 @@ over if it doesn't move beyond rounding, or if a step would let through less tha
   model's error in that first move.
 - **The first reading is believed,** at the start and after a long override, so a glitch there can let
   a harmful request through. At the start, it can bring needless advice too. If your sensor glitches,
-  request `command()` for the first three samples, and keep `window` at 3 or more.
+  request `command()` for the first three samples, and keep `window` at 3 or more. Add one to both for
+  each reading that's missing meanwhile.
+- **A glitch just before a dropout is carried until the sensor is back,** though it widens the margin
+  only for a window. After that, it can let a harmful request through. If a sensor jumps as it fails,
+  request `command()` until it's back.
 - **A request that eases a breach by less than it swings the output may be approached slowly,** and
   never quite reached. For a faster way out, request enough to end the breach, or use `bypass`.
 - **A recovery's room goes by the whole request, even if another limit will stop it.** With a lasting
@@ -166,7 +212,8 @@ over if it doesn't move beyond rounding, or if a step would let through less tha
 A limit has no tolerance of its own. Rounding is guessed to be about a billionth of the output's size
 and the limit's (see NOTES.md), and that can be wrong either way:
 - **A lone limit of 0 can hide a breach** of up to a billionth of the output's present size, or of the
-  model's value for it. Give it a `min_margin`, to say what size of breach matters.
+  model's value for it. While its reading is missing, its size at the latest reading counts too. Give
+  it a `min_margin`, to say what size of breach matters.
 - **Very large numbers can hide a breach, or hold a request.** A reading 15 past a band of 1e10 ± 5 is
   labeled safe. With the model's output at 1e10 and a limit of 10, a request that needs trimming is
   held. Subtract the operating point from your commands, readings and limits.
@@ -202,8 +249,15 @@ These are proved of the margins, given each reading's offset from the model:
 - Only a miss that's still in the window widens a margin, and `step` and `bypass` each count as one
   sample.
 
+These are proved of a missing reading, given the model's value for each output:
+- That output starts from the model's value plus the offset of its latest reading in a step, and each
+  of the others from its own reading. The other rules here hold for it as they do for a measurement.
+- A step adds only an output's own offset to those that its margins go by, and never counts a carried
+  offset as a real reading.
+
 It's also proved that `step` and `bypass` refuse just the signals that have the wrong size or aren't
-finite, that a refusal changes nothing, and that no call changes the limits.
+finite, except that the option lets a reading be NaN once a step has taken one of that output. A refusal
+changes nothing, and no call changes the limits.
 
 Four rules are checked on every call, and it's proved that no move gets past that check:
 - A move that's labeled safe pushes no predicted output into a margin.
@@ -220,10 +274,10 @@ These are proved of `advise`, given the forecasts. It can't change the governor,
 - Each input of an advised command lies between its previous command and one of your fallbacks.
 - Full advice leaves no lasting breach. Partial and stuck advice name the first limit that's left in
   one. A named limit comes with where holding would leave its output.
-- Each limit goes by the kindest of its last four offsets. If every limit has one by which holding
-  keeps its `min_margin`, advice isn't needed, whatever the others are.
+- Each limit goes by the kindest of its last four real readings. If every limit has one by which
+  holding keeps its `min_margin`, advice isn't needed, whatever the others are.
 - A lasting breach's rounding is at most a millionth of the limit's size, unless that size is 0.
-- It refuses just the signals and fallbacks that have the wrong size or aren't finite.
+- It refuses just what `step` would, and the fallbacks that have the wrong size or aren't finite.
 
 That an advised command starts no lasting breach, and deepens none by more than that rounding, is
 checked on every call. It's proved that no advice gets past that check.
@@ -238,6 +292,8 @@ The proofs stop at the forecast, so the rest is only tested:
   that it gets there, and the wait for a glitch. The claim about the largest fraction copies the
   code's arithmetic for that room, so tests check it against simulation, from both sides.
 - Where overlapping margins met.
+- Which fault a refusal reports, and which output it names.
+- That carrying an offset makes no miss until a real reading differs from it.
 - That advice is on the straight line and goes just far enough, which fallback it takes, and which
   limit full advice names. That it's stuck only with no offer, and sees what a step would really do.
 - That a breach describes the right command's forecast, its text, and which of several the status
@@ -245,4 +301,5 @@ The proofs stop at the forecast, so the rest is only tested:
 
 Most of those tests compare each decision with plain simulation of random processes. They have one to
 three inputs and outputs, dead time, a slow state or a continuous model, and random limits and units.
-Advice is compared with a plain adviser on the same processes.
+Advice is compared with a plain adviser on the same processes. Both are also run with sensors that
+drop out.

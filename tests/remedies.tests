@@ -1,6 +1,6 @@
 // What README.md says that the governor can't do, and that the remedy which it gives works.
 
-import governor { Fallback, Governor, Limit, Model }
+import governor { Fallback, Governor, Limit, Model, Options }
 import ./plants { Plant, drum, kick, lag, run }
 
 test "a request that another limit will stop earns a recovery's room, unless it's cut to fit" {
@@ -108,4 +108,18 @@ test "a little room lets a huge flow be shifted" {
   var governor = Governor.new(mixer, [Limit.at_most("total", 0, 10.0)], [0.0, 0.0, 0.0])
   (first, second) = (F64(each(1..=5)) * 1e6 / 3.0, F64(each(1..=5)) * 1e6 / 7.0)
   expect governor.step([first, second, -first - second], [9.999]).limited_by is none
+}
+
+test "a glitch just before a dropout is believed after a window, so it's best to hold" {
+  options = Options { window: 5, allows_missing_readings: true }
+  var governor = Governor.new(lag().model(), [Limit.at_most("top", 0, 10.0)], [4.0], options)
+  for reading in [4.0, -21.0] { _ = governor.step([4.0], [reading]) }
+  for _ in 0..4 { expect governor.step([30.0], [F64.nan()]).command == [4.0] }
+
+  var reckless = copy governor
+  decision = reckless.step([30.0], [F64.nan()])
+  expect decision.command == [30.0] and decision.is_safe()
+
+  for _ in 0..100 { _ = governor.step(governor.command(), [F64.nan()]) }
+  expect governor.step([30.0], [4.0]).command == [4.0]
 }
