@@ -228,8 +228,14 @@ and the limit's (see NOTES.md), and that can be wrong either way:
 
 ## What's proved
 
-The rules are written out in src/rules.stet, in terms that call none of the code that they judge.
-These are proved of `step`, for every call that returns, given each output's forecast:
+The proofs show that the governor acts rightly on its predictions. **That the predictions themselves
+are right is only tested.** The rules are written out in src/rules.stet and src/advising.stet.
+
+A reading's *offset* is how far it is from the model's value. A limit's *size* is the larger of its
+bound's magnitude and its `min_margin`. Where a rule keeps rounding to a millionth of that size, it
+leaves out a limit whose size is 0.
+
+These are proved of `step`, for every call that returns:
 - A request that's predicted to keep every limit and margin passes unchanged.
 - Each input's command lies between its previous command and its request, at the `fraction` that's
   reported. That's proved to be on the straight line, to within 1e-7, for commands up to a million.
@@ -239,21 +245,22 @@ These are proved of `step`, for every call that returns, given each output's for
   No bound is proved on that rounding.
 - The status is unsafe exactly when holding still is predicted to break a limit, and safe exactly
   when that keeps every limit and margin. Both excuse rounding (see NOTES.md), which is at most a
-  millionth of the limit's size, unless that size is 0. The limit that it names is really breached.
+  millionth of the limit's size. Holding is predicted to break the limit or margin that it names.
 - A measurement that's further past a limit than that millionth is unsafe, whatever the model says
-  and whatever came before. That too leaves out a limit whose size is 0.
+  and whatever came before.
 
-These are proved of the margins, given each reading's offset from the model:
+These are proved of the margins, given each reading's offset:
 - A margin is at least `min_margin` plus any miss in the window, other than rounding. That's at most
-  a millionth of the limit's size for each of the two readings, unless that size is 0.
+  a millionth of the limit's size for each of the two readings.
 - Only a miss that's still in the window widens a margin, and `step` and `bypass` each count as one
   sample.
 
 These are proved of a missing reading, given the model's value for each output:
-- That output starts from the model's value plus the offset of its latest reading in a step, and each
-  of the others from its own reading. The other rules here hold for it as they do for a measurement.
-- A step adds only an output's own offset to those that its margins go by, and never counts a carried
-  offset as a real reading.
+- That output's present value is taken to be the model's, plus the offset of its latest reading in a
+  step. The other rules treat that value as a measurement. That its later values are predicted with
+  the same offset is only tested.
+- Every other output goes by its own reading, and each output's margins go by its own offsets alone.
+- A missing reading never counts as a real one.
 
 It's also proved that `step` and `bypass` refuse just the signals that have the wrong size or aren't
 finite, except that the option lets a reading be NaN once a step has taken one of that output. A refusal
@@ -270,23 +277,26 @@ Four rules are checked on every call, and it's proved that no move gets past tha
 All four overlook a push of up to a thousandth of the rounding that the status excuses. If a trimmed
 command fails the check, the governor tries slightly smaller fractions, and then holds.
 
-These are proved of `advise`, given the forecasts. It can't change the governor, which it only reads.
+These are proved of `advise`. It can't change the governor, which it only reads.
 - Each input of an advised command lies between its previous command and one of your fallbacks.
 - Full advice leaves no lasting breach. Partial and stuck advice name the first limit that's left in
   one. A named limit comes with where holding would leave its output.
-- Each limit goes by the kindest of its last four real readings. If every limit has one by which
-  holding keeps its `min_margin`, advice isn't needed, whatever the others are.
-- A lasting breach's rounding is at most a millionth of the limit's size, unless that size is 0.
+- Each limit goes by the kindest of its output's last four real readings. So there's no advice if, for
+  each limit, even one of those readings says that holding would keep its `min_margin`.
+- A lasting breach's rounding is at most a millionth of the limit's size.
 - It refuses just what `step` would, and the fallbacks that have the wrong size or aren't finite.
 
 That an advised command starts no lasting breach, and deepens none by more than that rounding, is
 checked on every call. It's proved that no advice gets past that check.
 
-The proofs stop at the forecast, so the rest is only tested:
-- That a forecast follows the model and looks far enough ahead, and that an offset is right.
-- The test of stability, and the sampling of continuous models.
+The rest is only tested:
+- That a prediction follows the model and the commands that were sent, is shifted by the output's
+  offset, and looks far enough ahead.
+- The sampling of continuous models, and the test of stability, which is known to refuse some stable
+  models (see REVIEWS.md).
 - How large rounding is taken to be below that millionth, or at a limit whose size is 0.
-- That the check above seldom costs any of a move, and that a margin has all of `margin_factor`.
+- That the check on each move seldom costs any of it.
+- That a margin has all of `margin_factor`, and how long the default window is.
 - That a move which isn't labeled safe keeps the rest of each margin.
 - When a recovery starts, that it at most doubles a breach, that it takes all the room that it may,
   that it gets there, and the wait for a glitch. The claim about the largest fraction copies the
@@ -294,10 +304,11 @@ The proofs stop at the forecast, so the rest is only tested:
 - Where overlapping margins met.
 - Which fault a refusal reports, and which output it names.
 - That carrying an offset makes no miss until a real reading differs from it.
+- That you get advice whenever the step would leave a lasting breach.
 - That advice is on the straight line and goes just far enough, which fallback it takes, and which
   limit full advice names. That it's stuck only with no offer, and sees what a step would really do.
-- That a breach describes the right command's forecast, its text, and which of several the status
-  names. It's proved to give the worst point of the forecast that it describes.
+- That a breach describes the right command's prediction, its text, and which of several the status
+  names. It's proved to give the worst point of the prediction that it describes.
 
 Most of those tests compare each decision with plain simulation of random processes. They have one to
 three inputs and outputs, dead time, a slow state or a continuous model, and random limits and units.
