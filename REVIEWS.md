@@ -67,3 +67,64 @@ These are in README.md with their remedies, and the owner has settled them. Each
 - A move that cancels in an output is held, at rest on a limit of 0.
 - Clustered poles raise false alarms. With six at 0.99, 2,165 of 5,000 steps were unsafe, though the
   exact process kept its limit.
+
+## 2027-01-08, second review, of abb32f5
+
+I looked where the review above didn't, mainly at recoveries under noise and after a glitch, by a caller
+that isn't committed. Both bugs are there, and need an output that first moves the wrong way. The
+code hasn't changed, so the bugs above are still open.
+
+These showed nothing wrong:
+- 5,563 random plants, each with its states rotated or in other units, and with its limits reversed,
+  repeated or joined by distant ones. Statuses were the same, and commands and advice to within 0.001.
+- Butterworth filters up to order 12 and Padé delays up to order 10, against a 120-digit simulation.
+- A run of a million samples, 2,000 limits, 48 zones, and README.md's examples after `stet add`.
+
+### Bugs
+
+**1. A glitch that has passed lets a request use up the whole `min_margin`.**
+- Input: a = [[0, 0], [1, 0]], b = [[1], [0]] and c = [[1, -2]], so a step of 1 raises the output by 1
+  for one sample, and then leaves it 1 lower. The limit is at most 10, with a `min_margin` of 2. Start
+  at a command of 0, with the default options. Five steps request 0, with readings of 5, 12, 5, 5 and 5.
+  The sixth requests 20, with a reading of 5.
+- Right answer: at most 3, which is what it sends if the 12 is a 5. NOTES.md says that a jump "gives a
+  recovery no extra room until it has outlasted three measured samples", and this one lasted for one.
+  SPEC.md has a miss widen the margins, so a miss shouldn't bring the output nearer to its limit.
+- What it did: sent 5, as marginal with a margin of 12.5, which takes the output right to 10. A process
+  that's 20% stronger than its model reaches **11, past the limit**, and only 8.6 without the glitch.
+- It still sends 5 when the request comes 50 samples after the glitch. A glitch of 900 gives 5 too, and
+  one of 0 gives 4.5.
+- A glitch can also add room in its own sample. With a `min_margin` of 5, request 0 at a reading of 4.9,
+  and then 20 at a reading of 5.9. It sends 0.4, against 0.1 if the second reading is 4.9 again.
+
+**2. Ripple in the readings holds a shutdown for good, with the output past its limit.**
+- Input: the same a and b, with c = [[-0.01, 1.01]], so the gain is 1, and the output first moves the
+  wrong way by 1%. The limit is at most 10, with a `min_margin` of 1. Start at a command of 8, with
+  readings that alternate between 10.1 and 10.3. Request 8 four times, and then keep requesting 0.
+- Right answer: it sends 0, at once or in steps. That ends the breach, and adds only 0.08 for one sample,
+  which doesn't double it at either reading. Rule 9 of NOTES.md gives such a request "all the room of a
+  recovery". No jump has to be believed for that: with a steady 10.1, or a steady 10.3, it sends 0 at once.
+- What it did: sent 8, at a fraction of 0, for all of 100,000 samples. The status was unsafe, and advice
+  with a fallback of 0 was "stuck, since no fallback helps". README.md warns of stuck advice only for an
+  output that moves the wrong way by more than it gains.
+- Readings of 11 and 13 are held as long. So are 10.3, 10.3, 10.1 and 10.3, followed by missing readings.
+- Random noise delays it instead. With a standard deviation of 0.1, over 101 runs, a process at 10.1 took
+  a median of 29 samples to shut down, and at worst 322. One at 10 took 200, and at worst 1,671.
+
+### Gaps for the owner to decide
+
+These follow the rules as written, but could hurt. Unless it says otherwise, each has a = b = [[0.5]]
+and c = [[1]], and a limit of at most 10 with a `min_margin` of 1.
+
+1. **A restart while the process is still moving lets a harmful request through.** The process is at 4,
+   on its way to 8. A new governor at a command of 8 sends a request of 13, labeled safe, and the process
+   ends at 13. README.md says that `Governor.new` starts at rest. Should it warn of this, and give a remedy?
+2. **One glitch on another sensor blocks backing off for a whole window.** With c = [[1], [1]], add a
+   limit of at least 2 on output 1. At a command of 8, read [12, 8], [12, 900] and then [12, 8]. A request
+   of 5 is held 50 times, and advice is stuck, while output 0 stays at 12. Should a widened margin
+   outrank a broken limit?
+3. **A zone that rides its limit keeps every other zone from being turned off.** Take two independent
+   zones at a command of [9, 8]. A request of [11, 0] still sends [9, 8] after 1,000 samples, since all
+   inputs move by the same fraction. Should README.md's "What it can't do" say so?
+4. **A peak between samples is missed,** as README.md warns. Its pressure line, with a period of 2, gets
+   7.34 for a request of 20, labeled safe, and that peaks at 10.07.
