@@ -76,6 +76,35 @@ test "an earlier miss lasts just its window while readings are missing" {
   }
 }
 
+test "a glitch just before a dropout keeps its margin wide until the sensor is back" {
+  var governor = after_reading([4.0, -21.0])
+  for _ in 0..each(0, 100) { governor.bypass([4.0]) }
+  for _ in 0..200 {
+    decision = governor.step([30.0], [missing])
+    expect decision.command == [4.0] and decision.status is :marginal(_)
+    expect are_near(governor.margins(), [38.5])
+  }
+
+  for _ in 0..50 { expect governor.step([30.0], [4.0]).command == [4.0] }
+  expect are_near(governor.step([30.0], [4.0]).command, [9.0]) and governor.margins() == [1.0]
+}
+
+test "a jump that four readings have confirmed doesn't" {
+  (count, sent, margin) = each((4, 7.0, 1.0), (3, 4.0, 4.0))
+  var governor = after_reading([4.0] + List.filled(count, 6.0) + List.filled(100, missing))
+  decision = governor.step([11.0], [missing])
+  expect are_near(decision.command, [sent]) and are_near(governor.margins(), [margin])
+  expect decision.is_safe() == (count == 4)
+}
+
+test "a dropout makes no margin wider than it was at the latest reading" {
+  var governor = after_reading([4.0])
+  for _ in 0..100 { governor.bypass([4.0]) }
+  _ = governor.step([4.0], [6.0])
+  decision = governor.step([11.0], [missing])
+  expect are_near(decision.command, [7.0]) and decision.is_safe() and governor.margins() == [1.0]
+}
+
 test "each zone keeps its own offset and margin" {
   (request, sent, limit) = each(([11.0, 4.0], [6.5, 4.0], top), ([4.0, 11.0], [4.0, 7.0], top2))
   var governor = two_zones()
