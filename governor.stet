@@ -116,6 +116,7 @@ pub fn Governor.margins(self) -> List<F64> {
   claim every at, limit in @limits { identical(result[at], @margin(limit)) }
   claim every at, limit in @limits {
     rules.covers_misses(result[at], limit, @misses[limit.output])
+      and rules.covers_jumps(result[at], limit, @misses[limit.output])
       and rules.forgets_misses(result[at], limit, @misses[limit.output], @margin_factor)
   }
 
@@ -126,6 +127,7 @@ fn Governor.margin(self, limit: Limit) -> F64 {
   proved require limit.min_margin.is_finite() and limit.min_margin >= 0.0
 
   claim rules.covers_misses(result, limit, @misses[limit.output])
+  claim rules.covers_jumps(result, limit, @misses[limit.output])
   claim rules.forgets_misses(result, limit, @misses[limit.output], @margin_factor)
 
   misses = @misses[limit.output]

@@ -40,6 +40,21 @@ pub data Reading { sample: Int, offset: F64, rounding: Rounding }
 
 pub spec fn Misses.is_recent(self, reading: Reading) -> Bool { reading.sample >= @now - @window }
 
+// Whether a reading was recent when the latest one was taken.
+pub spec fn Misses.was_recent(self, reading: Reading) -> Bool {
+  @taken.last() is some(latest) and latest.sample - @window <= reading.sample <= latest.sample
+}
+
+// Whether the latest step lacked a reading.
+pub spec fn Misses.is_out(self) -> Bool {
+  @history.last() is some(prediction)
+    and @taken.last() is some(latest)
+    and prediction.sample > latest.sample
+}
+
+// The positions of the last four real readings start here.
+pub spec fn Misses.last_four(self) -> Int { max(@taken.size - 4, 0) }
+
 // Whether one offset is above another by more than rounding explains.
 pub spec fn is_miss(high: Reading, low: Reading) -> Bool {
   high.offset - high.rounding > low.offset + low.rounding

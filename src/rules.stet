@@ -113,6 +113,22 @@ pub spec fn covers_misses(margin: F64, limit: Limit, misses: Misses) -> Bool {
   }
 }
 
+// Rule 16. While a sensor is out, its margin has room for any jump among its last four readings
+// that was a miss at the latest of them.
+pub spec fn covers_jumps(margin: F64, limit: Limit, misses: Misses) -> Bool {
+  every from in misses.last_four()..misses.taken.size {
+    every to in misses.last_four()..misses.taken.size {
+      (high, low) = (misses.taken[from], misses.taken[to])
+      if misses.is_out()
+          and misses.was_recent(high)
+          and misses.was_recent(low)
+          and is_miss(high, low) {
+        limit.min_margin + (high.offset - low.offset) <= margin
+      }
+    }
+  }
+}
+
 // Rule 6 again. Only a miss that's still in the window widens a margin.
 pub spec fn forgets_misses(margin: F64, limit: Limit, misses: Misses, factor: F64) -> Bool {
   margin == limit.min_margin or any high in misses.history {

@@ -11,17 +11,37 @@ import ./shapes { Shape, add_state, draw_limits, draw_plant }
 data Sample { number: Int, measured: List<F64?>, assumed: List<F64> }
 
 // Checks each prediction in the window against every real reading since.
-fn due_margin(limit: Limit, samples: [Sample], oldest: Int) -> F64 {
+fn worst_miss(output: Size, samples: [Sample], oldest: Int) -> F64 {
   var worst = 0.0
   for at, made in samples {
     if made.number < oldest { continue }
     for since in samples[at..] {
-      offset = since.measured[limit.output] else continue
-      worst = max(worst, (offset - made.assumed[limit.output]).abs())
+      offset = since.measured[output] else continue
+      worst = max(worst, (offset - made.assumed[output]).abs())
     }
   }
 
-  limit.min_margin + 1.5 * worst
+  worst
+}
+
+// While a sensor is out, the spread of its last four readings is a miss too, but that makes the
+// margin no wider than it was at the latest of them.
+fn due_margin(limit: Limit, samples: [Sample], now: Int, window: Size) -> F64 {
+  margin = limit.min_margin + 1.5 * worst_miss(limit.output, samples, now - window)
+  latest =
+    samples.find_last_where(sample => sample.measured[limit.output] is not none) else return margin
+  if latest == samples.size - 1 { return margin }
+
+  offsets = samples.filter_map(sample => sample.measured[limit.output])
+  spread = (offsets.last_items(4).max() else 0.0) - (offsets.last_items(4).min() else 0.0)
+  then = due_margin(limit, samples[..=latest], samples[latest].number, window)
+  max(margin, min(limit.min_margin + 1.5 * spread, then))
+}
+
+fn check_margins(governor: Governor, limits: [Limit], samples: [Sample], now: Int, window: Size) {
+  for i, margin in governor.margins() {
+    expect margin.is_near(due_margin(limits[i], samples, now, window), slack)
+  }
 }
 
 // Adds its own offset to each output, by way of a state that stays at 1.
@@ -49,6 +69,7 @@ fn check_dropouts(seed: u32, shape: Shape, is_disturbed: Bool) {
     if is_disturbed and rng.chance(0.15) {
       governor.bypass(request)
       plant.apply(request)
+      check_margins(governor, judge.limits, samples, number, window)
       continue
     }
 
@@ -58,8 +79,7 @@ fn check_dropouts(seed: u32, shape: Shape, is_disturbed: Bool) {
 
     readings = List.filled_by(loads.size, i => plant.measure()[i] + (measured[i] else F64.nan()))
     decision = governor.step(request, readings)
-    due = judge.limits.map(limit => due_margin(limit, samples, number - window))
-    for i, margin in governor.margins() { expect margin.is_near(due[i], slack) }
+    check_margins(governor, judge.limits, samples, number, window)
     judge.check_rules(shifted(plant, assumed), request, decision, governor.margins())
     expect is_disturbed or decision.is_safe()
 
