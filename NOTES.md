@@ -1,10 +1,7 @@
 # Notes
 
 ## Open questions
-- **Should a jump just before a dropout keep its margin wide until the sensor is back?** The latest
-  reading's offset is carried, even if it was a glitch, and its miss lasts only a window (rule 6). Take
-  a process at 4 that reads 4, then -21, and then nothing, against a limit of 10. Once the window has
-  passed, a request of 30 is sent and labeled safe. Holding the margin would change rule 6.
+None.
 
 ## Rules that must always hold
 1. A request that's predicted to keep every limit by its current margin passes unchanged.
@@ -14,7 +11,7 @@
 4. My request is trimmed no more than it has to be.
 5. Whenever my request is changed, I'm told a limit or margin that it would have broken.
 6. Margins are at least as wide as the recent misses. A miss widens them for the whole window and no
-   longer, whoever chose the commands meanwhile.
+   longer, whoever chose the commands meanwhile. Rule 16 is the one exception.
 7. The governor never sends a command that's predicted to break a limit that holding would keep.
 8. It never pushes an output into my `min_margin`, except on the way out of a breach of that same
    limit or its margin.
@@ -31,6 +28,8 @@
     reading in a step. If it has had none, the call is refused and changes nothing.
 15. A missing reading changes no other output's offset or margins, and doesn't by itself change the
     status.
+16. A jump among the last four real readings that's widening a margin when its sensor drops out keeps
+    widening it until the sensor is back.
 
 ## Other rules
 - A safe request passes when holding isn't safe, but isn't labeled safe. The status reports the limit.

@@ -79,7 +79,8 @@ slowest time constants, and at least 50 samples.
 Every accepted sample counts toward the window, governed or bypassed, and a refused call doesn't. At
 sample n, a margin counts the predictions made at sample n - `window` or later, against the
 measurements taken since. A bypassed sample makes no prediction and no miss, so margins narrow during
-an override, and with nothing left to count they're just `min_margin`.
+an override, and with nothing left to count they're just `min_margin`. The one exception is a jump
+just before a dropout, which is described below.
 
 In bench/main.stet, a decision takes about 40 µs for 2 states and a horizon of 600 samples, 0.6 ms
 for 20 states and 3,400 samples, and 160 ms for 2 states and a million samples.
@@ -170,6 +171,9 @@ in a step, however long ago that was. Its limits trim requests, set the status a
 safe while the real output passes its limit, and margins narrow as earlier misses grow old. So raise
 your own alarm when a sensor stays out, and set `min_margin` to cover what could change meanwhile.
 
+- The latest reading may have been a glitch. So from a step that lacks a reading until one has it again,
+  the spread of the offsets of the last four real readings counts as a miss, however old they are. That
+  never makes the margin wider than it was at the latest of them.
 - The predictions made meanwhile count toward the margins, so a reading that comes back at another
   offset is a miss.
 - A missing reading confirms no jump. Advice and recoveries go by the last four real readings, so a jump
@@ -191,10 +195,13 @@ your own alarm when a sensor stays out, and set `min_margin` to cover what could
 - **The first reading is believed,** at the start and after a long override, so a glitch there can let
   a harmful request through. At the start, it can bring needless advice too. If your sensor glitches,
   request `command()` for the first three samples, and keep `window` at 3 or more. Add one to both for
-  each reading that's missing meanwhile.
-- **A glitch just before a dropout is carried until the sensor is back,** though it widens the margin
-  only for a window. After that, it can let a harmful request through. If a sensor jumps as it fails,
-  request `command()` until it's back.
+  each reading that's missing meanwhile. If the sensor drops out right after that first reading, the
+  glitch is believed until it's back.
+- **A sensor that fails slowly, or comes back wrong, is believed.** Four wrong readings that agree
+  before a dropout widen the margin only for a window. After a dropout as long as the window, even one
+  reading that repeats the glitch ends the wide margin, and a second dropout doesn't bring it back.
+  Either can let a harmful request through. If a sensor jumps as it fails, request `command()` until
+  it has been back for three readings.
 - **A request that eases a breach by less than it swings the output may be approached slowly,** and
   never quite reached. For a faster way out, request enough to end the breach, or use `bypass`.
 - **A recovery's room goes by the whole request, even if another limit will stop it.** With a lasting
@@ -252,8 +259,11 @@ These are proved of `step`, for every call that returns:
 These are proved of the margins, given each reading's offset:
 - A margin is at least `min_margin` plus any miss in the window, other than rounding. That's at most
   a millionth of the limit's size for each of the two readings.
-- Only a miss that's still in the window widens a margin, and `step` and `bypass` each count as one
-  sample.
+- While a sensor is out, the same goes for any jump between two of its last four readings that were
+  both in the window at the latest of them.
+- Otherwise, only a miss that's still in the window widens a margin, and `step` and `bypass` each count
+  as one sample. The miss that a dropout keeps is no more than the spread of those four readings, or
+  than the worst miss at the latest of them.
 
 These are proved of a missing reading, given the model's value for each output:
 - That output's present value is taken to be the model's, plus the offset of its latest reading in a
@@ -303,7 +313,8 @@ The rest is only tested:
   code's arithmetic for that room, so tests check it against simulation, from both sides.
 - Where overlapping margins met.
 - Which fault a refusal reports, and which output it names.
-- That carrying an offset makes no miss until a real reading differs from it.
+- That carrying an offset makes no new miss until a real reading differs from it, and that a dropout
+  keeps all of the miss that it may.
 - That you get advice whenever the step would leave a lasting breach.
 - That advice is on the straight line and goes just far enough, which fallback it takes, and which
   limit full advice names. That it's stuck only with no offer, and sees what a step would really do.

@@ -18,17 +18,26 @@ pub type Misses {
   predictions: Deque<Reading> = Deque(),
   // The latest of those that were really measured. They're more than a glitch can spoil.
   readings: Deque<Reading> = Deque(),
+  // While the sensor is out, how much of the carried offset may be a glitch. It's a miss at any
+  // age.
+  pub readonly jump: F64? = none,
   // Every prediction and every real reading that there has ever been, for the claims.
   pub readonly history: ProofOnly<List<Reading>> = proof_only([]),
   pub readonly taken: ProofOnly<List<Reading>> = proof_only([]),
 }
   claim every later, reading in @history {
-    reading.sample <= @now - (@history.size - 1 - later)
-      and every earlier in 0..later { @history[earlier].sample < reading.sample }
+    reading.sample <= @now and every earlier in 0..later {
+      @history[earlier].sample <= reading.sample - (later - earlier)
+    }
+  }
+  claim every reading in @taken {
+    any prediction in @history { identical(prediction, reading) }
   }
   claim is_tail(@predictions, @history) and is_tail(@readings, @taken)
   claim @predictions.size == @history.size or @predictions.size > @window
   claim @readings.size == min(@taken.size, longest_glitch + 1)
+  claim (@jump is not none) == @is_out()
+  claim if @jump is some(jump) { @covers_jumps(jump) and @is_within_jumps(jump) }
 
 spec fn is_tail(kept: Deque<Reading>, all: [Reading]) -> Bool {
   kept.size <= all.size
@@ -54,6 +63,31 @@ pub spec fn Misses.is_out(self) -> Bool {
 
 // The positions of the last four real readings start here.
 pub spec fn Misses.last_four(self) -> Int { max(@taken.size - 4, 0) }
+
+// Whether an amount covers each jump among those readings that was a miss at the latest of them.
+pub spec fn Misses.covers_jumps(self, amount: F64) -> Bool {
+  amount >= 0.0 and every from in @last_four()..@taken.size {
+    every to in @last_four()..@taken.size {
+      (high, low) = (@taken[from], @taken[to])
+      if @was_recent(high) and @was_recent(low) and is_miss(high, low) {
+        high.offset - low.offset <= amount
+      }
+    }
+  }
+}
+
+// Whether it's no more than their spread, or than the worst miss at the latest of them.
+pub spec fn Misses.is_within_jumps(self, amount: F64) -> Bool {
+  amount == 0.0
+    or ((any from in @last_four()..@taken.size {
+      any to in @last_four()..@taken.size { amount <= @taken[from].offset - @taken[to].offset }
+    })
+      and any high in @history {
+        any low in @history {
+          @was_recent(high) and @was_recent(low) and amount <= high.offset - low.offset
+        }
+      })
+}
 
 // Whether one offset is above another by more than rounding explains.
 pub spec fn is_miss(high: Reading, low: Reading) -> Bool {
@@ -83,11 +117,13 @@ pub fn Misses.record(edit self, offset: F64, rounding: Rounding) {
     (old self).leads_to(self, [gained], [gained])
   }
 
-  @predict(offset, rounding)
+  @now += 1
   reading = Reading { sample: @now, offset, rounding }
-  if @readings.size > longest_glitch { @readings.pop_front() }
-  @readings.push_back(reading)
+  push(edit @predictions, reading, @window)
+  push(edit @readings, reading, longest_glitch)
+  @history = proof_only(@history + [reading])
   @taken = proof_only(@taken + [reading])
+  @jump = none
 }
 
 // Moves on to a sample whose reading is missing. It's predicted from the latest reading, so it
@@ -96,19 +132,18 @@ pub fn Misses.carry(edit self) {
   claim (old @taken).last() is some(latest)
     and (old self).leads_to(self, [Reading { ..latest, sample: @now }], [])
 
-  Reading { offset, rounding, .. } =
-    @latest() else panic("only an output that's been read is carried")
-  @predict(offset, rounding)
+  latest = @latest() else panic("only an output that's been read is carried")
+  @jump = @jump else min(@doubt(), @worst_at(latest.sample))
+  @now += 1
+  prediction = Reading { ..latest, sample: @now }
+  push(edit @predictions, prediction, @window)
+  @history = proof_only(@history + [prediction])
 }
 
-fn Misses.predict(edit self, offset: F64, rounding: Rounding) {
-  claim (old self).leads_to(self, [Reading { sample: @now, offset, rounding }], [])
-
-  @now += 1
-  prediction = Reading { sample: @now, offset, rounding }
-  if @predictions.size > @window { @predictions.pop_front() }
-  @predictions.push_back(prediction)
-  @history = proof_only(@history + [prediction])
+// Adds the newest, and keeps no more than `earlier` of those before it.
+fn push(edit kept: Deque<Reading>, newest: Reading, earlier: Size) {
+  if kept.size > earlier { kept.pop_front() }
+  kept.push_back(newest)
 }
 
 // Moves on to a sample that was bypassed. It makes no prediction and no miss.
@@ -128,14 +163,39 @@ pub fn Misses.worst(self) -> F64 {
     }
   }
 
-  claim result == 0.0 or any high in @history {
+  claim if @is_out() { @covers_jumps(result) }
+  claim result == 0.0 or (@jump is some(jump) and result == jump) or any high in @history {
     any low in @history {
       @is_recent(high) and @is_recent(low) and result == high.offset - low.offset
     }
   }
 
+  max(@worst_at(@now), @jump else 0.0)
+}
+
+// The worst miss in the window that ends at a sample.
+fn Misses.worst_at(self, sample: Int) -> F64 {
+  proved require every prediction in @history { prediction.sample <= sample }
+
+  claim result >= 0.0
+  claim every high in @history {
+    every low in @history {
+      if high.sample >= sample - @window and low.sample >= sample - @window and is_miss(high, low) {
+        high.offset - low.offset <= result
+      }
+    }
+  }
+
+  claim result == 0.0 or any high in @history {
+    any low in @history {
+      high.sample >= sample - @window
+        and low.sample >= sample - @window
+        and result == high.offset - low.offset
+    }
+  }
+
   var first = 0
-  while first < @predictions.size and @predictions[first].sample < @now - @window { first += 1 }
+  while first < @predictions.size and @predictions[first].sample < sample - @window { first += 1 }
   spread_from(@predictions, first)
 }
 

@@ -129,8 +129,13 @@ pub spec fn covers_jumps(margin: F64, limit: Limit, misses: Misses) -> Bool {
   }
 }
 
-// Rule 6 again. Only a miss that's still in the window widens a margin.
+// Rules 6 and 16 again. Only a miss that's still in the window widens a margin, or else such a
+// jump.
 pub spec fn forgets_misses(margin: F64, limit: Limit, misses: Misses, factor: F64) -> Bool {
+  if misses.jump is some(jump) and margin == limit.min_margin + factor * (jump * (1.0 + 1e-9)) {
+    return misses.is_out() and misses.is_within_jumps(jump)
+  }
+
   margin == limit.min_margin or any high in misses.history {
     any low in misses.history {
       misses.is_recent(high)

@@ -68,8 +68,8 @@ test "a reading that comes back at another offset is a miss, however long it was
   expect are_near(governor.margins(), [2.5])
 }
 
-test "an earlier miss lasts just its window while readings are missing" {
-  var governor = after_reading([6.0, 7.0], Options { ..carrying, window: 3 })
+test "a miss before the last four readings lasts just its window while readings are missing" {
+  var governor = after_reading([6.0, 7.0, 7.0, 7.0, 7.0], Options { ..carrying, window: 6 })
   for margin in [2.5, 2.5, 1.0] {
     _ = governor.step([4.0], [missing])
     expect are_near(governor.margins(), [margin])
@@ -94,7 +94,7 @@ test "a jump that four readings have confirmed doesn't" {
   var governor = after_reading([4.0] + List.filled(count, 6.0) + List.filled(100, missing))
   decision = governor.step([11.0], [missing])
   expect are_near(decision.command, [sent]) and are_near(governor.margins(), [margin])
-  expect decision.is_safe() == (count == 4)
+  expect decision.is_safe()
 }
 
 test "a dropout makes no margin wider than it was at the latest reading" {

@@ -110,16 +110,16 @@ test "a little room lets a huge flow be shifted" {
   expect governor.step([first, second, -first - second], [9.999]).limited_by is none
 }
 
-test "a glitch just before a dropout is believed after a window, so it's best to hold" {
+test "a glitch that spans a long dropout is believed, so it's best to hold when a sensor is back" {
   options = Options { window: 5, allows_missing_readings: true }
   var governor = Governor.new(lag().model(), [Limit.at_most("top", 0, 10.0)], [4.0], options)
   for reading in [4.0, -21.0] { _ = governor.step([4.0], [reading]) }
-  for _ in 0..4 { expect governor.step([30.0], [F64.nan()]).command == [4.0] }
+  for _ in 0..100 { expect governor.step([30.0], [F64.nan()]).command == [4.0] }
 
   var reckless = copy governor
-  decision = reckless.step([30.0], [F64.nan()])
+  decision = reckless.step([30.0], [-21.0])
   expect decision.command == [30.0] and decision.is_safe()
 
-  for _ in 0..100 { _ = governor.step(governor.command(), [F64.nan()]) }
+  for reading in [-21.0, -21.0, 4.0] { _ = governor.step(governor.command(), [reading]) }
   expect governor.step([30.0], [4.0]).command == [4.0]
 }
