@@ -44,3 +44,15 @@ test "a recovery under ripple doubles the least of its breaches" {
   var governor = after_reading(-0.05, 1.0, 1.0, 8.0, [10.1, 10.3, 10.1, 10.3])
   expect governor.step([0.0], [each(10.1, 10.3)]).command[0].is_near(6.0, 1e-6)
 }
+
+test "a glitch that has passed doesn't let a request use up the min_margin" {
+  (steady, sent) = each((5.0, 3.0), (8.5, 0.5))
+  readings = [steady, each(12.0, 900.0, 0.0, 5.0), steady, steady, steady]
+  decision = after_reading(1.0, -1.0, 2.0, 0.0, readings).step([20.0], [steady])
+  expect decision.command[0].is_near(sent, 1e-6)
+}
+
+test "nor does one add room in its own sample" {
+  decision = after_reading(1.0, -1.0, 5.0, 0.0, [4.9]).step([20.0], [5.9])
+  expect decision.command[0].is_near(0.1, 1e-6)
+}
