@@ -171,6 +171,16 @@ pub fn Governor.step(edit self, request: [F64], measured: [F64]) -> Decision fai
       and rules.costs_no_more_than_it_gains(judged, previous, request, result.command)
   }
 
+  // One good reading in the last four bounds a recovery, however wild the others are.
+  claim if succeeds {
+    every outlook in @outlooks((old self).forecasts(measured)) {
+      misses = @misses[outlook.limit.output]
+      every at in misses.last_four()..misses.taken.size {
+        rules.keeps_to_room(outlook, misses.taken[at].offset, previous, result.command)
+      }
+    }
+  }
+
   // Each output's offset is recorded, and its misses grow one sample older.
   claim if succeeds {
     ahead = (old self).forecasts(measured)

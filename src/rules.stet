@@ -177,6 +177,15 @@ pub spec fn costs_no_more_than_it_gains(
   }
 }
 
+// Rule 17, for one of the last four real readings. A move goes into a margin only as far as where
+// overlapping margins met, or else by the room that this reading's offset would give.
+pub spec fn keeps_to_room(outlook: Outlook, offset: F64, previous: [F64], command: [F64]) -> Bool {
+  identical(command, previous)
+    or spares(outlook, previous, command, -outlook.margin)
+    or spares(outlook, previous, command, where_margins_met(outlook))
+    or spares(outlook, previous, command, terms.steady_ceiling(outlook, previous, offset))
+}
+
 // Rule 14. A forecast starts from its own output's reading. If that's missing, it starts from the
 // model's value, shifted by the offset of the latest real reading.
 pub spec fn starts_from(forecast: Forecast, reading: F64, modeled: F64, misses: Misses) -> Bool {

@@ -106,14 +106,10 @@ fn check_recoveries(seed: u32) {
   for _ in 0..12 {
     if rng.chance(0.15) { plant.disturbance += draw(edit rng, 1, 0.3)[0] }
     disturbances.push(plant.disturbance)
-
-    // A jump is believed once it has outlasted three samples.
-    recent = disturbances.last_items(4)
-    doubt = (recent.max() else 0.0) - (recent.min() else 0.0)
     request = draw(edit rng, 2, 100.0.pow(rng.float()))
     decision = governor.step(request, plant.measure())
     banded.check_rules(plant, request, decision, governor.margins())
-    banded.check_recovery(plant, request, decision, governor.margins(), doubt)
+    banded.check_recovery(plant, request, decision, governor.margins(), disturbances.last_items(4))
     plant.apply(decision.command)
   }
 }

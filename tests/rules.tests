@@ -119,14 +119,14 @@ fn Judge.check_harm(self, held: [Rooms], asked: [Rooms], sent: [Rooms], margins:
 }
 
 // While an output is left in breach, a trimmed move takes all the room that a recovery has, and no
-// more. `doubt` is how far the readings have jumped too lately to be believed.
+// more. `recent` has the disturbance at each of the last four readings.
 pub fn Judge.check_recovery(
   self,
   plant: Plant,
   request: [F64],
   decision: Decision,
   margins: [F64],
-  doubt: F64,
+  recent: [F64],
 ) {
   breach = decision.limited_by else return
   sent = @rooms(plant, decision.command)
@@ -134,10 +134,16 @@ pub fn Judge.check_recovery(
 
   named = @limits.find(breach.limit) else panic("an unknown limit was named")
   (held, asked) = (@rooms(plant, plant.command)[named], @rooms(plant, request)[named])
+  doubt = (recent.max() else 0.0) - least(recent)
   var floor = min(margins[named], @keepable_margin(named, margins) + doubt)
   if easing(held, asked).abs() < slack { return }  // It may or may not pass for rounding.
   if easing(held, asked) > 0.0 {
-    floor = min(floor, way_out(held, asked, margins[named], doubt))
+    allowed = recent.map(disturbance => {
+      steady = @rooms(Plant { ..plant, disturbance }, plant.command)[named]
+      steady_room(settled(steady), breach.limit.min_margin)
+    })
+
+    floor = min(floor, max(way_out(held, asked, margins[named]), settled(held) - least(allowed)))
   }
 
   for at, before in held { expect sent[named][at] > min(before, floor) - slack }
@@ -150,10 +156,16 @@ pub fn Judge.check_recovery(
 fn easing(held: Rooms, asked: Rooms) -> F64 { settled(asked) - settled(held) }
 
 // The least room that an output may have on its way out of a breach.
-fn way_out(held: Rooms, asked: Rooms, margin: F64, doubt: F64 = 0.0) -> F64 {
+fn way_out(held: Rooms, asked: Rooms, margin: F64) -> F64 {
   resting = settled(held)
   doubled = if resting < 0.0 { 2.0 * resting } else { max(2.0 * resting - margin, 0.0) }
-  max(doubled + 2.0 * doubt, resting - easing(held, asked))
+  max(doubled, resting - easing(held, asked))
+}
+
+// How far an output may be pushed from where it rests, if it has no margin but the min_margin.
+fn steady_room(resting: F64, min_margin: F64) -> F64 {
+  if resting < 0.0 { return -resting }
+  if resting < min_margin { min(min_margin - resting, resting) } else { resting - min_margin }
 }
 
 // Two margins that overlap can't both be kept, so each gives up half of the overlap.
