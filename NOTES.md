@@ -16,7 +16,8 @@ None.
 8. It never pushes an output into my `min_margin`, except on the way out of a breach of that same
    limit or its margin.
 9. A request that would bring an output back inside its limit and its margin gets all the room of a
-   recovery, which is to double the breach.
+   recovery. That's the least that any of its last four real readings would give, if it were steady and
+   had no margin but the `min_margin`, and it at most doubles the present breach.
 10. A recovery never deepens a breach by more than my request would ease it for good. That's measured
     from where holding would leave the output for good, and by the whole request, afresh at each
     sample and for each limit. Overlapping margins still let an output move to where they met.
@@ -30,6 +31,8 @@ None.
     status.
 16. A jump among the last four real readings that's widening a margin when its sensor drops out keeps
     widening it until the sensor is back.
+17. A glitch of up to three samples, after a good reading, never gives a recovery more room than that
+    good reading would with just the `min_margin`.
 
 ## Other rules
 - A safe request passes when holding isn't safe, but isn't labeled safe. The status reports the limit.
@@ -50,10 +53,13 @@ None.
   that same millionth.
 - A prediction starts at the current sample, so a measurement past a limit is unsafe at once.
 - If an output's margins have grown to overlap, it may still be moved toward where they met. That's
-  halfway between its limits, once each is drawn in by its `min_margin`.
+  halfway between its limits, once each is drawn in by its `min_margin`. It stops short of there by the
+  spread of its last four real readings.
 - A jump in a measurement widens the margins at once, if the step before it is in the window.
-  Either way, it gives a recovery no extra room until it has outlasted three measured samples, in case
-  it's a glitch. Bypassed samples confirm nothing, however many there are.
+  Either way, a recovery still goes by the reading before it until it has outlasted three measured
+  samples, in case it's a glitch. Bypassed samples confirm nothing, however many there are.
+- The room that a reading gives a recovery is less by a trillionth of its offset's distance from the
+  latest one. So there's none while the latest reading is overrange, such as 9.9e37.
 - An output that first moves the wrong way leaves a limit slowly.
 - The status names the first breached limit in the order given, with broken limits ahead of margins.
   `limited_by` names the limit that allows the least, and the first of them in a tie.

@@ -72,6 +72,12 @@ holding would leave it by no more than the whole request would ease it for good,
 double the breach. At 12 against a limit of 10, a request that ends at 11 may pass through 13, and one
 that ends at 10 or less may pass through 14.
 
+Readings can't tell a glitch from a real change. So a recovery also gets no more room than the least that
+any of the output's last four real readings would give, if its offset were steady and it had no margin
+but the `min_margin`. That's the distance from where holding would then leave the output to the limit or
+to the `min_margin`, whichever is nearer. Against a limit of 10 with a `min_margin` of 2, a reading of
+10.1 gives 0.1, one of 8.5 gives 0.5, and one of 5 gives 3.
+
 A margin is the limit's `min_margin`, plus `margin_factor` (1.5) times the worst error of any
 prediction made in the last `window` samples. The default window is about seven of the model's
 slowest time constants, and at least 50 samples.
@@ -202,6 +208,13 @@ your own alarm when a sensor stays out, and set `min_margin` to cover what could
   reading that repeats the glitch ends the wide margin, and a second dropout doesn't bring it back.
   Either can let a harmful request through. If a sensor jumps as it fails, request `command()` until
   it has been back for three readings.
+- **A glitch of four samples or more is believed,** and gives a recovery the room that it would if it were
+  real. If you can tell that a reading is bad, pass it as missing.
+- **One reading can take away a recovery's room,** if it's right on the limit or the `min_margin`, or is
+  the latest and is overrange. So ripple can still hold an output that first moves the wrong way, if
+  one of every four readings touches either, and a recovery that gains no more than it swings can stall
+  where one does. `bypass` a small step away. If the sensor drops out after such a reading, the room is
+  gone until it's back, so `bypass` the whole move.
 - **A request that eases a breach by less than it swings the output may be approached slowly,** and
   never quite reached. For a faster way out, request enough to end the breach, or use `bypass`.
 - **A recovery's room goes by the whole request, even if another limit will stop it.** With a lasting
@@ -276,15 +289,17 @@ It's also proved that `step` and `bypass` refuse just the signals that have the 
 finite, except that the option lets a reading be NaN once a step has taken one of that output. A refusal
 changes nothing, and no call changes the limits.
 
-Four rules are checked on every call, and it's proved that no move gets past that check:
+Five rules are checked on every call, and it's proved that no move gets past that check:
 - A move that's labeled safe pushes no predicted output into a margin.
 - No move, even a recovery, pushes a predicted output past a limit that holding would keep.
 - No move pushes a predicted output into a limit's `min_margin`, unless holding would leave it in that
   limit's margin, or past it, for good.
 - If holding would leave an output in breach for good, no move pushes its prediction past that level
   by more than the whole request would ease it. If margins overlap, it may still go to where they met.
+- Nor does a move push it into a margin by more than the room that any one of its last four real readings
+  would give, with the same exception.
 
-All four overlook a push of up to a thousandth of the rounding that the status excuses. If a trimmed
+All five overlook a push of up to a thousandth of the rounding that the status excuses. If a trimmed
 command fails the check, the governor tries slightly smaller fractions, and then holds.
 
 These are proved of `advise`. It can't change the governor, which it only reads.
@@ -309,9 +324,10 @@ The rest is only tested:
 - That a margin has all of `margin_factor`, and how long the default window is.
 - That a move which isn't labeled safe keeps the rest of each margin.
 - When a recovery starts, that it at most doubles a breach, that it takes all the room that it may,
-  that it gets there, and the wait for a glitch. The claim about the largest fraction copies the
-  code's arithmetic for that room, so tests check it against simulation, from both sides.
-- Where overlapping margins met.
+  and that it gets there. The claim about the largest fraction copies the code's arithmetic for that
+  room, so tests check it from both sides, against simulation and against each reading alone.
+- That a wild reading doesn't round a push out of the prediction that those five rules check.
+- Where overlapping margins met, and that a glitch takes no output past there.
 - Which fault a refusal reports, and which output it names.
 - That carrying an offset makes no new miss until a real reading differs from it, and that a dropout
   keeps all of the miss that it may.

@@ -264,10 +264,12 @@ fn Governor.outlooks(self, forecasts: [Forecast]) -> List<Outlook> {
     identical(outlook.limit, @limits[at])
       and identical(outlook.forecast, forecasts[outlook.limit.output])
       and identical(outlook.margin, @margin(@limits[at]))
+      and @misses[outlook.limit.output].are_last_offsets(outlook.offsets)
   }
 
   @limits.map(limit => {
     margin = @margin(limit)
+    offsets = @misses[limit.output].offsets()
     doubt = padded(@misses[limit.output].doubt())
     band_width = bounds.band_width(limit, @limits)
     free_width = bounds.free_width(limit, @limits)
@@ -279,7 +281,15 @@ fn Governor.outlooks(self, forecasts: [Forecast]) -> List<Outlook> {
       and doubt >= 0.0
       and band_width >= 0.0
       and free_width >= 0.0
-    Outlook { limit, margin, doubt, band_width, free_width, forecast: forecasts[limit.output] }
+    Outlook {
+      limit,
+      margin,
+      offsets,
+      doubt,
+      band_width,
+      free_width,
+      forecast: forecasts[limit.output],
+    }
   })
 }
 

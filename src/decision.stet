@@ -56,6 +56,7 @@ pub fn decide(outlooks: [Outlook], previous: [F64], request: [F64]) -> Decision 
   claim rules.starts_no_breach(outlooks, previous, result.command)
   claim rules.keeps_min_margins(outlooks, previous, result.command)
   claim rules.costs_no_more_than_it_gains(outlooks, previous, request, result.command)
+  claim rules.keeps_to_least_room(outlooks, previous, result.command)
 
   status = status_of_holding(outlooks, previous)
   move = choose_move(outlooks, previous, request, status is :safe)
@@ -123,6 +124,11 @@ fn trim(outlooks: [Outlook], previous: [F64], request: [F64], mode: Mode) -> Mov
     request,
     if result is some(move) { move.command[..] } else { request },
   )
+  claim rules.keeps_to_least_room(
+    outlooks,
+    previous,
+    if result is some(move) { move.command[..] } else { request },
+  )
   claim if mode is :normal {
     every outlook in outlooks {
       match result {
@@ -154,6 +160,14 @@ fn trim(outlooks: [Outlook], previous: [F64], request: [F64], mode: Mode) -> Mov
     }
   }
 
+  if tightest is none {
+    prove every index, outlook in outlooks {
+      spares(outlook, previous, request, leeways[index].ceiling)
+    }
+
+    proof keeps_rules(outlooks, leeways, previous, request, request)
+  }
+
   stopped_by = try tightest
   prove is_largest(outlooks, outlooks[stopped_by], previous, request, mode, largest)
 
@@ -171,6 +185,7 @@ fn trim(outlooks: [Outlook], previous: [F64], request: [F64], mode: Mode) -> Mov
     command = List.filled_by(request.size, i => blend(previous[i], request[i], fraction))
     prove is_part_way(previous, command, request, fraction)
     if all_allow(outlooks, leeways, previous, command) {
+      proof keeps_rules(outlooks, leeways, previous, request, command)
       return Move { command, fraction, stopped_by }
     }
 
@@ -180,6 +195,24 @@ fn trim(outlooks: [Outlook], previous: [F64], request: [F64], mode: Mode) -> Mov
   }
 
   Move { command: previous, fraction: 0.0, stopped_by }
+}
+
+// A command that fits in every leeway keeps the rules that bound those leeways.
+proof fn keeps_rules(
+  outlooks: [Outlook],
+  leeways: [Leeway],
+  previous: [F64],
+  request: [F64],
+  command: [F64],
+) {
+  require outlooks.size == leeways.size
+  require every index, outlook in outlooks {
+    spares(outlook, previous, command, leeways[index].ceiling)
+      and rules.bounds_recovery(outlook, previous, request, leeways[index].ceiling)
+  }
+
+  claim rules.costs_no_more_than_it_gains(outlooks, previous, request, command)
+  claim rules.keeps_to_least_room(outlooks, previous, command)
 }
 
 fn all_allow(outlooks: [Outlook], leeways: [Leeway], previous: [F64], command: [F64]) -> Bool {

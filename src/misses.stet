@@ -213,6 +213,19 @@ pub fn Misses.latest(self) -> Reading? {
   @readings.last()
 }
 
+// The offsets of the last four real readings, however old they are.
+pub fn Misses.offsets(self) -> List<F64> {
+  claim @are_last_offsets(result)
+
+  List.filled_by(@readings.size, at => @readings[at].offset)
+}
+
+pub spec fn Misses.are_last_offsets(self, offsets: [F64]) -> Bool {
+  offsets.size == @taken.size - @last_four() and every at in @last_four()..@taken.size {
+    identical(offsets[at - @last_four()], @taken[at].offset)
+  }
+}
+
 // The earlier offsets that advice goes by. They make four real readings with this sample's, or
 // without it if it's missing, and that's more than a glitch can spoil.
 pub fn Misses.last_offsets(self, is_missing: Bool) -> List<F64> {

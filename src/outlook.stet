@@ -4,8 +4,8 @@ import ./limit { Breach, Limit, max_rounding }
 import ./predictor { Forecast, rounding_fraction }
 import ./rules { is_about }
 import ./terms {
-  break_even, clears, excess_at, excused, holds_within, is_within, push_at, size_of, spares,
-  spares_at, stays_in_breach, where_margins_met,
+  clears, excess_at, excused, holds_within, is_within, push_at, size_of, spares, spares_at,
+  stays_in_breach, where_margins_met,
 }
 import ./trimming { due_leeway, fills, fits, share_at }
 
@@ -13,7 +13,9 @@ pub data Outlook {
   limit: Limit,
   forecast: Forecast,
   margin: F64,
-  // How far the forecast may be off because of a sensor's glitch.
+  // The offsets of the output's last four real readings, any three of which may be a glitch.
+  offsets: List<F64>,
+  // How far the forecast may be off because of that.
   doubt: F64,
   // The distance to the limit on the output's other side, or infinity.
   band_width: F64,
@@ -156,10 +158,9 @@ pub fn Outlook.leeway(self, previous: [F64], request: [F64], mode: Mode) -> Leew
   // It only goes into the min_margin of a limit whose margin holding would never clear.
   claim stays_in_breach(self, previous) or result.ceiling <= -@limit.min_margin
 
-  // It deepens a breach by no more than the request would ease it, unless margins overlap.
-  claim identical(result.ceiling, -@margin)
-    or result.ceiling <= where_margins_met(self)
-    or (stays_in_breach(self, previous) and result.ceiling <= break_even(self, previous, request))
+  // Unless margins overlap, it deepens a breach by no more than the request would ease it, or than
+  // any one reading would allow.
+  claim rules.bounds_recovery(self, previous, request, result.ceiling)
 
   settled = @settled_excess(@forecast.holding(previous))
   asked = @settled_excess(@forecast.under(request))
@@ -190,11 +191,13 @@ fn Outlook.eases(self, previous: [F64], request: [F64]) -> Bool {
 }
 
 // `settled` and `asked` are the excesses that holding and the request would leave for good. A move
-// can't be taken back, so no leeway is given for the part of a forecast that's in doubt.
+// can't be taken back, so it gets no more room than it would whichever reading is the right one.
 fn Outlook.recovery_ceiling(self, settled: F64, asked: F64, is_retreat: Bool) -> F64 {
   claim identical(result, -@margin)
     or result <= where_margins_met(self)
-    or (settled > -@margin and result <= settled + (settled - asked))
+    or (settled > -@margin
+      and result <= settled + (settled - asked)
+      and every offset in @offsets { result <= settled + terms.steady_room(self, settled, offset) })
 
   var ceiling = -@margin
 
@@ -209,7 +212,11 @@ fn Outlook.recovery_ceiling(self, settled: F64, asked: F64, is_retreat: Bool) ->
   // that's only a breach of the margin, it still has to keep the limit.
   if is_retreat and settled > -@margin {
     doubled = if settled > @tolerance() { 2.0 * settled } else { min(2.0 * settled + @margin, 0.0) }
-    trusted = doubled - 2.0 * @doubt
+    room = @least_room(settled)
+    trusted = min(doubled, settled + room)
+    prove every more: F64 {
+      if room <= more and not trusted.is_nan() { trusted <= settled + more }
+    }
 
     // Nor may it deepen the breach by more than the request eases it. A glitch shifts both excesses
     // alike, so it adds no room here.
@@ -218,6 +225,41 @@ fn Outlook.recovery_ceiling(self, settled: F64, asked: F64, is_retreat: Bool) ->
   }
 
   ceiling
+}
+
+// The least that any recent reading would let a recovery add to the settled excess.
+fn Outlook.least_room(self, settled: F64) -> F64 {
+  claim identical(result, trimming.least_room(self, settled, @offsets))
+  claim result.is_nan()
+    or every offset in @offsets { result <= terms.steady_room(self, settled, offset) }
+
+  var least = F64.infinity()
+  for at, offset in @offsets {
+    invariant identical(least, trimming.least_room(self, settled, @offsets[..at]))
+    invariant least.is_nan()
+      or every done in @offsets[..at] { least <= terms.steady_room(self, settled, done) }
+
+    least = min(least, @steady_room(settled, offset))
+  }
+
+  least
+}
+
+// The room that there would be if an offset had been steady, with no margin but the min_margin.
+fn Outlook.steady_room(self, settled: F64, offset: F64) -> F64 {
+  claim identical(result, trimming.due_room(self, settled, offset))
+  claim result.is_nan() or result <= terms.steady_room(self, settled, offset)
+
+  shift = @limit.outward(offset - @forecast.offset)
+  excess = settled + shift
+  room = if excess > @tolerance() {
+    excess
+  } else {
+    min((excess + @limit.min_margin).abs(), -excess)
+  }
+
+  // A wild reading rounds away the small pushes in a forecast, so they mustn't seem to fit.
+  room - 1e-12 * shift.abs()
 }
 
 // The largest fraction of the requested change that fits in the leeway.

@@ -186,6 +186,28 @@ pub spec fn keeps_to_room(outlook: Outlook, offset: F64, previous: [F64], comman
     or spares(outlook, previous, command, terms.steady_ceiling(outlook, previous, offset))
 }
 
+pub spec fn keeps_to_least_room(outlooks: [Outlook], previous: [F64], command: [F64]) -> Bool {
+  every outlook in outlooks {
+    every offset in outlook.offsets { keeps_to_room(outlook, offset, previous, command) }
+  }
+}
+
+// Rules 10 and 17, for the ceiling that a move is held to.
+pub spec fn bounds_recovery(
+  outlook: Outlook,
+  previous: [F64],
+  request: [F64],
+  ceiling: F64,
+) -> Bool {
+  identical(ceiling, -outlook.margin)
+    or ceiling <= where_margins_met(outlook)
+    or (stays_in_breach(outlook, previous)
+      and ceiling <= break_even(outlook, previous, request)
+      and every offset in outlook.offsets {
+        ceiling <= terms.steady_ceiling(outlook, previous, offset)
+      })
+}
+
 // Rule 14. A forecast starts from its own output's reading. If that's missing, it starts from the
 // model's value, shifted by the offset of the latest real reading.
 pub spec fn starts_from(forecast: Forecast, reading: F64, modeled: F64, misses: Misses) -> Bool {

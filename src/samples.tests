@@ -19,6 +19,7 @@ pub fn outlook_of(limit: Limit, drift: [F64], gains: [F64], margin: F64 = 0.0) -
   Outlook {
     limit,
     margin,
+    offsets: [0.0],
     doubt: 0.0,
     band_width: F64.infinity(),
     free_width: F64.infinity(),

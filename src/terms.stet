@@ -81,15 +81,19 @@ pub spec fn break_even(outlook: Outlook, previous: [F64], request: [F64]) -> F64
   settled + (settled - excess_at(outlook, request, last))
 }
 
-// The highest excess that a recovery could reach, if it had only the room of a steady offset. That's
-// the distance from where holding would then leave the output to the limit or its min_margin,
-// whichever is nearer.
+// The room that a recovery would have at a steady offset. It's the distance from where holding
+// would then leave the output to the limit or its min_margin, whichever is nearer.
+pub spec fn steady_room(outlook: Outlook, settled: F64, offset: F64) -> F64 {
+  shift = offset - outlook.forecast.offset
+  steady = settled + if outlook.limit.side is :upper { shift } else { -shift }
+  min(steady.abs(), (steady + outlook.limit.min_margin).abs())
+}
+
+// The excess that's that much worse than holding would leave for good.
 pub spec fn steady_ceiling(outlook: Outlook, previous: [F64], offset: F64) -> F64 {
-  Outlook { limit, forecast, .. } = outlook
-  settled = excess_of(limit, held(forecast, previous, forecast.drift.size - 1))
-  shift = offset - forecast.offset
-  steady = settled + if limit.side is :upper { shift } else { -shift }
-  settled + min(steady.abs(), (steady + limit.min_margin).abs())
+  last = outlook.forecast.drift.size - 1
+  settled = excess_of(outlook.limit, held(outlook.forecast, previous, last))
+  settled + steady_room(outlook, settled, offset)
 }
 
 // The excess that's halfway between an output's limits, once each is drawn in by its min_margin.

@@ -49,7 +49,23 @@ spec fn recovery_ceiling(outlook: Outlook, settled: F64, asked: F64, is_retreat:
     min(2.0 * settled + outlook.margin, 0.0)
   }
 
-  higher(to_middle, min(doubled - 2.0 * outlook.doubt, settled + (settled - asked)))
+  trusted = min(doubled, settled + least_room(outlook, settled, outlook.offsets))
+  higher(to_middle, min(trusted, settled + (settled - asked)))
+}
+
+pub spec fn least_room(outlook: Outlook, settled: F64, offsets: [F64]) -> F64 {
+  offset = offsets.last() else return F64.infinity()
+  min(least_room(outlook, settled, offsets[..offsets.size - 1]), due_room(outlook, settled, offset))
+}
+
+// The room that one reading gives, short of rounding.
+pub spec fn due_room(outlook: Outlook, settled: F64, offset: F64) -> F64 {
+  change = offset - outlook.forecast.offset
+  shift = if outlook.limit.side is :upper { change } else { -change }
+  excess = settled + shift
+  to_margin = (excess + outlook.limit.min_margin).abs()
+  room = if excess > excused(outlook) { excess } else { min(to_margin, -excess) }
+  room - 1e-12 * shift.abs()
 }
 
 spec fn higher(first: F64, second: F64) -> F64 {

@@ -200,7 +200,7 @@ test "missing readings don't get a glitch backed off, or put off a real jump's f
   expect brief(governor.advise([4.0], [missing], [off])) == "full [1] by off for top"
 }
 
-test "a recovery goes on without readings only if real ones confirmed the jump" {
+test "without readings, a recovery has a jump's room only if real ones confirmed it" {
   var plant = drum()
   var governor = Governor.new(plant.model(), [Limit { ..top, min_margin: 0.0 }], [0.0], carrying)
   _ = run(edit governor, edit plant, 20.0, 300)
@@ -209,6 +209,13 @@ test "a recovery goes on without readings only if real ones confirmed the jump" 
   plant.disturbance = 1.0
   readings = each(1..=4)
   _ = run(edit governor, edit plant, held, readings)
-  for _ in 0..100 { _ = governor.step([-50.0], [missing]) }
-  expect governor.command() == [if readings < 4 { held } else { -50.0 }]
+
+  // If the jump was a glitch, the output is right at its limit, and may only leave it slowly.
+  plant.disturbance = 0.0
+  for _ in 0..100 {
+    plant.apply(governor.step([-50.0], [missing]).command)
+    if readings < 4 { expect plant.measure()[0] <= 10.0 }
+  }
+
+  expect (governor.command() == [-50.0]) == (readings == 4)
 }

@@ -159,7 +159,10 @@ test "only measured samples confirm a jump, however long the overrides around it
     }
 
     _ = run(edit governor, edit plant, -50.0, 1)
-    if sample < 3 { expect governor.command() == held }
+    if sample < 3 {
+      expect governor.command()[0].is_near(held[0], 1e-6)
+      expect Plant { ..plant, disturbance: 0.0 }.measure()[0] <= 10.0
+    }
   }
 
   expect governor.command()[0] < held[0] - 0.1

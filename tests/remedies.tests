@@ -123,3 +123,20 @@ test "a glitch that spans a long dropout is believed, so it's best to hold when 
   for reading in [-21.0, -21.0, 4.0] { _ = governor.step(governor.command(), [reading]) }
   expect governor.step([30.0], [4.0]).command == [4.0]
 }
+
+test "ripple that touches a limit holds a recovery, until a small bypass" {
+  var plant = kick(3.0)
+  var governor = Governor.new(plant.model(), [Limit.at_most("top", 0, 10.0, 1.0)], [0.0])
+  nudge = each(0.0, 0.01)
+  for sample in 0..100 {
+    plant.disturbance = if sample % 2 == 0 { 10.0 } else { 10.2 }
+    if sample == 50 {
+      governor.bypass([nudge])
+      plant.apply([nudge])
+    } else {
+      _ = run(edit governor, edit plant, 5.0, 1)
+    }
+  }
+
+  expect governor.command() == [if nudge == 0.0 { 0.0 } else { 5.0 }]
+}

@@ -138,3 +138,9 @@ test "a recovery has the least room that any of the last four readings would, if
 ) {
   check_room(seed)
 }
+
+test "a wild reading doesn't round away the push that it may not make" {
+  readings = [5.0, 10.0.powi(each(4..=38))]
+  sent = after_reading(1.0, -1e30, 2.0, 0.0, readings).step([3.5], [each(readings[1], F64.nan())])
+  expect sent.command[0] <= 3.0
+}
