@@ -1,6 +1,9 @@
 // A stable model is accepted, whatever its shape, and its predictions look far enough ahead.
 
 import governor { Governor, Limit, Model }
+import random { Rng }
+import ./plants { Plant }
+import ./shapes { draw_units }
 
 type Matrix = List<List<F64>>
 
@@ -43,4 +46,67 @@ test "a row of zones may be too long for a command to reach its end" {
   (a, b) = (row_of(110, 0.9, 0.0001), feeding_the_first(110, 0.1))
   model = Model.discrete(a, b, [[1.0] + List.filled(109, 0.0)], max_horizon: 3000)
   expect first_command(model, [11.0])[0].is_near(8.999991, 1e-6)
+}
+
+fn one_of(edit rng: Rng, values: [F64]) -> F64 { values[rng.below(values.size)] }
+
+// A lag, or a pair of states that ring or share a pole.
+fn draw_block(edit rng: Rng) -> Matrix {
+  pole = one_of(edit rng, [0.0, 0.55, 0.6, 0.99])
+  match rng.below(3) {
+    0 => [[pole]]
+    1 => [[pole, -pole * pole], [1.0, 0.0]]
+    else => [[2.0 * pole, -pole * pole], [1.0, 0.0]]
+  }
+}
+
+// Blocks that feed only later ones, so it's stable. They often come in twins whose flows balance
+// in the next block, and some links are so weak that two in a row underflow.
+fn draw_cascade(edit rng: Rng, at_least: Size) -> Plant {
+  var a = Matrix(), b = Matrix(), feed = List<F64>()
+  while a.size < at_least {
+    (block, start) = (draw_block(edit rng), a.size)
+    input = if start == 0 { 1.0 } else { one_of(edit rng, [0.0, 0.0, 1.0]) }
+    var next = List.filled(start, 0.0)
+    for (share, weight) in [(1.0, 1.0), (0.5, -2.0)].first_items(1 + rng.below(2)) {
+      for at, row in block {
+        from = if at == 0 { feed.map(entry => share * entry) } else { List<F64>() }
+        a.push(from + List.filled(a.size - at - from.size, 0.0) + row)
+        b.push([if at == 0 { share * input } else { 0.0 }])
+        next.push(if at == 0 { weight } else { 0.0 })
+      }
+    }
+
+    // A power of two lets twins cancel exactly.
+    link = 1.0.ldexp(if rng.chance(0.7) { 0 } else { -530 })
+    feed = next.map(weight => link * weight)
+  }
+
+  states = a.size
+  for edit row in a { row.grow_to(states, 0.0) }
+  c = List.filled_by(
+    states,
+    row => List.filled(row, 0.0) + [1.0] + List.filled(states - row - 1, 0.0),
+  )
+  Plant { a, b, c, d: List.filled(states, List.filled(1, 0.0)), state: List.filled(states, 0.0) }
+}
+
+// Whether each state has ended its response to a step by the horizon.
+fn has_settled(take plant: Plant, horizon: Size) -> Bool {
+  var swings = List.filled(plant.a.size, 1e-250)
+  for _ in 0..horizon {
+    plant.apply([1.0])
+    for at, edit swing in swings { swing = max(swing, plant.state[at].abs()) }
+  }
+
+  ended = copy plant.state
+  for _ in 0..horizon { plant.apply([1.0]) }
+  every at, swing in swings { plant.state[at].is_near(ended[at], 1e-8 * swing) }
+}
+
+test "any stable cascade is accepted in any units, and has settled by its horizon" (seed: u32) {
+  set_time_limit(120s)
+  var rng = random.new(seed)
+  plant = draw_cascade(edit rng, 3 + rng.below(4))
+  expect has_settled(plant, draw_units(edit rng, plant).model(plant, none).horizon)
 }
