@@ -67,6 +67,8 @@ None.
   rounding. The limit may be crossed sooner than that.
 - A constant offset between the model and the measurements isn't a miss, so a model that's linearized
   around an operating point works in absolute units.
+- A model has settled once any starting state has shrunk to a trillionth, and each command's effect on
+  each state is spent. An effect that's no more than underflow could leave, near 1e-315, counts as spent.
 - A prediction that overflows counts as breaking its limit.
 - A `margin_factor` or a `window` under 1 is a mistake in the caller's code, and panics.
 - A lasting breach's rounding counts the offset that its limit goes by, so a wild reading that's set

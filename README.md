@@ -317,8 +317,7 @@ checked on every call. It's proved that no advice gets past that check.
 The rest is only tested:
 - That a prediction follows the model and the commands that were sent, is shifted by the output's
   offset, and looks far enough ahead.
-- The sampling of continuous models, and the test of stability, which is known to refuse some stable
-  models (see REVIEWS.md).
+- The sampling of continuous models, and the test of stability.
 - How large rounding is taken to be below that millionth, or at a limit whose size is 0.
 - That the check on each move seldom costs any of it.
 - That a margin has all of `margin_factor`, and how long the default window is.

@@ -11,6 +11,10 @@ const settled_fraction = 1e-12
 // A command's effect on a state is spent once it has no more than this fraction of it left to come.
 const spent_fraction = 1e-10
 
+// A pulse that fades may stick at one of the smallest floats, and never reach 0. This is more than
+// that adds to a state in one sample.
+const underflow = 1e-315
+
 // Each decision takes time and memory in proportion to the horizon.
 const default_max_horizon = 1_000_000
 
@@ -111,7 +115,11 @@ fn check_matrix(name: Str, entries: Matrix, rows: Size, columns: Size) fails Mod
 // input also has to be spent in each state, which is measured against that state's own response.
 fn settling_samples(a: Matrix, b: Matrix, max_horizon: Size) -> Size fails ModelError {
   var power = matrix.identity(a.size), pulses = b, totals = matrix.zeros(b.size, b[0].size)
+
+  // How much each state can gather of an error in every state at every sample.
+  var gains = List.filled(a.size, 0.0)
   for samples in 1..=max_horizon {
+    for state, edit gain in gains { gain += power[state].sum(entry => entry.abs()) }
     for state, edit row in totals {
       for input, edit total in row { total += pulses[state][input].abs() }
     }
@@ -119,17 +127,23 @@ fn settling_samples(a: Matrix, b: Matrix, max_horizon: Size) -> Size fails Model
     pulses = matrix.product(a, pulses)
     power = matrix.product(a, power)
     remaining = matrix.norm(power)
-    if remaining <= settled_fraction and are_spent(pulses, totals, samples) { return samples }
+    if remaining <= settled_fraction and are_spent(pulses, totals, gains, samples) {
+      return samples
+    }
+
     if not remaining.is_finite() { fail :unstable }
   }
 
   fail :too_slow(max_horizon)
 }
 
-// Whether the pulses would add little to their totals, even if they lasted for as long again.
-fn are_spent(pulses: Matrix, totals: Matrix, samples: Size) -> Bool {
+// Whether the pulses would add little to their totals, even if they lasted for as long again. A
+// state whose flows balance, or that a pulse never reaches, has nothing but underflow, which
+// doesn't fade.
+fn are_spent(pulses: Matrix, totals: Matrix, gains: [F64], samples: Size) -> Bool {
   for state, row in pulses {
     for input, pulse in row {
+      if pulse.abs() <= underflow * gains[state] { continue }
       if not (F64(samples) * pulse.abs() <= spent_fraction * totals[state][input]) { return false }
     }
   }
