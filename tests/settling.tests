@@ -2,8 +2,8 @@
 
 import governor { Governor, Limit, Model }
 import random { Rng }
-import ./plants { Plant }
-import ./shapes { draw_units }
+import ./plants { Plant, draw }
+import ./shapes { Units, draw_units }
 
 type Matrix = List<List<F64>>
 
@@ -109,4 +109,62 @@ test "any stable cascade is accepted in any units, and has settled by its horizo
   var rng = random.new(seed)
   plant = draw_cascade(edit rng, 3 + rng.below(4))
   expect has_settled(plant, draw_units(edit rng, plant).model(plant, none).horizon)
+}
+
+test "so is a large one" (seed: u32) {
+  set_time_limit(120s)
+  var rng = random.new(seed)
+  plant = draw_cascade(edit rng, 17)
+
+  // Units that shrink from each state to the next would underflow over so many.
+  states = plant.a.map(_ => 1.0.ldexp(rng.below(121) - 60))
+  units = Units { states, inputs: [1.0], outputs: states }
+  expect has_settled(plant, units.model(plant, none).horizon)
+}
+
+// How many samples it takes for every starting state to shrink to a trillionth, by following each.
+fn plain_horizon(a: Matrix) -> Size {
+  var plants = List.filled_by(a.size, start => Plant {
+    a,
+    b: List.filled(a.size, List.filled(1, 0.0)),
+    c: [],
+    state: List.filled_by(a.size, at => if at == start { 1.0 } else { 0.0 }),
+  })
+
+  var samples = 0
+  while any at in 0..a.size { plants.sum(plant => plant.state[at].abs()) > 1e-12 } {
+    for edit plant in plants { plant.apply([0.0]) }
+    samples += 1
+  }
+
+  samples
+}
+
+// No input feeds it, so only its powers say when it has settled.
+fn unfed(a: Matrix) -> Model {
+  Model.discrete(a, feeding_the_first(a.size, 0.0), [List.filled(a.size, 1.0)], max_horizon: 2000)
+}
+
+test "a horizon is never longer than following every state would make it, nor much shorter" (
+  seed: u32,
+) {
+  set_time_limit(120s)
+  var rng = random.new(seed)
+  states = 2 + rng.below(22)
+  a = List.filled_by(states, _ => draw(edit rng, states, 0.8 / F64(states + 2).sqrt()))
+  (horizon, due) = (unfed(a).horizon, plain_horizon(a))
+  expect 0.9 * F64(due) <= F64(horizon) and horizon <= due
+}
+
+// The mode is a pattern of a few states. Like their differences, it may not show in their total.
+test "one mode that never settles gets a model refused, wherever it hides" (seed: u32) {
+  set_time_limit(120s)
+  var rng = random.new(seed)
+  var a = draw_cascade(edit rng, 3 + rng.below(18)).a
+  pattern: List<F64> = [[1.0], [1.0, -1.0], [1.0, -2.0, 1.0]][rng.below(3)]
+  (pole, size) = (one_of(edit rng, [1.0, -1.0, 1.001, 1.5]), pattern.sum(x => x * x))
+  before = List.filled(a.size, 0.0)
+  for edit row in a { row.grow_by(pattern.size, 0.0) }
+  for weight in pattern { a.push(before + pattern.map(x => pole * weight * x / size)) }
+  expect unfed(a) fails _
 }
