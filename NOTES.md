@@ -33,6 +33,8 @@ None.
     widening it until the sensor is back.
 17. A glitch of up to three samples, after a good reading, never gives a recovery more room than that
     good reading would with just the `min_margin`.
+18. A model that was accepted once still is, with predictions that look far enough ahead and steps no
+    slower. An unstable one is refused.
 
 ## Other rules
 - A safe request passes when holding isn't safe, but isn't labeled safe. The status reports the limit.
@@ -69,6 +71,8 @@ None.
   around an operating point works in absolute units.
 - A model has settled once any starting state has shrunk to a trillionth, and each command's effect on
   each state is spent. An effect that's no more than underflow could leave, near 1e-315, counts as spent.
+- With over 16 states, the starting state that seems to shrink least stands for them all. That may make
+  the horizon and the default window a few percent shorter than following each state would.
 - A prediction that overflows counts as breaking its limit.
 - A `margin_factor` or a `window` under 1 is a mistake in the caller's code, and panics.
 - A lasting breach's rounding counts the offset that its limit goes by, so a wild reading that's set

@@ -91,6 +91,12 @@ just before a dropout, which is described below.
 In bench/main.stet, a decision takes about 40 µs for 2 states and a horizon of 600 samples, 0.6 ms
 for 20 states and 3,400 samples, and 160 ms for 2 states and a million samples.
 
+A decision's time grows with the horizon and the square of the number of states. Making a large model
+with one input, and its governor, takes about as long as three to five decisions. For a rod of 200 cells
+and 114,000 samples, a decision takes 2 s. A rod that never cools is refused at once, but some models
+have to be followed to `max_horizon` first. That takes 5 s for 100 states that ring forever, and 25 s for
+200, so pass a smaller one if you can. bench/large.stet times more of these.
+
 ## Backing off
 
 A step only trims your request, so a process that's stronger than its model can settle past a limit.
@@ -317,7 +323,8 @@ checked on every call. It's proved that no advice gets past that check.
 The rest is only tested:
 - That a prediction follows the model and the commands that were sent, is shifted by the output's
   offset, and looks far enough ahead.
-- The sampling of continuous models, and the test of stability.
+- The sampling of continuous models, the test of stability, and how long it takes. With over 16 states,
+  that test follows one uneven mix of all the states, and not each of them.
 - How large rounding is taken to be below that millionth, or at a limit whose size is 0.
 - That the check on each move seldom costs any of it.
 - That a margin has all of `margin_factor`, and how long the default window is.

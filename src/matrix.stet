@@ -63,6 +63,8 @@ pub fn product(left: Matrix, right: Matrix) -> Matrix {
   })
 }
 
+pub fn times(matrix: Matrix, values: [F64]) -> List<F64> { matrix.map(row => dot(row, values)) }
+
 // The most that the matrix can magnify a vector's largest item. It's NaN if any entry is.
 pub fn norm(matrix: Matrix) -> F64 {
   var largest = 0.0

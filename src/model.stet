@@ -4,16 +4,7 @@
 //     outputs    = c * state + d * command
 
 import ./matrix { Matrix, all_finite, dot, magnitude }
-
-// A model has settled once any starting state has shrunk to this fraction of its size.
-const settled_fraction = 1e-12
-
-// A command's effect on a state is spent once it has no more than this fraction of it left to come.
-const spent_fraction = 1e-10
-
-// A pulse that fades may stick at one of the smallest floats, and never reach 0. This is more than
-// that adds to a state in one sample.
-const underflow = 1e-315
+import ./settling { settled_fraction, settling_samples }
 
 // Each decision takes time and memory in proportion to the horizon.
 const default_max_horizon = 1_000_000
@@ -108,49 +99,6 @@ fn check_matrix(name: Str, entries: Matrix, rows: Size, columns: Size) fails Mod
   if not entries.all(row => all_finite(row)) { fail :not_finite(name) }
 }
 
-// Finds the first power of `a` that is negligible. Only a stable model has one. Repeated squaring
-// would be quicker, but its rounding makes stable models with clustered poles look unstable.
-//
-// What looks negligible may only be in small units, which `c` scales up again. So a pulse from each
-// input also has to be spent in each state, which is measured against that state's own response.
-fn settling_samples(a: Matrix, b: Matrix, max_horizon: Size) -> Size fails ModelError {
-  var power = matrix.identity(a.size), pulses = b, totals = matrix.zeros(b.size, b[0].size)
-
-  // How much each state can gather of an error in every state at every sample.
-  var gains = List.filled(a.size, 0.0)
-  for samples in 1..=max_horizon {
-    for state, edit gain in gains { gain += power[state].sum(entry => entry.abs()) }
-    for state, edit row in totals {
-      for input, edit total in row { total += pulses[state][input].abs() }
-    }
-
-    pulses = matrix.product(a, pulses)
-    power = matrix.product(a, power)
-    remaining = matrix.norm(power)
-    if remaining <= settled_fraction and are_spent(pulses, totals, gains, samples) {
-      return samples
-    }
-
-    if not remaining.is_finite() { fail :unstable }
-  }
-
-  fail :too_slow(max_horizon)
-}
-
-// Whether the pulses would add little to their totals, even if they lasted for as long again. A
-// state whose flows balance, or that a pulse never reaches, has nothing but underflow, which
-// doesn't fade.
-fn are_spent(pulses: Matrix, totals: Matrix, gains: [F64], samples: Size) -> Bool {
-  for state, row in pulses {
-    for input, pulse in row {
-      if pulse.abs() <= underflow * gains[state] { continue }
-      if not (F64(samples) * pulse.abs() <= spent_fraction * totals[state][input]) { return false }
-    }
-  }
-
-  true
-}
-
 // The fraction of a transient that's left after each sample, on average.
 fn Model.decay(self) -> F64 { settled_fraction.pow(1.0 / F64(@horizon)) }
 
@@ -181,7 +129,12 @@ internal fn Model.next_scales(self, scales: [F64], state: [F64]) -> List<F64> {
 // trillionth short, which would pass for an offset.
 internal fn Model.resting_state(self, command: [F64]) -> List<F64> {
   var state = List.filled(@states, 0.0)
-  for _ in 0..2 * @horizon { state = @next_state(state, command) }
+  for _ in 0..2 * @horizon {
+    next = @next_state(state, command)
+    if next == state { break }
+    state = next
+  }
+
   state
 }
 
