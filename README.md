@@ -302,8 +302,8 @@ Five rules are checked on every call, and it's proved that no move gets past tha
   limit's margin, or past it, for good.
 - If holding would leave an output in breach for good, no move pushes its prediction past that level
   by more than the whole request would ease it. If margins overlap, it may still go to where they met.
-- Nor does a move push it into a margin by more than the room that any one of its last four real readings
-  would give, with the same exception.
+- Nor does a move into a margin push it past that level by more than the room that any one of its last
+  four real readings would give, with the same exception.
 
 All five overlook a push of up to a thousandth of the rounding that the status excuses. If a trimmed
 command fails the check, the governor tries slightly smaller fractions, and then holds.
