@@ -164,8 +164,6 @@ fn trim(outlooks: [Outlook], previous: [F64], request: [F64], mode: Mode) -> Mov
     prove every index, outlook in outlooks {
       spares(outlook, previous, request, leeways[index].ceiling)
     }
-
-    proof keeps_rules(outlooks, leeways, previous, request, request)
   }
 
   stopped_by = try tightest

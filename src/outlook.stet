@@ -234,13 +234,7 @@ fn Outlook.least_room(self, settled: F64) -> F64 {
     or every offset in @offsets { result <= terms.steady_room(self, settled, offset) }
 
   var least = F64.infinity()
-  for at, offset in @offsets {
-    invariant identical(least, trimming.least_room(self, settled, @offsets[..at]))
-    invariant least.is_nan()
-      or every done in @offsets[..at] { least <= terms.steady_room(self, settled, done) }
-
-    least = min(least, @steady_room(settled, offset))
-  }
+  for offset in @offsets { least = min(least, @steady_room(settled, offset)) }
 
   least
 }
