@@ -72,7 +72,8 @@ None.
 - A model has settled once any starting state has shrunk to a trillionth, and each command's effect on
   each state is spent. An effect that's no more than underflow could leave, near 1e-315, counts as spent.
 - With over 16 states, the starting state that seems to shrink least stands for them all. That may make
-  the horizon and the default window a few percent shorter than following each state would.
+  the horizon and the default window a few percent shorter than following each state would. Where
+  tightly clustered poles let rounding decide the horizon, it may be a percent or two longer instead.
 - A prediction that overflows counts as breaking its limit.
 - A `margin_factor` or a `window` under 1 is a mistake in the caller's code, and panics.
 - A lasting breach's rounding counts the offset that its limit goes by, so a wild reading that's set

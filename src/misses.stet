@@ -153,6 +153,7 @@ pub fn Misses.skip(edit self) {
   @now += 1
 }
 
+// The worst miss in the window, or the jump before a dropout if that's worse.
 pub fn Misses.worst(self) -> F64 {
   claim result >= 0.0
   claim every high in @history {
