@@ -75,7 +75,7 @@ pub spec fn is_kindest(
     }
 }
 
-// Rule 13. By any one of those four readings, holding would keep the limit and its min_margin.
+// Rule 12. By any one of those four readings, holding would keep the limit and its min_margin.
 pub spec fn has_good_reading(
   prospect: Prospect,
   forecast: Forecast,
@@ -130,7 +130,7 @@ pub spec fn does_no_harm(prospects: [Prospect], previous: [F64], command: [F64])
   }
 }
 
-// Rule 11, apart from going no further than it takes.
+// Rule 10, apart from going no further than it takes.
 pub spec fn retreats_safely(
   prospects: [Prospect],
   previous: [F64],

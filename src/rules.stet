@@ -113,8 +113,8 @@ pub spec fn covers_misses(margin: F64, limit: Limit, misses: Misses) -> Bool {
   }
 }
 
-// Rule 16. While a sensor is out, its margin has room for any jump among its last four readings
-// that was a miss at the latest of them.
+// Rule 6 again. While a sensor is out, its margin has room for any jump among its last four
+// readings that was a miss at the latest of them.
 pub spec fn covers_jumps(margin: F64, limit: Limit, misses: Misses) -> Bool {
   every from in misses.last_four()..misses.taken.size {
     every to in misses.last_four()..misses.taken.size {
@@ -129,8 +129,7 @@ pub spec fn covers_jumps(margin: F64, limit: Limit, misses: Misses) -> Bool {
   }
 }
 
-// Rules 6 and 16 again. Only a miss that's still in the window widens a margin, or else such a
-// jump.
+// Rule 6 again. Only a miss that's still in the window widens a margin, or else such a jump.
 pub spec fn forgets_misses(margin: F64, limit: Limit, misses: Misses, factor: F64) -> Bool {
   if misses.jump is some(jump) and margin == limit.min_margin + factor * (jump * (1.0 + 1e-9)) {
     return misses.is_out() and misses.is_within_jumps(jump)
@@ -161,7 +160,7 @@ pub spec fn keeps_min_margins(outlooks: [Outlook], previous: [F64], command: [F6
   }
 }
 
-// Rule 10. A move goes into a margin only as far as where overlapping margins met, or else past
+// Rule 9. A move goes into a margin only as far as where overlapping margins met, or else past
 // where holding would leave a breach, by no more than the whole request would ease that.
 pub spec fn costs_no_more_than_it_gains(
   outlooks: [Outlook],
@@ -177,7 +176,7 @@ pub spec fn costs_no_more_than_it_gains(
   }
 }
 
-// Rule 17, for one of the last four real readings. A move goes into a margin only as far as where
+// Rule 9, for one of the last four real readings. A move goes into a margin only as far as where
 // overlapping margins met, or else by the room that this reading's offset would give.
 pub spec fn keeps_to_room(outlook: Outlook, offset: F64, previous: [F64], command: [F64]) -> Bool {
   identical(command, previous)
@@ -192,7 +191,7 @@ pub spec fn keeps_to_least_room(outlooks: [Outlook], previous: [F64], command: [
   }
 }
 
-// Rules 10 and 17, for the ceiling that a move is held to.
+// Rule 9, for the ceiling that a move is held to.
 pub spec fn bounds_recovery(
   outlook: Outlook,
   previous: [F64],
@@ -208,7 +207,7 @@ pub spec fn bounds_recovery(
       })
 }
 
-// Rule 14. A forecast starts from its own output's reading. If that's missing, it starts from the
+// Rule 13. A forecast starts from its own output's reading. If that's missing, it starts from the
 // model's value, shifted by the offset of the latest real reading.
 pub spec fn starts_from(forecast: Forecast, reading: F64, modeled: F64, misses: Misses) -> Bool {
   if reading.is_nan() {
@@ -223,7 +222,7 @@ pub spec fn starts_from(forecast: Forecast, reading: F64, modeled: F64, misses: 
   }
 }
 
-// Rule 15. A step ages an output's misses by a sample, and adds the offset of that output's own
+// Rule 13. A step ages an output's misses by a sample, and adds the offset of that output's own
 // forecast. A carried offset repeats the latest reading, and isn't counted as another.
 pub spec fn records(
   forecast: Forecast,
