@@ -1,7 +1,8 @@
 // When advice is needed, and what it is.
 
 import governor { Advice, Fallback, Governor, Limit, Model, Options }
-import ./plants { Plant, run, spring }
+import ./helpers/answers { brief }
+import ./helpers/plants { Plant, run, spring }
 
 const top = Limit.at_most("top", 0, 10.0, min_margin: 1.0)
 const off = Fallback("off", [0.0])
@@ -17,19 +18,6 @@ fn at_eight(limit: Limit = top, options: Options = Options {}) -> Governor {
 
 fn ask(governor: Governor, request: F64, reading: F64) -> Advice {
   governor.advise([request], [reading], [off])
-}
-
-// The advice in a few words, with its command to six places.
-pub fn brief(advice: Advice) -> Text {
-  match advice {
-    :not_needed => "not needed"
-    :stuck(breach) => "stuck for {breach.limit.name}"
-    :full(retreat) | :partial(retreat) => {
-      kind = if advice is :full(_) { "full" } else { "partial" }
-      command = retreat.command.map(level => level.round_to(6))
-      "{kind} {command} by {retreat.fallback.name} for {retreat.breach.limit.name}"
-    }
-  }
 }
 
 test "advice goes just far enough, and isn't needed once it's taken" {

@@ -2,8 +2,9 @@
 
 import governor { Advice, Fallback, Governor, Limit, Options }
 import random { Rng }
-import ./plants { Plant, draw }
-import ./shapes { Shape, Units, draw_limits, draw_plant, draw_units, over, scaled, times }
+import ./helpers/plants { Plant, draw }
+import ./helpers/random_plants { Shape, draw_limits, draw_plant }
+import ./helpers/units { Units, draw_units, over, scaled, times }
 
 // This is more than rounding, and far less than any real mistake.
 const slack = 1e-7

@@ -2,9 +2,9 @@
 
 import governor { Governor, Limit, Options }
 import random
-import ./plants { Plant, draw }
-import ./rules { Judge, slack }
-import ./shapes { Shape, add_state, draw_limits, draw_plant }
+import ./helpers/judge as rules { Judge, slack }
+import ./helpers/plants { Plant, draw }
+import ./helpers/random_plants { Shape, add_state, draw_limits, draw_plant }
 
 // Each output's offset at a step, which is none if its reading was missing, and the offset that it
 // was taken to have.

@@ -1,5 +1,5 @@
 import governor { Governor, Limit, Model, Options }
-import ./plants { Plant, drum, run, spring }
+import ./helpers/plants { Plant, drum, run, spring }
 
 type Event = step(F64, F64?) | bypass(F64)
 

@@ -1,5 +1,5 @@
 import governor { Governor, Limit, Model }
-import ./plants { lag, run, spring }
+import ./helpers/plants { lag, run, spring }
 
 const top = Limit.at_most("top", 0, 10.0)
 

@@ -1,6 +1,6 @@
 import governor { Governor, Limit, Options }
 import random
-import ./plants { Plant, lag, run, spring }
+import ./helpers/plants { Plant, lag, run, spring }
 
 const top = Limit.at_most("top", 0, 10.0)
 

@@ -1,8 +1,8 @@
 // With the option on, the model carries an output whose reading is missing.
 
 import governor { Fallback, FallbackError, Governor, Limit, Model, Options, SignalError }
-import ./advice { brief }
-import ./plants { drum, run }
+import ./helpers/answers { are_near, brief }
+import ./helpers/plants { drum, run }
 
 const missing = F64.nan()
 const top = Limit.at_most("top", 0, 10.0, min_margin: 1.0)
@@ -25,10 +25,6 @@ fn after_reading(readings: [F64], options: Options = carrying) -> Governor {
   var governor = one_zone(options: options)
   for reading in readings { expect governor.step([4.0], [reading]).command == [4.0] }
   governor
-}
-
-fn are_near(values: [F64], due: [F64]) -> Bool {
-  values.size == due.size and every at, value in values { value.is_near(due[at], 1e-6) }
 }
 
 test "an output is predicted from the offset of its latest reading, on either side" {

@@ -2,7 +2,7 @@
 
 import governor { Governor, Limit }
 import random { Rng }
-import ./plants { Plant, draw }
+import ./helpers/plants { Plant, draw }
 
 type Cancels = among_inputs | among_states
 

@@ -1,8 +1,8 @@
 // Advice where limits compete, and where rounding could decide it.
 
 import governor { Fallback, Governor, Limit, Model }
-import ./advice { brief }
-import ./plants { Plant, drum, run }
+import ./helpers/answers { brief }
+import ./helpers/plants { Plant, drum, run }
 
 const top = Limit.at_most("top", 0, 10.0, min_margin: 1.0)
 const top2 = Limit { ..top, name: "top2", output: 1 }

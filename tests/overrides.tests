@@ -1,7 +1,7 @@
 // Time goes on during a manual override, so misses grow old, though nothing is measured.
 
 import governor { Decision, Governor, Limit, Model, Options }
-import ./plants { Plant, lag, run }
+import ./helpers/plants { Plant, lag, run }
 
 const top = Limit.at_most("top", 0, 10.0)
 

@@ -1,7 +1,7 @@
 // A governor mustn't trap a process at a limit, or past one, when it's asked to come back.
 
 import governor { Governor, Limit, Model, Options }
-import ./plants { Plant, Run, drum, kick, lag, run }
+import ./helpers/plants { Plant, Run, drum, kick, lag, run }
 
 const top = Limit.at_most("top", 0, 10.0)
 const floor = Limit.at_least("floor", 0, 0.0)

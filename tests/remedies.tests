@@ -1,7 +1,7 @@
 // What README.md says that the governor can't do, and that the remedy which it gives works.
 
 import governor { Fallback, Governor, Limit, Model, Options }
-import ./plants { Plant, drum, kick, lag, run }
+import ./helpers/plants { Plant, drum, kick, lag, run }
 
 test "a request that another limit will stop earns a recovery's room, unless it's cut to fit" {
   // Output 0 rests at 12, and output 1 is 12 more than the command.

@@ -1,7 +1,7 @@
 // What's put down to rounding mustn't grow into a real breach, a real miss or a real trim.
 
 import governor { Governor, Limit, Model, Options }
-import ./plants { Plant, lag, run }
+import ./helpers/plants { Plant, lag, run }
 
 // Output 0 is fast, and either rings or doesn't. Output 1 is very slow. Both settle at the command.
 fn fast_and_slow(rings: Bool) -> Model {

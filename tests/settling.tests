@@ -2,10 +2,8 @@
 
 import governor { Governor, Limit, Model }
 import random { Rng }
-import ./plants { Plant, draw }
-import ./shapes { Units, draw_units }
-
-type Matrix = List<List<F64>>
+import ./helpers/plants { Matrix, Plant, draw }
+import ./helpers/units { Units, draw_units }
 
 const top = Limit.at_most("top", 0, 10.0, min_margin: 1.0)
 

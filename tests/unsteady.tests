@@ -2,10 +2,10 @@
 
 import governor { Fallback, Governor, Limit, Options }
 import random { Rng }
-import ./advice { brief }
-import ./plants { Plant, draw, kick }
-import ./rules { slack }
-import ./shapes { draw_plant }
+import ./helpers/answers { brief }
+import ./helpers/judge { slack }
+import ./helpers/plants { Plant, draw, kick }
+import ./helpers/random_plants { draw_plant }
 
 // It has held `command` for each reading. A step of 1 adds `first` to its output for one sample,
 // and then `lasting` for good.

@@ -3,11 +3,13 @@
 import governor { Decision, Governor, Model }
 import random { Rng }
 
+pub type Matrix = List<List<F64>>
+
 pub data Plant {
-  a: List<List<F64>>,
-  b: List<List<F64>>,
-  c: List<List<F64>>,
-  d: List<List<F64>> = [[0.0]],
+  a: Matrix,
+  b: Matrix,
+  c: Matrix,
+  d: Matrix = [[0.0]],
   state: List<F64>,
   command: List<F64> = [0.0],
   // This is added to every output, and the model knows nothing of it.
