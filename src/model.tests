@@ -1,10 +1,10 @@
 test "a lag closes half of the gap in each sample" {
-  lag = Model.discrete([[0.5]], [[0.5]], [[1.0], [0.0]], [[0.0], [2.0]])
-  paths = lag.response([0.0], [8.0])
+  model = Model.discrete([[0.5]], [[0.5]], [[1.0], [0.0]], [[0.0], [2.0]])
+  paths = model.response([0.0], [8.0])
   expect paths[0][..4] == [0.0, 4.0, 6.0, 7.0]
   expect paths[1].all(value => value == 16.0)
-  expect lag.resting_state([8.0])[0].is_near(8.0, 1e-10)
-  expect lag.horizon == 40
+  expect model.resting_state([8.0])[0].is_near(8.0, 1e-10)
+  expect model.horizon == 40
 }
 
 test "a pure delay settles when its last stage has emptied" {

@@ -1,13 +1,13 @@
-fn lag() -> Model { Model.discrete([[0.5]], [[0.5]], [[1.0]]) }
+import /tests/helpers/fixtures { quick_lag }
 
 test "a process at rest is predicted to stay where it was measured" {
-  forecast = Predictor.new(lag(), [10.0]).forecasts([:measured(30.0)])[0]
+  forecast = Predictor.new(quick_lag(), [10.0]).forecasts([:measured(30.0)])[0]
   expect forecast.offset.is_near(20.0, 1e-10)
   expect forecast.under([10.0]).all(value => value.is_near(30.0, 1e-10))
 }
 
 test "a forecast follows the commands that were sent" {
-  var predictor = Predictor.new(lag(), [0.0])
+  var predictor = Predictor.new(quick_lag(), [0.0])
   predictor.advance([8.0])
   forecast = predictor.forecasts([:measured(4.0)])[0]
   expect forecast.offset == 0.0

@@ -2,19 +2,12 @@
 
 import governor { Advice, Fallback, Governor, Limit, Model, Options }
 import ./helpers/answers { brief }
+import ./helpers/fixtures { bare_floor, off, one_zone, spring_speed, top, two_zones }
 import ./helpers/plants { Plant, run, spring }
 
-const top = Limit.at_most("top", 0, 10.0, min_margin: 1.0)
-const off = Fallback("off", [0.0])
 const first = Fallback("first", [0.0, none])
 const second = Fallback("second", [none, 0.0])
 const both = Fallback("both", [0.0, 0.0])
-
-fn quick_lag() -> Model { Model.discrete([[0.5]], [[0.5]], [[1.0]]) }
-
-fn at_eight(limit: Limit = top, options: Options = Options {}) -> Governor {
-  Governor.new(quick_lag(), [limit], [8.0], options)
-}
 
 fn ask(governor: Governor, request: F64, reading: F64) -> Advice {
   governor.advise([request], [reading], [off])
@@ -22,7 +15,7 @@ fn ask(governor: Governor, request: F64, reading: F64) -> Advice {
 
 test "advice goes just far enough, and isn't needed once it's taken" {
   (limit, sign) = each((top, 1.0), (Limit.at_least("top", 0, -10.0, min_margin: 1.0), -1.0))
-  var governor = Governor.new(quick_lag(), [limit], [8.0 * sign])
+  var governor = one_zone(8.0 * sign, limit)
   advice = ask(governor, 11.0 * sign, 12.0 * sign)
   expect brief(advice) == "full [{5.0 * sign}] by off for top"
   expect advice is :full(retreat) and retreat.breach.settles_at.is_near(12.0 * sign, 1e-6)
@@ -34,24 +27,24 @@ test "advice goes just far enough, and isn't needed once it's taken" {
 }
 
 test "a request that backs off too little needs advice, and so does a breach of just the margin" {
-  expect brief(ask(at_eight(), 7.0, 12.0)) == "full [5] by off for top"
-  expect brief(ask(at_eight(), 11.0, 9.5)) == "full [7.5] by off for top"
+  expect brief(ask(one_zone(8.0), 7.0, 12.0)) == "full [5] by off for top"
+  expect brief(ask(one_zone(8.0), 11.0, 9.5)) == "full [7.5] by off for top"
 }
 
 test "advice isn't needed if the step's own command leaves no lasting breach" {
   (request, reading) = each((4.0, 12.0), (11.0, 9.0), (11.0, 9.0 + 1e-8))
-  advice = ask(at_eight(), request, reading)
+  advice = ask(one_zone(8.0), request, reading)
   expect advice is :not_needed and "{advice}" == "no advice is needed"
 }
 
 test "a breach that's just over rounding counts, and is shown with enough digits" {
-  expect "{ask(at_eight(), 11.0, 9.0 + 3e-8)}".ends_with(
+  expect "{ask(one_zone(8.0), 11.0, 9.0 + 3e-8)}".ends_with(
     "top: 9.00000003 if held (limit 10, min_margin 1)"
   )
 }
 
 test "a jump is believed at its fourth reading, however many bypasses and questions come between" {
-  var governor = at_eight()
+  var governor = one_zone(8.0)
   bypasses = each(0, 10)
   for sample, reading in [8.0, 12.0, 12.0, 12.0] {
     for _ in 0..2 { expect ask(governor, 8.0, reading) is :not_needed }
@@ -69,8 +62,8 @@ test "a jump is believed at its fourth reading, however many bypasses and questi
 }
 
 test "a glitch of three samples needs no advice, on either side and however short the window" {
-  limit = each(top, Limit.at_least("floor", 0, 0.0))
-  var governor = at_eight(limit, Options { window: each(1, 2, 50) })
+  limit = each(top, bare_floor)
+  var governor = one_zone(8.0, limit, Options { window: each(1, 2, 50) })
   glitch = each(900.0, -900.0, 9.9e37, -9.9e37)
   for reading in [8.0, glitch, glitch, glitch, 8.0, 8.0] {
     expect ask(governor, 8.0, reading) is :not_needed
@@ -79,7 +72,7 @@ test "a glitch of three samples needs no advice, on either side and however shor
 }
 
 test "an overrange reading doesn't make a lasting breach look like rounding" {
-  var governor = at_eight(Limit.at_most("top", 0, 0.0))
+  var governor = one_zone(8.0, Limit.at_most("top", 0, 0.0))
   _ = governor.step([8.0], [3.0])
   expect brief(ask(governor, 8.0, 9.9e37)) == "full [5] by off for top"
 }
@@ -96,13 +89,13 @@ test "a passing overshoot needs no advice" {
 }
 
 test "nor does a speed that rests on a limit of 0" {
-  speed = Model.continuous(each(0.3, 0.6), [[0.0, 1.0], [-1.0, -0.6]], [[0.0], [1.0]], [[0.0, 1.0]])
+  speed = spring_speed(each(0.3, 0.6))
   limit = each(Limit.at_most("rising", 0, 0.0), Limit.at_least("falling", 0, 0.0))
   expect ask(Governor.new(speed, [limit], [8.0]), 8.0, 0.0) is :not_needed
 }
 
 test "a request or a measurement is refused as a step would refuse it" {
-  governor = at_eight()
+  governor = one_zone(8.0)
   expect governor.advise([1.0, 2.0], [], [off]) fails :wrong_size(:request)
   expect governor.advise([1.0], [], [off]) fails :wrong_size(:measurement)
   expect ask(governor, F64.infinity(), F64.nan()) fails :not_finite(:request)
@@ -112,8 +105,8 @@ test "a request or a measurement is refused as a step would refuse it" {
 test "a bad fallback is refused by name, even when no advice is needed" {
   reading = each(12.0, 8.0)
   (misfit, wild) = (Fallback("bad", [0.0, 0.0]), Fallback("bad", [each(F64.nan(), F64.infinity())]))
-  expect at_eight().advise([11.0], [reading], [off, misfit]) fails :bad_size("bad")
-  expect at_eight().advise([11.0], [reading], [off, wild]) fails :bad_level("bad")
+  expect one_zone(8.0).advise([11.0], [reading], [off, misfit]) fails :bad_size("bad")
+  expect one_zone(8.0).advise([11.0], [reading], [off, wild]) fails :bad_level("bad")
   error: governor.FallbackError = each(:bad_size("bad"), :bad_level("bad"))
   expect "{error}".starts_with("fallback 'bad' ")
 }
@@ -121,26 +114,20 @@ test "a bad fallback is refused by name, even when no advice is needed" {
 test "the first full offer is advised, or else the first partial one, or else none" {
   (high, simmer, low) = (Fallback("high", [9.0]), Fallback("simmer", [7.0]), Fallback("low", [6.0]))
   breach = "top: 12 if held (limit 10, min_margin 1)"
-  full = at_eight().advise([11.0], [12.0], [low, off, Fallback("chill", [-5.0])])
+  full = one_zone(8.0).advise([11.0], [12.0], [low, off, Fallback("chill", [-5.0])])
   expect brief(full) == "full [5] by off for top"
   expect "{full}" == "request [5], toward 'off', to clear {breach}"
 
-  partial = at_eight().advise([11.0], [12.0], [high, simmer, low])
+  partial = one_zone(8.0).advise([11.0], [12.0], [high, simmer, low])
   expect brief(partial) == "partial [7] by simmer for top"
   expect "{partial}" == "request [7], toward 'simmer', though it won't clear {breach}"
 
-  stuck = at_eight().advise([11.0], [12.0], List.filled(each(0, 1), high))
+  stuck = one_zone(8.0).advise([11.0], [12.0], List.filled(each(0, 1), high))
   expect stuck.command() is none and "{stuck}" == "stuck, since no fallback helps {breach}"
 }
 
-fn two_zones() -> Governor {
-  halves: List<List<F64>> = [[0.5, 0.0], [0.0, 0.5]]
-  zones = Model.discrete(halves, halves, [[1.0, 0.0], [0.0, 1.0]])
-  Governor.new(zones, [top, Limit { ..top, name: "top2", output: 1 }], [8.0, 8.0])
-}
-
 test "a fallback may leave an input as it is" {
-  (governor, request) = (two_zones(), [8.0, 8.0])
+  (governor, request) = (two_zones([8.0, 8.0]), [8.0, 8.0])
   all = [first, second, both]
   expect brief(governor.advise(request, [8.0, 12.0], all)) == "full [8, 5] by second for top2"
   expect brief(governor.advise(request, [11.0, 12.0], all)) == "full [5, 5] by both for top2"

@@ -2,12 +2,13 @@
 
 import governor { Advice, Fallback, Governor, Limit, Options }
 import random { Rng }
+import ./helpers/fixtures { missing }
 import ./helpers/plants { Plant, draw }
 import ./helpers/random_plants { Shape, draw_limits, draw_plant }
 import ./helpers/units { Units, draw_units, over, scaled, times }
 
 // This is more than rounding, and far less than any real mistake.
-const slack = 1e-7
+const fine_slack = 1e-7
 
 // A command, and where it would leave each limit's output for good.
 data Point { command: List<F64>, levels: List<F64> }
@@ -63,7 +64,7 @@ fn Adviser.depth(self, at: Size, point: Point) -> F64 {
 
 // The positions of the limits that are in lasting breach.
 fn Adviser.breaches(self, point: Point) -> List<Size> {
-  List.filled_by(@limits.size, at => Size(at)).filter(at => @depth(at, point) > slack)
+  List.filled_by(@limits.size, at => Size(at)).filter(at => @depth(at, point) > fine_slack)
 }
 
 // The offer of one fallback, if it moves.
@@ -72,14 +73,14 @@ fn Adviser.offer(self, held: Point, fallback: Fallback) -> Answer? {
   var fraction = 0.0, longest: Size = 0
   for at in @breaches(held) {
     change = @depth(at, end) - @depth(at, held)
-    if change > slack { return none }
+    if change > fine_slack { return none }
     needed = search(part => @depth(at, between(held, end, part)) <= 0.0)
-    if change < -slack and needed > fraction { (fraction, longest) = (needed, at) }
+    if change < -fine_slack and needed > fraction { (fraction, longest) = (needed, at) }
   }
 
   for at in @breaches(between(held, end, fraction)) {
     if @breaches(held).has(at) { continue }
-    if @depth(at, held) > -slack { return none }
+    if @depth(at, held) > -fine_slack { return none }
     fraction = min(fraction, search(part => @depth(at, between(held, end, part)) > 0.0))
   }
 
@@ -120,7 +121,7 @@ fn Adviser.check(self, advice: Advice, due: Answer, units: Units) {
 
   expect kind == due.kind and breach.limit.name == @limits[due.named].name
   settles_at = breach.settles_at / units.outputs[breach.limit.output]
-  expect settles_at.is_near(@point(@plant.command).levels[due.named], slack)
+  expect settles_at.is_near(@point(@plant.command).levels[due.named], fine_slack)
 
   if advice is :full(retreat) | :partial(retreat) and due.offer is some(offer) {
     expect retreat.fallback.name == due.fallback
@@ -128,7 +129,7 @@ fn Adviser.check(self, advice: Advice, due: Answer, units: Units) {
     // An output that barely responds takes a long move to cover its rounding.
     held = @point(@plant.command)
     effects = List.filled_by(@limits.size, at => (offer.levels[at] - held.levels[at]).abs())
-    blur = slack / (effects.min() else panic("there's a limit"))
+    blur = fine_slack / (effects.min() else panic("there's a limit"))
     for i, level in over(retreat.command, units.inputs) {
       expect level.is_near(offer.command[i], blur * (offer.command[i] - held.command[i]).abs())
     }
@@ -142,13 +143,13 @@ fn Adviser.pins_an_output(self) -> Bool {
 }
 
 // A step stops short of a margin by the rounding of its own time. If the output has since shrunk,
-// that's real room, though it's under `slack`. offers.tests has the slivers that are still
+// that's real room, though it's under `fine_slack`. offers.tests has the slivers that are still
 // rounding.
 fn Adviser.takes_a_sliver(self, advice: Advice, units: Units) -> Bool {
   :partial(retreat) = advice else return false
   (held, advised) = (@point(@plant.command), @point(over(retreat.command, units.inputs)))
   List
-    .filled_by(@limits.size, at => -slack < @depth(at, held) < @depth(at, advised) <= 0.0)
+    .filled_by(@limits.size, at => -fine_slack < @depth(at, held) < @depth(at, advised) <= 0.0)
     .has(true)
 }
 
@@ -157,7 +158,7 @@ fn Adviser.check_harm(self, advice: Advice, units: Units) {
   command = advice.command() else return
   (held, advised) = (@point(@plant.command), @point(over(command, units.inputs)))
   for at in @breaches(advised) {
-    expect advice is :partial(_) and @depth(at, advised) <= @depth(at, held) + slack
+    expect advice is :partial(_) and @depth(at, advised) <= @depth(at, held) + fine_slack
   }
 }
 
@@ -206,7 +207,7 @@ fn check_advice(seed: u32, shape: Shape, drops_out: Bool) {
     }
 
     may_drop = drops_out and not adviser.offsets.is_empty()
-    seen = offsets.map(offset => if may_drop and rng.chance(0.4) { F64.nan() } else { offset })
+    seen = offsets.map(offset => if may_drop and rng.chance(0.4) { missing } else { offset })
     adviser.offsets.push(seen)
     readings = List.filled_by(offsets.size, i => adviser.plant.measure()[i] + seen[i])
     (asked, measured) = (times(request, units.inputs), times(readings, units.outputs))

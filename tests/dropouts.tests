@@ -2,6 +2,7 @@
 
 import governor { Governor, Limit, Options }
 import random
+import ./helpers/fixtures { carrying, missing }
 import ./helpers/judge as rules { Judge, slack }
 import ./helpers/plants { Plant, draw }
 import ./helpers/random_plants { Shape, add_state, draw_limits, draw_plant }
@@ -26,7 +27,7 @@ fn worst_miss(output: Size, samples: [Sample], oldest: Int) -> F64 {
 
 // While a sensor is out, the spread of its last four readings is a miss too, but that makes the
 // margin no wider than it was at the latest of them.
-fn due_margin(limit: Limit, samples: [Sample], now: Int, window: Size) -> F64 {
+fn due_dropout_margin(limit: Limit, samples: [Sample], now: Int, window: Size) -> F64 {
   margin = limit.min_margin + 1.5 * worst_miss(limit.output, samples, now - window)
   latest =
     samples.find_last_where(sample => sample.measured[limit.output] is not none) else return margin
@@ -34,13 +35,13 @@ fn due_margin(limit: Limit, samples: [Sample], now: Int, window: Size) -> F64 {
 
   offsets = samples.filter_map(sample => sample.measured[limit.output])
   spread = (offsets.last_items(4).max() else 0.0) - (offsets.last_items(4).min() else 0.0)
-  then = due_margin(limit, samples[..=latest], samples[latest].number, window)
+  then = due_dropout_margin(limit, samples[..=latest], samples[latest].number, window)
   max(margin, min(limit.min_margin + 1.5 * spread, then))
 }
 
 fn check_margins(governor: Governor, limits: [Limit], samples: [Sample], now: Int, window: Size) {
   for i, margin in governor.margins() {
-    expect margin.is_near(due_margin(limits[i], samples, now, window), slack)
+    expect margin.is_near(due_dropout_margin(limits[i], samples, now, window), slack)
   }
 }
 
@@ -77,7 +78,7 @@ fn check_dropouts(seed: u32, shape: Shape, is_disturbed: Bool) {
     for i, edit offset in assumed { offset = measured[i] else offset }
     samples.push(Sample { number, measured, assumed })
 
-    readings = List.filled_by(loads.size, i => plant.measure()[i] + (measured[i] else F64.nan()))
+    readings = List.filled_by(loads.size, i => plant.measure()[i] + (measured[i] else missing))
     decision = governor.step(request, readings)
     check_margins(governor, judge.limits, samples, number, window)
     judge.check_rules(shifted(plant, assumed), request, decision, governor.margins())
@@ -103,13 +104,12 @@ test "with no reading missing, the option changes no answer" (seed: u32) {
   var rng = random.new(seed)
   plant = draw_plant(edit rng, :fast).0
   limits = draw_limits(edit rng, plant)
-  options = Options { allows_missing_readings: true }
   var strict = Governor.new(plant.model(), limits, plant.command)
-  var carrying = Governor.new(plant.model(), limits, plant.command, options)
+  var lenient = Governor.new(plant.model(), limits, plant.command, carrying)
   for _ in 0..16 {
     (request, measured) =
       (draw(edit rng, plant.command.size, 4.0), draw(edit rng, plant.c.size, 0.3))
-    expect carrying.advise(request, measured, []) == strict.advise(request, measured, [])
-    expect carrying.step(request, measured) == strict.step(request, measured)
+    expect lenient.advise(request, measured, []) == strict.advise(request, measured, [])
+    expect lenient.step(request, measured) == strict.step(request, measured)
   }
 }

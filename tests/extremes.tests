@@ -1,4 +1,5 @@
 import governor { Governor, Limit, Model, Options }
+import ./helpers/fixtures { bare_top }
 import ./helpers/plants { Plant, drum, run, spring }
 
 type Event = step(F64, F64?) | bypass(F64)
@@ -9,7 +10,7 @@ test "no signal makes it panic, overshoot a request, or call a measured breach s
   allows_missing_readings: Bool,
 ) {
   plant = if rings { spring() } else { drum() }
-  limits = [Limit.at_most("top", 0, 10.0), Limit.at_least("floor", 0, -10.0)]
+  limits = [bare_top, Limit.at_least("floor", 0, -10.0)]
   var governor = Governor.new(plant.model(), limits, [0.0], Options { allows_missing_readings })
   var can_carry = false
   for event in events {
@@ -59,7 +60,7 @@ test "a state in tiny units doesn't hide an overshoot" {
   model = Model.discrete([[0.0, 0.0], [tiny, 0.0]], [[1.0], [0.0]], [[0.0, 1.0 / tiny]])
   expect model.horizon == 2
 
-  var governor = Governor.new(model, [Limit.at_most("top", 0, 10.0)], [0.0])
+  var governor = Governor.new(model, [bare_top], [0.0])
   decision = governor.step([50.0], [0.0])
   expect 9.999999 < decision.command[0] <= 10.0
   expect decision.limited_by is some(breach) and breach.predicted.is_near(50.0, 1e-9)
@@ -72,6 +73,6 @@ test "nor does one that another input reaches sooner, in larger units" {
     [[0.0, 0.0, 1e26]],
   )
 
-  var governor = Governor.new(model, [Limit.at_most("top", 0, 10.0)], [0.0, 0.0])
+  var governor = Governor.new(model, [bare_top], [0.0, 0.0])
   expect 9.999999 < governor.step([50.0, 0.0], [0.0]).command[0] <= 10.0
 }

@@ -1,35 +1,20 @@
 // With the option on, the model carries an output whose reading is missing.
 
-import governor { Fallback, FallbackError, Governor, Limit, Model, Options, SignalError }
+import governor { Fallback, FallbackError, Governor, Limit, Options, SignalError }
 import ./helpers/answers { are_near, brief }
+import ./helpers/fixtures { bare_top, carrying, missing, off, one_zone, top, top2, two_zones }
 import ./helpers/plants { drum, run }
-
-const missing = F64.nan()
-const top = Limit.at_most("top", 0, 10.0, min_margin: 1.0)
-const top2 = Limit { ..top, name: "top2", output: 1 }
-const off = Fallback("off", [0.0])
-const carrying = Options { allows_missing_readings: true }
-
-fn one_zone(command: F64 = 4.0, limit: Limit = top, options: Options = carrying) -> Governor {
-  Governor.new(Model.discrete([[0.5]], [[0.5]], [[1.0]]), [limit], [command], options)
-}
-
-fn two_zones() -> Governor {
-  halves: List<List<F64>> = [[0.5, 0.0], [0.0, 0.5]]
-  model = Model.discrete(halves, halves, [[1.0, 0.0], [0.0, 1.0]])
-  Governor.new(model, [top, top2], [4.0, 4.0], carrying)
-}
 
 // It has governed a sample for each reading, with a request of 4.
 fn after_reading(readings: [F64], options: Options = carrying) -> Governor {
-  var governor = one_zone(options: options)
+  var governor = one_zone(4.0, top, options)
   for reading in readings { expect governor.step([4.0], [reading]).command == [4.0] }
   governor
 }
 
 test "an output is predicted from the offset of its latest reading, on either side" {
   (limit, sign) = each((top, 1.0), (Limit.at_least("top", 0, -10.0, min_margin: 1.0), -1.0))
-  var governor = one_zone(4.0 * sign, limit)
+  var governor = one_zone(4.0 * sign, limit, carrying)
   _ = governor.step([4.0 * sign], [6.0 * sign])
   decision = governor.step([11.0 * sign], [missing])
   expect are_near(decision.command, [7.0 * sign]) and decision.fraction.is_near(3.0 / 7.0, 1e-6)
@@ -46,7 +31,7 @@ test "a safe request passes without a reading" {
 }
 
 test "a carried output moves with the model, and that isn't a miss" {
-  var governor = one_zone()
+  var governor = one_zone(4.0, top, carrying)
   for (request, reading, sent) in [
     (6.0, 6.0, 6.0),
     (6.0, missing, 6.0),
@@ -103,7 +88,7 @@ test "a dropout makes no margin wider than it was at the latest reading" {
 
 test "each zone keeps its own offset and margin" {
   (request, sent, limit) = each(([11.0, 4.0], [6.5, 4.0], top), ([4.0, 11.0], [4.0, 7.0], top2))
-  var governor = two_zones()
+  var governor = two_zones([4.0, 4.0], carrying)
   if each(false, true) {
     expect governor.step([4.0, 4.0], [4.0, missing]) fails :never_read(1)
     expect governor.step([4.0, 4.0], [missing, 6.0]) fails :never_read(0)
@@ -117,7 +102,7 @@ test "each zone keeps its own offset and margin" {
 }
 
 test "a carried output sets the status" {
-  var governor = one_zone(8.0)
+  var governor = one_zone(8.0, top, carrying)
   _ = governor.step([8.0], [12.0])
   decision = governor.step([11.0], [missing])
   expect decision.command == [8.0]
@@ -135,16 +120,16 @@ test "an offset outlasts a long override" {
 }
 
 test "the first output that has never been read is named" {
-  var governor = one_zone()
+  var governor = one_zone(4.0, top, carrying)
   if each(false, true) { governor.bypass([4.0]) }
   expect governor.step([4.0], [missing]) fails :never_read(0)
-  expect two_zones().step([4.0, 4.0], [missing, missing]) fails :never_read(0)
+  expect two_zones([4.0, 4.0], carrying).step([4.0, 4.0], [missing, missing]) fails :never_read(0)
   expect "{SignalError.never_read(1)}"
     == "output 1's reading is missing, and no step has taken one yet"
 }
 
 test "other faults are still refused, ahead of an output that has never been read" {
-  var governor = each(one_zone(), after_reading([6.0]))
+  var governor = each(one_zone(4.0, top, carrying), after_reading([6.0]))
   expect governor.step([4.0], [each(1.0, -1.0) * F64.infinity()]) fails :not_finite(:measurement)
   expect governor.step([F64.nan()], [missing]) fails :not_finite(:request)
   expect governor.step([4.0, 4.0], [missing]) fails :wrong_size(:request)
@@ -157,7 +142,7 @@ test "the option is off by default" {
 }
 
 test "advice goes by the carried offset" {
-  var governor = one_zone(8.0)
+  var governor = one_zone(8.0, top, carrying)
   _ = governor.step([8.0], [12.0])
   advice = governor.advise([11.0], [missing], [off])
   expect brief(advice) == "full [5] by off for top"
@@ -165,14 +150,14 @@ test "advice goes by the carried offset" {
 }
 
 test "a reading that only advice has seen isn't carried" {
-  var governor = one_zone()
+  var governor = one_zone(4.0, top, carrying)
   if each(false, true) { _ = governor.advise([4.0], [6.0], [off]) }
   expect governor.advise([4.0], [missing], [off]) fails :never_read(0)
   expect governor.step([4.0], [missing]) fails :never_read(0)
 }
 
 test "advice reports every other fault first, even a fallback's" {
-  governor = each(one_zone(), after_reading([6.0]))
+  governor = each(one_zone(4.0, top, carrying), after_reading([6.0]))
   faulty = each(Fallback("bad", [F64.nan()]), Fallback("bad", [0.0, 0.0]))
   expect governor.advise([4.0], [missing], [off, faulty]) fails FallbackError(_)
   expect governor.advise([F64.nan()], [missing], [off]) fails SignalError.not_finite(:request)
@@ -198,7 +183,7 @@ test "missing readings don't get a glitch backed off, or put off a real jump's f
 
 test "without readings, a recovery has a jump's room only if real ones confirmed it" {
   var plant = drum()
-  var governor = Governor.new(plant.model(), [Limit { ..top, min_margin: 0.0 }], [0.0], carrying)
+  var governor = Governor.new(plant.model(), [bare_top], [0.0], carrying)
   _ = run(edit governor, edit plant, 20.0, 300)
   held = governor.command()[0]
 

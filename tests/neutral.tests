@@ -23,7 +23,7 @@ fn cross(left: [F64], right: [F64]) -> List<F64> {
 
 // Returns three equal lags with one output, and a change of their three inputs that it doesn't
 // show.
-fn draw_plant(edit rng: Rng, cancels: Cancels) -> (Plant, List<F64>) {
+fn draw_canceling_plant(edit rng: Rng, cancels: Cancels) -> (Plant, List<F64>) {
   pole = 0.9 * rng.float()
   var plant = Plant {
     a: [[pole, 0.0, 0.0], [0.0, pole, 0.0], [0.0, 0.0, pole]],
@@ -52,7 +52,7 @@ test "a move that an output doesn't show passes, wherever that output is" (
   is_upper: Bool,
 ) {
   var rng = random.new(seed)
-  var (plant, neutral) = draw_plant(edit rng, cancels)
+  var (plant, neutral) = draw_canceling_plant(edit rng, cancels)
   start = draw(edit rng, 3, 4.0)
   for _ in 0..400 { plant.apply(start) }
 

@@ -2,11 +2,8 @@
 
 import governor { Fallback, Governor, Limit, Model }
 import ./helpers/answers { brief }
+import ./helpers/fixtures { bare_floor, off, spring_speed, top, top2 }
 import ./helpers/plants { Plant, drum, run }
-
-const top = Limit.at_most("top", 0, 10.0, min_margin: 1.0)
-const top2 = Limit { ..top, name: "top2", output: 1 }
-const off = Fallback("off", [0.0])
 
 // Each output follows the command at once, by its row of gains.
 fn instant(gains: List<List<F64>>) -> Model {
@@ -34,7 +31,7 @@ test "a breach in which the inputs cancel is neither eased nor deepened" {
 }
 
 test "nor is a breach of a speed, however far the fallback swings it" {
-  speed = Model.continuous(each(0.3, 0.6), [[0.0, 1.0], [-1.0, -2.5]], [[0.0], [1.0]], [[0.0, 1.0]])
+  speed = spring_speed(each(0.3, 0.6), friction: 2.5)
   far = Fallback("far", [each(1.0, -1.0) * each(1.0, 1e9, 1e15)])
   expect Governor.new(speed, [top], [0.0]).advise([0.0], [12.0], [far]) is :stuck(_)
 }
@@ -106,11 +103,11 @@ test "a step's push of mere rounding doesn't call for advice, though it tips an 
   expect governor.advise(request, [request[0]], []) is :stuck(_)
 }
 
-data Sample { request: F64, reading: F64, fallback: F64? }
+data Question { request: F64, reading: F64, fallback: F64? }
 
-test "no signal makes advice panic, or pass its fallback" (samples: List<Sample>) {
-  var governor = Governor.new(drum().model(), [top, Limit.at_least("floor", 0, 0.0)], [5.0])
-  for Sample { request, reading, fallback } in samples {
+test "no signal makes advice panic, or pass its fallback" (samples: List<Question>) {
+  var governor = Governor.new(drum().model(), [top, bare_floor], [5.0])
+  for Question { request, reading, fallback } in samples {
     previous = governor.command()[0]
     end = fallback else previous
     advice = governor.advise([request], [reading], [Fallback("any", [fallback])]) catch _ {

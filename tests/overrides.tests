@@ -1,13 +1,12 @@
 // Time goes on during a manual override, so misses grow old, though nothing is measured.
 
-import governor { Decision, Governor, Limit, Model, Options }
+import governor { Decision, Governor, Limit, Options }
+import ./helpers/fixtures { bare_top }
 import ./helpers/plants { Plant, lag, run }
-
-const top = Limit.at_most("top", 0, 10.0)
 
 // Its window is 5, and it has governed a sample for each measurement, with a request of 0.
 fn after_measuring(measurements: [F64]) -> Governor {
-  var governor = Governor.new(lag().model(), [top], [0.0], Options { window: 5 })
+  var governor = Governor.new(lag().model(), [bare_top], [0.0], Options { window: 5 })
   for measured in measurements { expect governor.step([0.0], [measured]).is_safe() }
   governor
 }
@@ -25,7 +24,7 @@ fn expect_passed(edit governor: Governor, measured: F64) {
 fn expect_trimmed(edit governor: Governor, measured: F64, margin: F64, sent: F64) {
   decision = governor.step([7.0], [measured])
   expect governor.margins()[0].is_near(margin, 1e-6) and decision.command[0].is_near(sent, 1e-6)
-  expect decision.limited_by?.limit == top and decision.is_safe()
+  expect decision.limited_by?.limit == bare_top and decision.is_safe()
 }
 
 test "a miss from before a long override doesn't trim a request" {

@@ -1,14 +1,12 @@
 // A governor mustn't trap a process at a limit, or past one, when it's asked to come back.
 
 import governor { Governor, Limit, Model, Options }
+import ./helpers/fixtures { bare_floor, bare_top, spring_speed, top }
 import ./helpers/plants { Plant, Run, drum, kick, lag, run }
-
-const top = Limit.at_most("top", 0, 10.0)
-const floor = Limit.at_least("floor", 0, 0.0)
 
 test "a process that's pushed past its limit is reported, and may be backed off" {
   var plant = lag()
-  var governor = Governor.new(plant.model(), [top], [0.0])
+  var governor = Governor.new(plant.model(), [bare_top], [0.0])
   _ = run(edit governor, edit plant, 9.0, 100)
 
   plant.disturbance = 2.0
@@ -22,7 +20,8 @@ test "a process that's pushed past its limit is reported, and may be backed off"
 
 test "margins that have grown to overlap still let an output come back to the middle" {
   var plant = lag()
-  var governor = Governor.new(plant.model(), [top, floor], [0.0], Options { window: 1000 })
+  var governor =
+    Governor.new(plant.model(), [bare_top, bare_floor], [0.0], Options { window: 1000 })
   _ = run(edit governor, edit plant, 5.0, 100)
 
   plant.disturbance = each(20.0, -20.0)
@@ -34,19 +33,21 @@ test "margins that have grown to overlap still let an output come back to the mi
 test "a margin that covers most of a band is kept while another output is in its own" {
   pair =
     Model.discrete([[0.8, 0.0], [0.0, 0.8]], [[0.2, 0.0], [0.0, 0.2]], [[1.0, 0.0], [0.0, 1.0]])
-  limits = [top, Limit { ..floor, min_margin: 6.0 }, Limit.at_most("other", 1, 10.0, 1.0)]
+  limits = [bare_top, Limit { ..bare_floor, min_margin: 6.0 }, Limit.at_most("other", 1, 10.0, 1.0)]
   var governor = Governor.new(pair, limits, [8.0, 9.5])
   expect governor.step([0.0, 9.5], [8.0, 9.5]).command[0].is_near(6.0, 1e-6)
 }
 
 test "an output that's in such a margin isn't pushed further in" {
-  var governor = Governor.new(lag().model(), [Limit { ..top, min_margin: 7.0 }, floor], [3.1])
+  var governor =
+    Governor.new(lag().model(), [Limit { ..bare_top, min_margin: 7.0 }, bare_floor], [3.1])
   expect governor.step([100.0], [3.1]).command == [3.1]
 }
 
 test "unequal margins that overlap stop an output where they first met" {
   var plant = lag()
-  var governor = Governor.new(plant.model(), [Limit { ..top, min_margin: 7.0 }, floor], [0.0])
+  var governor =
+    Governor.new(plant.model(), [Limit { ..bare_top, min_margin: 7.0 }, bare_floor], [0.0])
   _ = run(edit governor, edit plant, 1.0, 100)
 
   plant.disturbance = -2.0
@@ -56,7 +57,7 @@ test "unequal margins that overlap stop an output where they first met" {
 
 test "an output that first moves the wrong way can leave its limit, without passing it" {
   var plant = drum()
-  var governor = Governor.new(plant.model(), [top], [0.0])
+  var governor = Governor.new(plant.model(), [bare_top], [0.0])
   _ = run(edit governor, edit plant, 20.0, 300)
   back = run(edit governor, edit plant, 2.0, 60)
   expect back.outputs.all(output => output <= 10.0)
@@ -66,7 +67,7 @@ test "an output that first moves the wrong way can leave its limit, without pass
 
 test "it can leave a margin too, by spending some of it" {
   var plant = drum()
-  var governor = Governor.new(plant.model(), [Limit { ..top, min_margin: 1.0 }], [0.0])
+  var governor = Governor.new(plant.model(), [top], [0.0])
   _ = run(edit governor, edit plant, 20.0, 300)
 
   plant.disturbance = each(0.1, 0.9)
@@ -76,7 +77,7 @@ test "it can leave a margin too, by spending some of it" {
 
 test "from past its limit, the way out at most doubles the breach" {
   var plant = drum()
-  var governor = Governor.new(plant.model(), [top], [0.0])
+  var governor = Governor.new(plant.model(), [bare_top], [0.0])
   _ = run(edit governor, edit plant, 20.0, 300)
 
   plant.disturbance = 1.0
@@ -93,28 +94,28 @@ fn run_kick(rebound: F64, limit: Limit, reading: F64, request: F64, samples: Siz
 
 test "a request that would end a breach may fully double it" {
   (min_margin, reading, due) = each((0.0, 12.0, 2.0), (2.0, 8.5, 0.5), (2.0, 9.5, 0.5))
-  decision = run_kick(1.001, Limit { ..top, min_margin }, reading, 5000.0).decisions[0]
+  decision = run_kick(1.001, Limit { ..bare_top, min_margin }, reading, 5000.0).decisions[0]
   expect decision.command[0].is_near(due, 1e-6)
 }
 
 test "a request that eases a breach by more than it swings passes unchanged" {
-  decision = run_kick(3.0, top, 12.0, 0.5).decisions[0]
+  decision = run_kick(3.0, bare_top, 12.0, 0.5).decisions[0]
   expect decision.command == [0.5] and decision.limited_by is none and decision.status is :unsafe(_)
 }
 
 test "a request that barely eases a breach may barely deepen it" {
-  decision = run_kick(1.001, top, 12.0, 5.0).decisions[0]
+  decision = run_kick(1.001, bare_top, 12.0, 5.0).decisions[0]
   expect decision.command[0].is_near(0.005, 1e-6) and decision.fraction.is_near(0.001, 1e-6)
-  expect decision.status is :unsafe(_) and decision.limited_by?.limit == top
+  expect decision.status is :unsafe(_) and decision.limited_by?.limit == bare_top
 }
 
 test "the same goes for a breach of just the margin" {
-  decision = run_kick(1.001, Limit { ..top, min_margin: 2.0 }, 9.0, 5.0).decisions[0]
+  decision = run_kick(1.001, Limit { ..bare_top, min_margin: 2.0 }, 9.0, 5.0).decisions[0]
   expect decision.command[0].is_near(0.005, 1e-6) and decision.status is :marginal(_)
 }
 
 test "a request that eases less than it swings is approached in steps, on either side" {
-  (limit, outward) = each((top, 1.0), (Limit { ..floor, bound: -10.0 }, -1.0))
+  (limit, outward) = each((bare_top, 1.0), (Limit { ..bare_floor, bound: -10.0 }, -1.0))
   Run { decisions, outputs } = run_kick(1.25, limit, 12.0 * outward, 4.0 * outward, samples: 200)
   expect decisions[0].command[0].is_near(outward, 1e-6)
   expect outputs.all(output => output * outward <= 13.0)
@@ -123,16 +124,14 @@ test "a request that eases less than it swings is approached in steps, on either
 }
 
 test "a request that does nothing to end a breach may not deepen it" {
-  // The output is a spring's speed, which settles where it was whatever the command.
-  period = each(0.3, 0.6, 0.9)
-  speed = Model.continuous(period, [[0.0, 1.0], [-1.0, -0.6]], [[0.0], [1.0]], [[0.0, 1.0]])
-  var governor = Governor.new(speed, [Limit { ..top, min_margin: 1.0 }], [0.0])
+  speed = spring_speed(each(0.3, 0.6, 0.9))
+  var governor = Governor.new(speed, [top], [0.0])
   expect governor.step([each(100.0, -100.0, 1e9, -1e9)], [each(9.5, 12.0)]).command == [0.0]
 }
 
 test "a brief sensor glitch isn't taken for a breach to recover from" {
   var plant = each(lag(), drum())
-  var governor = Governor.new(plant.model(), [top, floor], [0.0])
+  var governor = Governor.new(plant.model(), [bare_top, bare_floor], [0.0])
   _ = run(edit governor, edit plant, -500.0, 300)
 
   // The same glitch comes again while the margins are still wide.
@@ -146,7 +145,7 @@ test "a brief sensor glitch isn't taken for a breach to recover from" {
 
 test "only measured samples confirm a jump, however long the overrides around it" {
   var plant = drum()
-  var governor = Governor.new(plant.model(), [top], [0.0], Options { window: each(1, 50) })
+  var governor = Governor.new(plant.model(), [bare_top], [0.0], Options { window: each(1, 50) })
   _ = run(edit governor, edit plant, 20.0, 300)
   held = governor.command()
 

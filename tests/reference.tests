@@ -2,8 +2,8 @@
 
 import governor { Governor, Limit, Options }
 import random { Rng }
-import ./helpers/plants { Plant, draw }
 import ./helpers/judge as rules { Judge, slack }
+import ./helpers/plants { Plant, draw }
 
 // It has a ringing pair of poles and a real one, two inputs and two outputs.
 fn random_plant(edit rng: Rng) -> Plant {

@@ -1,13 +1,14 @@
 // What README.md says that the governor can't do, and that the remedy which it gives works.
 
 import governor { Fallback, Governor, Limit, Model, Options }
+import ./helpers/fixtures { bare_top, missing, top }
 import ./helpers/plants { Plant, drum, kick, lag, run }
 
 test "a request that another limit will stop earns a recovery's room, unless it's cut to fit" {
   // Output 0 rests at 12, and output 1 is 12 more than the command.
   var plant = Plant { ..kick(1.001), d: [[0.0], [1.0]], disturbance: 12.0 }
   plant.c.push([0.0, 0.0])
-  limits = [Limit.at_most("top", 0, 10.0), Limit.at_most("valve", 1, 17.0)]
+  limits = [bare_top, Limit.at_most("valve", 1, 17.0)]
   var governor = Governor.new(plant.model(), limits, [0.0])
 
   (request, peak) = each((5000.0, 14.0), (5.0, 12.005))
@@ -18,7 +19,7 @@ test "a request that another limit will stop earns a recovery's room, unless it'
 
 test "an output that rests exactly on its margin leaves it after a small bypass" {
   var plant = Plant { ..drum(), state: [9.0, 9.0], command: [9.0] }
-  var governor = Governor.new(plant.model(), [Limit.at_most("top", 0, 10.0, 1.0)], [9.0])
+  var governor = Governor.new(plant.model(), [top], [9.0])
   _ = run(edit governor, edit plant, 2.0, 100)
   expect governor.command()[0].is_near(9.0, 1e-9)
 
@@ -41,7 +42,7 @@ fn follow_advice(edit governor: Governor, edit plant: Plant, fallback: Fallback)
 
 test "an output that kicks hard the wrong way gets stuck at its limit, until a small bypass" {
   var plant = Plant { ..kick(1.25), disturbance: 12.0 }
-  var governor = Governor.new(plant.model(), [Limit.at_most("top", 0, 10.0, 1.0)], [0.0])
+  var governor = Governor.new(plant.model(), [top], [0.0])
   open = Fallback("open", [100.0])
   follow_advice(edit governor, edit plant, open)
   expect 10.0 < plant.measure()[0] < 10.00001
@@ -56,15 +57,14 @@ test "an output that kicks hard the wrong way gets stuck at its limit, until a s
 test "a command that overflows the model leaves it holding, unless a limit keeps it out" {
   // The only output is the command, and the state is ten times as large.
   model = Model.discrete([[0.8]], [[2.0]], [[0.0]], [[1.0]])
-  top = Limit.at_most("top", 0, 10.0)
-  var open = Governor.new(model, [top], [0.0])
+  var open = Governor.new(model, [bare_top], [0.0])
   expect open.step([-1e308], [0.0]).command == [-1e308]
   for _ in 0..200 {
     decision = open.step([0.0], open.command())
     expect decision.command == [-1e308] and decision.status is :unsafe(_)
   }
 
-  var limited = Governor.new(model, [top, Limit.at_least("floor", 0, -10.0)], [0.0])
+  var limited = Governor.new(model, [bare_top, Limit.at_least("floor", 0, -10.0)], [0.0])
   expect limited.step([-1e308], [0.0]).command[0].is_near(-10.0, 1e-6)
   expect limited.step([0.0], limited.command()).command == [0.0]
 }
@@ -89,7 +89,7 @@ test "a min_margin ends the false alarms of clustered poles" {
   }
 
   min_margin = each(0.0, 1e-6)
-  var governor = Governor.new(plant.model(), [Limit.at_most("top", 0, 10.0, min_margin)], [0.0])
+  var governor = Governor.new(plant.model(), [Limit { ..top, min_margin }], [0.0])
   decisions = run(edit governor, edit plant, 20.0, 200).decisions
   expect decisions.any(decision => decision.status is :unsafe(_)) == (min_margin == 0.0)
   expect governor.command()[0].is_near(10.0, 1e-4)
@@ -112,9 +112,9 @@ test "a little room lets a huge flow be shifted" {
 
 test "a glitch that spans a long dropout is believed, so it's best to hold when a sensor is back" {
   options = Options { window: 5, allows_missing_readings: true }
-  var governor = Governor.new(lag().model(), [Limit.at_most("top", 0, 10.0)], [4.0], options)
+  var governor = Governor.new(lag().model(), [bare_top], [4.0], options)
   for reading in [4.0, -21.0] { _ = governor.step([4.0], [reading]) }
-  for _ in 0..100 { expect governor.step([30.0], [F64.nan()]).command == [4.0] }
+  for _ in 0..100 { expect governor.step([30.0], [missing]).command == [4.0] }
 
   var reckless = copy governor
   decision = reckless.step([30.0], [-21.0])
@@ -126,7 +126,7 @@ test "a glitch that spans a long dropout is believed, so it's best to hold when 
 
 test "ripple that touches a limit holds a recovery, until a small bypass" {
   var plant = kick(3.0)
-  var governor = Governor.new(plant.model(), [Limit.at_most("top", 0, 10.0, 1.0)], [0.0])
+  var governor = Governor.new(plant.model(), [top], [0.0])
   nudge = each(0.0, 0.01)
   for sample in 0..100 {
     plant.disturbance = if sample % 2 == 0 { 10.0 } else { 10.2 }

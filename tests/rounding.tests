@@ -1,6 +1,7 @@
 // What's put down to rounding mustn't grow into a real breach, a real miss or a real trim.
 
-import governor { Governor, Limit, Model, Options }
+import governor { Governor, Limit, Model }
+import ./helpers/fixtures { bare_floor, bare_top, carrying, missing, top }
 import ./helpers/plants { Plant, lag, run }
 
 // Output 0 is fast, and either rings or doesn't. Output 1 is very slow. Both settle at the command.
@@ -39,7 +40,7 @@ test "nor does it excuse a miss" {
 
 test "an output that's huge right now excuses no breach to come" {
   var plant = Plant { ..lag(), state: [-1e10], command: [-1e10] }
-  var governor = Governor.new(plant.model(), [Limit.at_most("top", 0, 10.0)], plant.command)
+  var governor = Governor.new(plant.model(), [bare_top], plant.command)
   governor.bypass([15.0])
   plant.apply([15.0])
   expect run(edit governor, edit plant, 15.0, 1).decisions[0].status is :unsafe(_)
@@ -47,7 +48,7 @@ test "an output that's huge right now excuses no breach to come" {
 
 test "a limit of 0 takes its size from the limit opposite" {
   var plant = Plant { ..lag(), state: [1e10], command: [1e10] }
-  limits = [Limit.at_least("floor", 0, 0.0), Limit.at_most("top", 0, 10.0)]
+  limits = [bare_floor, bare_top]
   var governor = Governor.new(plant.model(), limits, plant.command)
   governor.bypass([-5.0])
   plant.apply([-5.0])
@@ -78,7 +79,7 @@ test "an output that's driven straight onto a limit of 0 raises no alarm, even t
     state: [0.0, 0.0, 0.0],
   }
 
-  var governor = Governor.new(plant.model(), [Limit.at_least("floor", 0, 0.0)], [0.0])
+  var governor = Governor.new(plant.model(), [bare_floor], [0.0])
   _ = run(edit governor, edit plant, 7.3, 30)
   for _ in 0..100 {
     down = run(edit governor, edit plant, -1000.0, 1)
@@ -88,7 +89,7 @@ test "an output that's driven straight onto a limit of 0 raises no alarm, even t
 
 test "a measured breach is reported, even if the model is so far off that it would be rounded away" {
   var plant = Plant { ..lag(), d: [[each(0.0, 1.0)]] }
-  var governor = Governor.new(plant.model(), [Limit.at_most("top", 0, 10.0)], [0.0])
+  var governor = Governor.new(plant.model(), [bare_top], [0.0])
   governor.bypass([1e20])
   governor.bypass([each(0.0, -1e20)])
   expect governor.step(governor.command(), [15.0]).status is :unsafe(breach)
@@ -98,7 +99,7 @@ test "a measured breach is reported, even if the model is so far off that it wou
 test "an output that comes from very far away is still followed to where it settles" {
   (start, request) = each((-1e10, 10.005), (-1e13, 15.0))
   plant = Plant { ..lag(), state: [start], command: [start] }
-  var governor = Governor.new(plant.model(), [Limit.at_most("top", 0, 10.0)], plant.command)
+  var governor = Governor.new(plant.model(), [bare_top], plant.command)
   decision = governor.step([request], plant.measure())
   expect decision.command[0] <= 10.0
   expect decision.limited_by is some(breach) and breach.predicted.is_near(request, start * -1e-15)
@@ -171,7 +172,7 @@ test "pushes that each pass for rounding never add up to a worse status" {
   // The second input does nothing, and keeps each move from being a tiny one.
   model = Model.discrete([[0.0]], [[1.0, 0.0]], [[1.0]])
   (min_margin, start) = each((0.0, 10.0), (1.0, 9.0), (1.0, 10.0))
-  var governor = Governor.new(model, [Limit.at_most("top", 0, 10.0, min_margin)], [start, 0.0])
+  var governor = Governor.new(model, [Limit { ..top, min_margin }], [start, 0.0])
   for sample in 0..3000 {
     level = governor.command()[0]
     decision = governor.step([level + 1e-11, F64(sample)], [level])
@@ -183,7 +184,7 @@ test "a push passes for rounding up to a thousandth of it, and no further" {
   // Rounding is a billionth of the output's 12 and the limit's 10.
   model = Model.discrete([[0.0]], [[1.0, 0.0]], [[1.0]])
   (push, passes) = each((2.1e-11, true), (2.3e-11, false))
-  var governor = Governor.new(model, [Limit.at_most("top", 0, 10.0)], [12.0, 0.0])
+  var governor = Governor.new(model, [bare_top], [12.0, 0.0])
   expect (governor.step([12.0 + push, 1.0], [12.0]).limited_by is none) == passes
 }
 
@@ -202,23 +203,22 @@ test "an overrange reading doesn't make a real push look like rounding" {
 
 // Its one reading was at a command of `level`. Since then it has settled at a command of 0.
 fn after_shutting(limit: Limit, level: F64, reading: F64) -> Governor {
-  options = Options { allows_missing_readings: true }
-  var governor = Governor.new(lag().model(), [limit], [level], options)
+  var governor = Governor.new(lag().model(), [limit], [level], carrying)
   _ = governor.step([level], [reading])
   for _ in 0..500 { governor.bypass([0.0]) }
   governor
 }
 
 test "a carried offset that's only rounding raises no alarm once the output has shrunk" {
-  var governor = after_shutting(Limit.at_least("floor", 0, 0.0), 5.0, 5.0 - 1e-10)
-  expect governor.advise([0.0], [F64.nan()], []) is :not_needed
-  expect governor.step([0.0], [F64.nan()]).is_safe()
+  var governor = after_shutting(bare_floor, 5.0, 5.0 - 1e-10)
+  expect governor.advise([0.0], [missing], []) is :not_needed
+  expect governor.step([0.0], [missing]).is_safe()
   expect governor.step([0.0], [-1e-10]).status is :unsafe(_)
 }
 
 test "one that's more than rounding, or than a millionth of the limit, isn't excused" {
   (bound, level, offset) = each((0.0, 5.0, -1e-8), (-1.0, 1e10, -2.0))
   var governor = after_shutting(Limit.at_least("floor", 0, bound), level, level + offset)
-  expect governor.advise([0.0], [F64.nan()], []) is :stuck(_)
-  expect governor.step([0.0], [F64.nan()]).status is :unsafe(_)
+  expect governor.advise([0.0], [missing], []) is :stuck(_)
+  expect governor.step([0.0], [missing]).status is :unsafe(_)
 }

@@ -1,11 +1,10 @@
 // A stable model is accepted, whatever its shape, and its predictions look far enough ahead.
 
-import governor { Governor, Limit, Model }
+import governor { Governor, Model }
 import random { Rng }
+import ./helpers/fixtures { top }
 import ./helpers/plants { Matrix, Plant, draw }
 import ./helpers/units { Units, draw_units }
-
-const top = Limit.at_most("top", 0, 10.0, min_margin: 1.0)
 
 // What a new governor sends for a request, from rest at 0.
 fn first_command(model: Model, request: [F64]) -> List<F64> {

@@ -1,15 +1,16 @@
 // How much room a recovery has when its output's readings disagree.
 
-import governor { Fallback, Governor, Limit, Options }
+import governor { Governor, Limit }
 import random { Rng }
 import ./helpers/answers { brief }
+import ./helpers/fixtures { carrying, missing, off, top }
 import ./helpers/judge { slack }
 import ./helpers/plants { Plant, draw, kick }
 import ./helpers/random_plants { draw_plant }
 
 // It has held `command` for each reading. A step of 1 adds `first` to its output for one sample,
 // and then `lasting` for good.
-fn after_reading(
+fn kick_after(
   first: F64,
   lasting: F64,
   min_margin: F64,
@@ -17,8 +18,8 @@ fn after_reading(
   readings: [F64],
 ) -> Governor {
   model = Plant { ..kick(0.0), c: [[first, lasting - first]] }.model()
-  limits = [Limit.at_most("top", 0, 10.0, min_margin)]
-  var governor = Governor.new(model, limits, [command], Options { allows_missing_readings: true })
+  limits = [Limit { ..top, min_margin }]
+  var governor = Governor.new(model, limits, [command], carrying)
   for reading in readings {
     expect governor.step([command], [reading]).command == [command]
   }
@@ -30,33 +31,32 @@ test "ripple doesn't hold a shutdown" {
   (readings, latest) = each(
     ([10.1, 10.3, 10.1, 10.3], 10.1),
     ([11.0, 13.0, 11.0, 13.0], 11.0),
-    ([10.3, 10.3, 10.1, 10.3], F64.nan()),
+    ([10.3, 10.3, 10.1, 10.3], missing),
   )
 
-  decision = after_reading(-0.01, 1.0, 1.0, 8.0, readings).step([0.0], [latest])
+  decision = kick_after(-0.01, 1.0, 1.0, 8.0, readings).step([0.0], [latest])
   expect decision.command == [0.0] and decision.status is :unsafe(_)
 }
 
 test "nor does it leave advice stuck" {
-  governor = after_reading(-0.01, 1.0, 1.0, 8.0, [10.1, 10.3, 10.1, 10.3])
-  expect brief(governor.advise([8.0], [10.1], [Fallback("off", [0.0])]))
-    == "full [6.9] by off for top"
+  governor = kick_after(-0.01, 1.0, 1.0, 8.0, [10.1, 10.3, 10.1, 10.3])
+  expect brief(governor.advise([8.0], [10.1], [off])) == "full [6.9] by off for top"
 }
 
 test "a recovery under ripple doubles the least of its breaches" {
-  var governor = after_reading(-0.05, 1.0, 1.0, 8.0, [10.1, 10.3, 10.1, 10.3])
+  var governor = kick_after(-0.05, 1.0, 1.0, 8.0, [10.1, 10.3, 10.1, 10.3])
   expect governor.step([0.0], [each(10.1, 10.3)]).command[0].is_near(6.0, 1e-6)
 }
 
 test "a glitch that has passed doesn't let a request use up the min_margin" {
   (steady, sent) = each((5.0, 3.0), (8.5, 0.5))
   readings = [steady, each(12.0, 900.0, 0.0, 5.0), steady, steady, steady]
-  decision = after_reading(1.0, -1.0, 2.0, 0.0, readings).step([20.0], [steady])
+  decision = kick_after(1.0, -1.0, 2.0, 0.0, readings).step([20.0], [steady])
   expect decision.command[0].is_near(sent, 1e-6)
 }
 
 test "nor does one add room in its own sample" {
-  decision = after_reading(1.0, -1.0, 5.0, 0.0, [4.9]).step([20.0], [5.9])
+  decision = kick_after(1.0, -1.0, 5.0, 0.0, [4.9]).step([20.0], [5.9])
   expect decision.command[0].is_near(0.1, 1e-6)
 }
 
@@ -78,7 +78,7 @@ fn outward(limit: Limit) -> F64 {
 // Most are ripple or a small jump from the usual reading, and some are wild or missing.
 fn draw_reading(edit rng: Rng, usual: F64) -> F64 {
   match rng.below(8) {
-    0 => F64.nan()
+    0 => missing
     1 => draw(edit rng, 1, 1e4)[0] * 1e36.pow(rng.float().powi(2))
     2 => draw(edit rng, 1, 3.0)[0]
     3..=5 => usual + draw(edit rng, 1, 0.1)[0]
@@ -101,8 +101,7 @@ fn check_room(seed: u32) {
     min_margin: F64(rng.below(3)),
   }
 
-  var governor =
-    Governor.new(model, [limit], plant.command, Options { allows_missing_readings: true })
+  var governor = Governor.new(model, [limit], plant.command, carrying)
 
   usual = draw(edit rng, 1, 3.0)[0]
   var taken = List<F64>()
@@ -141,6 +140,6 @@ test "a recovery has the least room that any of the last four readings would, if
 
 test "a wild reading doesn't round away the push that it may not make" {
   readings = [5.0, 10.0.powi(each(4..=38))]
-  sent = after_reading(1.0, -1e30, 2.0, 0.0, readings).step([3.5], [each(readings[1], F64.nan())])
+  sent = kick_after(1.0, -1e30, 2.0, 0.0, readings).step([3.5], [each(readings[1], missing)])
   expect sent.command[0] <= 3.0
 }
