@@ -88,7 +88,7 @@ test "a passing overshoot needs no advice" {
   }
 }
 
-test "nor does a speed that rests on a limit of 0" {
+test "a speed that rests on a limit of 0 needs no advice" {
   speed = spring_speed(each(0.3, 0.6))
   limit = each(Limit.at_most("rising", 0, 0.0), Limit.at_least("falling", 0, 0.0))
   expect ask(Governor.new(speed, [limit], [8.0]), 8.0, 0.0) is :not_needed

@@ -234,7 +234,7 @@ test "advice agrees with a plain adviser" (seed: u32, shape: Shape) {
   check_advice(seed, shape, drops_out: false)
 }
 
-test "they agree while sensors drop out" (seed: u32, shape: Shape) {
+test "advice agrees with a plain adviser while sensors drop out" (seed: u32, shape: Shape) {
   set_time_limit(120s)
   check_advice(seed, shape, drops_out: true)
 }

@@ -100,7 +100,7 @@ test "a carried offset's rounding doesn't take a shrinking output past a limit o
   check_dropouts(255, :fast, is_disturbed: false)
 }
 
-test "with no reading missing, the option changes no answer" (seed: u32) {
+test "with no reading missing, allows_missing_readings changes no answer" (seed: u32) {
   var rng = random.new(seed)
   plant = draw_plant(edit rng, :fast).0
   limits = draw_limits(edit rng, plant)

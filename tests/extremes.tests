@@ -1,10 +1,12 @@
+// The governor copes with any signal, and with any units.
+
 import governor { Governor, Limit, Model, Options }
 import ./helpers/fixtures { bare_top }
 import ./helpers/plants { Plant, drum, run, spring }
 
 type Event = step(F64, F64?) | bypass(F64)
 
-test "no signal makes it panic, overshoot a request, or call a measured breach safe" (
+test "no signal makes a step panic, overshoot a request, or call a measured breach safe" (
   events: List<Event>,
   rings: Bool,
   allows_missing_readings: Bool,
@@ -66,7 +68,7 @@ test "a state in tiny units doesn't hide an overshoot" {
   expect decision.limited_by is some(breach) and breach.predicted.is_near(50.0, 1e-9)
 }
 
-test "nor does one that another input reaches sooner, in larger units" {
+test "a state that another input reaches sooner, in larger units, doesn't hide an overshoot" {
   model = Model.discrete(
     [[0.0, 0.0, 0.0], [1e-13, 0.0, 0.0], [0.0, 1e-13, 0.0]],
     [[1.0, 0.0], [0.0, 1.0], [0.0, 1.0]],

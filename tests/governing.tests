@@ -1,3 +1,5 @@
+// The main job: passing, trimming and refusing requests.
+
 import governor { Governor, Limit, Model }
 import ./helpers/fixtures { bare_floor, bare_top }
 import ./helpers/plants { lag, run, spring }
@@ -69,7 +71,7 @@ test "a breach that's already as bad as it will get is reported as now" {
   expect "{decision.status}" == "unsafe for top: 12 now (limit 10, margin 0)"
 }
 
-test "so is one in a band of no width, where nothing is excused" {
+test "a steady breach of a band of no width, where nothing is excused, is reported as now" {
   limits = [Limit.at_most("top", 0, 0.0), bare_floor]
   var governor = Governor.new(lag().model(), limits, [5.0])
   expect governor.step([5.0], [2.0]).status is :unsafe(breach) and breach.samples_ahead == 0

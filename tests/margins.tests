@@ -1,3 +1,5 @@
+// Margins widen when predictions miss, and only then.
+
 import governor { Governor, Limit, Options }
 import random
 import ./helpers/fixtures { bare_top, top }

@@ -70,7 +70,7 @@ test "a glitch just before a dropout keeps its margin wide until the sensor is b
   expect are_near(governor.step([30.0], [4.0]).command, [9.0]) and governor.margins() == [1.0]
 }
 
-test "a jump that four readings have confirmed doesn't" {
+test "a jump that four readings have confirmed keeps no margin wide in a dropout" {
   (count, sent, margin) = each((4, 7.0, 1.0), (3, 4.0, 4.0))
   var governor = after_reading([4.0] + List.filled(count, 6.0) + List.filled(100, missing))
   decision = governor.step([11.0], [missing])
@@ -128,7 +128,7 @@ test "the first output that has never been read is named" {
     == "output 1's reading is missing, and no step has taken one yet"
 }
 
-test "other faults are still refused, ahead of an output that has never been read" {
+test "a bad signal is refused ahead of an output that has never been read" {
   var governor = each(one_zone(4.0, top, carrying), after_reading([6.0]))
   expect governor.step([4.0], [each(1.0, -1.0) * F64.infinity()]) fails :not_finite(:measurement)
   expect governor.step([F64.nan()], [missing]) fails :not_finite(:request)
@@ -137,7 +137,7 @@ test "other faults are still refused, ahead of an output that has never been rea
   expect governor.bypass([F64.nan()]) fails :not_finite(:command)
 }
 
-test "the option is off by default" {
+test "a missing reading is refused by default" {
   expect after_reading([6.0], Options {}).step([4.0], [missing]) fails :not_finite(:measurement)
 }
 
@@ -156,7 +156,7 @@ test "a reading that only advice has seen isn't carried" {
   expect governor.step([4.0], [missing]) fails :never_read(0)
 }
 
-test "advice reports every other fault first, even a fallback's" {
+test "advice refuses a bad signal or fallback ahead of an output that has never been read" {
   governor = each(one_zone(4.0, top, carrying), after_reading([6.0]))
   faulty = each(Fallback("bad", [F64.nan()]), Fallback("bad", [0.0, 0.0]))
   expect governor.advise([4.0], [missing], [off, faulty]) fails FallbackError(_)

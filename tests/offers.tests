@@ -30,7 +30,7 @@ test "a breach in which the inputs cancel is neither eased nor deepened" {
   expect brief(advice) == "partial [5, {(3.0 * flow).round_to(6)}] by shift for top2"
 }
 
-test "nor is a breach of a speed, however far the fallback swings it" {
+test "a fallback doesn't ease a breach of a speed, however far it swings it" {
   speed = spring_speed(each(0.3, 0.6), friction: 2.5)
   far = Fallback("far", [each(1.0, -1.0) * each(1.0, 1e9, 1e15)])
   expect Governor.new(speed, [top], [0.0]).advise([0.0], [12.0], [far]) is :stuck(_)

@@ -33,7 +33,7 @@ test "a miss from before a long override doesn't trim a request" {
   expect_passed(edit governor, 2.0)
 }
 
-test "a miss from before a short override still does" {
+test "a miss from before a short override still trims a request" {
   var governor = after_measuring([0.0, 2.0])
   override(edit governor, 3)
   expect_trimmed(edit governor, 2.0, margin: 3.0, sent: 5.0)

@@ -38,7 +38,7 @@ test "a margin that covers most of a band is kept while another output is in its
   expect governor.step([0.0, 9.5], [8.0, 9.5]).command[0].is_near(6.0, 1e-6)
 }
 
-test "an output that's in such a margin isn't pushed further in" {
+test "an output in a margin that covers most of its band isn't pushed further in" {
   var governor =
     Governor.new(lag().model(), [Limit { ..bare_top, min_margin: 7.0 }, bare_floor], [3.1])
   expect governor.step([100.0], [3.1]).command == [3.1]
@@ -65,7 +65,7 @@ test "an output that first moves the wrong way can leave its limit, without pass
   expect governor.command() == [2.0]
 }
 
-test "it can leave a margin too, by spending some of it" {
+test "an output that first moves the wrong way can leave a margin, by spending some of it" {
   var plant = drum()
   var governor = Governor.new(plant.model(), [top], [0.0])
   _ = run(edit governor, edit plant, 20.0, 300)
@@ -75,7 +75,7 @@ test "it can leave a margin too, by spending some of it" {
   expect governor.command() == [-50.0]
 }
 
-test "from past its limit, the way out at most doubles the breach" {
+test "a recovery from past a limit at most doubles the breach" {
   var plant = drum()
   var governor = Governor.new(plant.model(), [bare_top], [0.0])
   _ = run(edit governor, edit plant, 20.0, 300)
@@ -109,7 +109,7 @@ test "a request that barely eases a breach may barely deepen it" {
   expect decision.status is :unsafe(_) and decision.limited_by?.limit == bare_top
 }
 
-test "the same goes for a breach of just the margin" {
+test "a request that barely eases a breach of just the margin may barely deepen it" {
   decision = run_kick(1.001, Limit { ..bare_top, min_margin: 2.0 }, 9.0, 5.0).decisions[0]
   expect decision.command[0].is_near(0.005, 1e-6) and decision.status is :marginal(_)
 }

@@ -67,7 +67,9 @@ test "the rules hold for an output that commands only move for a while" (seed: u
   check_washed_out(seed)
 }
 
-test "they hold if it swings far inward, and only a little outward" { check_washed_out(3290359772) }
+test "the rules hold for an output that only swings, far inward and a little outward" {
+  check_washed_out(3290359772)
+}
 
 // Limits on both sides of an output, whose min_margins may take any shares of the band.
 fn random_band(edit rng: Rng, output: Size) -> List<Limit> {

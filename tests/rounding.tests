@@ -32,7 +32,7 @@ test "a spike that has passed excuses no breach" {
   expect after_a_spike(limit, false).step([0.0], [limit.bound + 1e-6, 0.0]).status is :unsafe(_)
 }
 
-test "nor does it excuse a miss" {
+test "a spike that has passed excuses no miss" {
   var governor = after_a_spike(Limit.at_most("top", 0, each(10.0, 0.0)), each(false, true))
   for measured in [-5.0, -4.0] { _ = governor.step([0.0], [measured, 0.0]) }
   expect governor.margins()[0].is_near(1.5, 1e-6)
@@ -131,13 +131,13 @@ test "flow can be shifted between two valves while their total is in its margin"
   expect decision.limited_by?.limit == limits[1] and decision.status is :marginal(_)
 }
 
-test "it can be shifted by amounts that floats don't hold exactly" {
+test "flow can be shifted by amounts that floats don't hold exactly" {
   mixer = Model.discrete([[0.5]], [[0.5, 0.5]], [[1.0]])
   var governor = Governor.new(mixer, [Limit.at_most("total", 0, 10.0, min_margin: 1.0)], [6.5, 3.0])
   expect governor.step([6.4, 3.1], [9.5]).command == [6.4, 3.1]
 }
 
-test "it can be shifted among three valves whose total is right on its limit" {
+test "flow can be shifted among three valves whose total is right on its limit" {
   mixer = Model.discrete([[0.75]], [[0.25, 0.25, 0.25]], [[1.0]])
   var governor = Governor.new(mixer, [Limit.at_most("total", 0, 10.0)], [6.0, 3.0, 1.0])
   (first, second) = (F64(each(0..=5)), F64(each(0..=5)))
@@ -216,7 +216,7 @@ test "a carried offset that's only rounding raises no alarm once the output has 
   expect governor.step([0.0], [-1e-10]).status is :unsafe(_)
 }
 
-test "one that's more than rounding, or than a millionth of the limit, isn't excused" {
+test "a carried offset that's more than rounding, or than a millionth of the limit, isn't excused" {
   (bound, level, offset) = each((0.0, 5.0, -1e-8), (-1.0, 1e10, -2.0))
   var governor = after_shutting(Limit.at_least("floor", 0, bound), level, level + offset)
   expect governor.advise([0.0], [missing], []) is :stuck(_)

@@ -23,13 +23,13 @@ fn feeding_the_first(states: Size, gain: F64) -> Matrix {
   List.filled_by(states, row => List.filled(1, if row == 0 { gain } else { 0.0 }))
 }
 
-test "two flows may balance exactly" {
+test "a model whose two flows balance exactly is accepted" {
   a: Matrix = [[0.8, 0.0, 0.0], [0.0, 0.8, 0.0], [1.0, -2.0, 0.999]]
   model = Model.discrete(a, [[0.2], [0.1], [0.0]], [[1.0, 0.0, 0.0], [0.0, 0.0, 1.0]])
   expect first_command(model, [11.0])[0].is_near(9.0, 1e-6)
 }
 
-test "so they may in a continuous model" {
+test "a continuous model whose two flows balance exactly is accepted" {
   a: Matrix = [[-1.0, 0.0, 0.0], [0.0, -1.0, 0.0], [1.0, -2.0, -0.01]]
   b: Matrix = [[1.0, 1.0], [0.5, 0.0], [0.0, 0.0]]
   model = Model.continuous(each(0.1, 0.25, 0.5, 1.0), a, b, [[0.0, 0.0, 1.0]])
@@ -108,7 +108,7 @@ test "any stable cascade is accepted in any units, and has settled by its horizo
   expect has_settled(plant, draw_units(edit rng, plant).model(plant, none).horizon)
 }
 
-test "so is a large one" (seed: u32) {
+test "a large stable cascade is accepted, and has settled by its horizon" (seed: u32) {
   set_time_limit(120s)
   var rng = random.new(seed)
   plant = draw_cascade(edit rng, 17)

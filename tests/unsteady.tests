@@ -38,7 +38,7 @@ test "ripple doesn't hold a shutdown" {
   expect decision.command == [0.0] and decision.status is :unsafe(_)
 }
 
-test "nor does it leave advice stuck" {
+test "ripple doesn't leave advice stuck" {
   governor = kick_after(-0.01, 1.0, 1.0, 8.0, [10.1, 10.3, 10.1, 10.3])
   expect brief(governor.advise([8.0], [10.1], [off])) == "full [6.9] by off for top"
 }
@@ -55,7 +55,7 @@ test "a glitch that has passed doesn't let a request use up the min_margin" {
   expect decision.command[0].is_near(sent, 1e-6)
 }
 
-test "nor does one add room in its own sample" {
+test "a glitch gives a recovery no more room in its own sample" {
   decision = kick_after(1.0, -1.0, 5.0, 0.0, [4.9]).step([20.0], [5.9])
   expect decision.command[0].is_near(0.1, 1e-6)
 }
