@@ -1,7 +1,9 @@
 // What README.md says that the governor can't do, and that the remedy which it gives works.
 
 import governor { Fallback, Governor, Limit, Model, Options }
-import ./helpers/fixtures { bare_top, missing, top }
+import math { pi }
+import ./helpers/answers { are_near }
+import ./helpers/fixtures { bare_top, carrying, missing, off, one_zone, top, two_zones }
 import ./helpers/plants { Plant, drum, kick, lag, run }
 
 test "a request that another limit will stop earns a recovery's room, unless it's cut to fit" {
@@ -139,4 +141,74 @@ test "ripple that touches a limit holds a recovery, until a small bypass" {
   }
 
   expect governor.command() == [if nudge == 0.0 { 0.0 } else { 5.0 }]
+}
+
+test "a restart while the process moves passes a harmful request, unless its commands are replayed" {
+  // The process rested at 0, and has had a command of 8 for one sample.
+  decision = one_zone(8.0, top, carrying).step([13.0], [4.0])
+  expect decision.command == [13.0] and decision.is_safe()
+
+  var replayed = one_zone(0.0, top, carrying)
+  replayed.bypass([8.0])
+  expect are_near(replayed.step([13.0], [4.0]).command, [9.0])
+}
+
+test "a dropout hides the model's own error, unless the min_margin covers it" {
+  (min_margin, sent, ending) = each((1.0, 9.0, 10.8), (2.0, 8.0, 9.6))
+  var stronger = Plant { a: [[0.5]], b: [[0.6]], c: [[1.0]], state: [0.0] }
+  var governor = one_zone(0.0, Limit { ..top, min_margin }, carrying)
+  _ = run(edit governor, edit stronger, 0.0, 1)
+  for _ in 0..100 {
+    decision = governor.step([11.0], [missing])
+    expect are_near(decision.command, [sent]) and decision.is_safe()
+    stronger.apply(decision.command)
+  }
+
+  expect are_near(stronger.measure(), [ending])
+}
+
+const low = Limit.at_least("low", 1, 2.0)
+
+// Output 0 has twice read 12, which is past its limit. Output 1 has read 8, and then `reading`.
+fn after_other_sensor_reads(reading: F64) -> Governor {
+  model = Model.discrete([[0.5]], [[0.5]], [[1.0], [1.0]])
+  var governor = Governor.new(model, [top, low], [8.0], carrying)
+  for other in [8.0, reading] { _ = governor.step([8.0], [12.0, other]) }
+  governor
+}
+
+test "a glitch on one sensor blocks backing off for another output, for a whole window" {
+  var governor = after_other_sensor_reads(900.0)
+  for _ in 0..50 {
+    expect governor.advise([5.0], [12.0, 8.0], [off]) is :stuck(_)
+    decision = governor.step([5.0], [12.0, 8.0])
+    expect decision.command == [8.0] and decision.limited_by?.limit == low
+    expect decision.status is :unsafe(_)
+  }
+
+  expect governor.step([5.0], [12.0, 8.0]).command == [5.0]
+}
+
+test "a glitch that's passed as missing doesn't block backing off" {
+  expect after_other_sensor_reads(missing).step([5.0], [12.0, 8.0]).command == [5.0]
+}
+
+test "a zone that rides its limit holds every other input, unless it's asked for no more" {
+  held = two_zones([9.0, 8.0], carrying).step([11.0, 0.0], [9.0, 8.0])
+  expect are_near(held.command, [9.0, 8.0]) and held.limited_by?.limit == top
+
+  passed = two_zones([9.0, 8.0], carrying).step([9.0, 0.0], [9.0, 8.0])
+  expect passed.command == [9.0, 0.0] and passed.limited_by is none
+}
+
+test "a peak between samples can pass a limit, unless the period is short" {
+  (period, sent, peak) = each((2.0, 7.339133, 10.071684), (0.5, 6.961151, 9.552969))
+  line = Model.continuous(period, [[0.0, 1.0], [-1.0, -0.6]], [[0.0], [1.0]], [[1.0, 0.0]])
+  decision =
+    Governor.new(line, [Limit { ..top, min_margin: 0.5 }], [0.0], carrying).step([20.0], [0.0])
+  expect are_near(decision.command, [sent]) and decision.is_safe()
+
+  // This is the textbook overshoot for a damping ratio of 0.3.
+  overshoot = (-pi * 0.3 / (1.0 - 0.3 * 0.3).sqrt()).exp()
+  expect (decision.command[0] * (1.0 + overshoot)).is_near(peak, 1e-6)
 }
