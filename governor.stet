@@ -8,10 +8,10 @@ import ./src/advising
 import ./src/decision as decisions
 import ./src/fallback
 import ./src/limit as bounds
-import ./src/misses { Misses }
+import ./src/misses { Misses, padded }
 import ./src/model as models
 import ./src/outlook { Outlook }
-import ./src/predictor { Forecast, Predictor, Source, rounding_fraction }
+import ./src/predictor { Forecast, Predictor, Source }
 import ./src/prospect { Prospect }
 import ./src/rules
 import ./src/terms
@@ -96,8 +96,8 @@ pub fn Governor.new(
       and identical(result.margin_factor, options.margin_factor)
       and result.allows_missing_readings == options.allows_missing_readings
       and every misses in result.misses {
-        misses.history.is_empty()
-          and misses.taken.is_empty()
+        misses.all_predictions.is_empty()
+          and misses.all_readings.is_empty()
           and misses.window == (options.window else default_window(model))
       }
   }
@@ -141,10 +141,6 @@ fn Governor.margin(self, limit: Limit) -> F64 {
   limit.min_margin + widening
 }
 
-// A wild reading shifts a forecast by as much as its miss, and rounds away all the rest of it. So
-// the miss has to err on the large side, or a harmful request could seem to fit exactly.
-fn padded(miss: F64) -> F64 { miss * (1.0 + rounding_fraction) }
-
 // The command that the process was last given.
 pub fn Governor.command(self) -> List<F64> { @predictor.command }
 
@@ -174,9 +170,8 @@ pub fn Governor.step(edit self, request: [F64], measured: [F64]) -> Decision fai
   // One good reading in the last four bounds a recovery, however wild the others are.
   claim if succeeds {
     every outlook in @outlooks((old self).forecasts(measured)) {
-      misses = @misses[outlook.limit.output]
-      every at in misses.last_four()..misses.taken.size {
-        rules.keeps_to_room(outlook, misses.taken[at].offset, previous, result.command)
+      every reading in @misses[outlook.limit.output].last_readings {
+        rules.keeps_to_room(outlook, reading.offset, previous, result.command)
       }
     }
   }
@@ -264,13 +259,11 @@ fn Governor.outlooks(self, forecasts: [Forecast]) -> List<Outlook> {
     identical(outlook.limit, @limits[at])
       and identical(outlook.forecast, forecasts[outlook.limit.output])
       and identical(outlook.margin, @margin(@limits[at]))
-      and @misses[outlook.limit.output].are_last_offsets(outlook.offsets)
+      and identical(outlook.last_readings, @misses[outlook.limit.output].last_readings)
   }
 
   @limits.map(limit => {
     margin = @margin(limit)
-    offsets = @misses[limit.output].offsets()
-    doubt = padded(@misses[limit.output].doubt())
     band_width = bounds.band_width(limit, @limits)
     free_width = bounds.free_width(limit, @limits)
 
@@ -278,14 +271,12 @@ fn Governor.outlooks(self, forecasts: [Forecast]) -> List<Outlook> {
     prove limit.bound.is_finite()
       and limit.min_margin.is_finite()
       and 0.0 <= limit.min_margin <= margin
-      and doubt >= 0.0
       and band_width >= 0.0
       and free_width >= 0.0
     Outlook {
       limit,
       margin,
-      offsets,
-      doubt,
+      last_readings: @misses[limit.output].last_readings,
       band_width,
       free_width,
       forecast: forecasts[limit.output],
@@ -302,7 +293,8 @@ pub fn Governor.advise(self, request: [F64], measured: [F64], fallbacks: [Fallba
       and @accepts(measured)
       and every given in fallbacks { advising.is_usable(given, @predictor.model.inputs) })
   claim if succeeds {
-    judged = @prospects(@forecasts(measured))
+    ahead = @forecasts(measured)
+    judged = @after_recording(ahead).prospects(ahead)
     advising.retreats_safely(judged, @command(), fallbacks, result)
       and advising.names_a_breach(judged, @command(), result)
   }
@@ -310,9 +302,10 @@ pub fn Governor.advise(self, request: [F64], measured: [F64], fallbacks: [Fallba
   // One good reading in the last four is enough for each limit, however wild the others are.
   claim if succeeds and result is not :not_needed {
     ahead = @forecasts(measured)
-    any prospect in @prospects(ahead) {
-      output = prospect.limit.output
-      not advising.has_good_reading(prospect, ahead[output], @misses[output], @command())
+    informed = @after_recording(ahead)
+    any prospect in informed.prospects(ahead) {
+      readings = informed.misses[prospect.limit.output].last_readings
+      not advising.has_good_reading(prospect, readings, @command())
     }
   }
 
@@ -320,17 +313,13 @@ pub fn Governor.advise(self, request: [F64], measured: [F64], fallbacks: [Fallba
   @check_measurement(measured)
   fallback.check_fallbacks(fallbacks, @predictor.model.inputs)
 
-  // A step's margins would count this measurement, so a copy takes it.
   forecasts = @forecasts(measured)
-  var stepping = copy self
-  stepping.record(forecasts)
-  outlooks = stepping.outlooks(forecasts)
-  prospects = @prospects(forecasts)
+  recorded = @after_recording(forecasts)
+  prospects = recorded.prospects(forecasts)
   prove every at, limit in @limits {
     if advising.has_good_reading(
       prospects[at],
-      forecasts[limit.output],
-      @misses[limit.output],
+      recorded.misses[limit.output].last_readings,
       @command(),
     ) {
       not advising.leaves_breach(prospects[at], @command())
@@ -338,13 +327,37 @@ pub fn Governor.advise(self, request: [F64], measured: [F64], fallbacks: [Fallba
   } by {
     advising.trusts_a_good_reading(
       prospects[at],
-      forecasts[limit.output],
-      @misses[limit.output],
+      recorded.misses[limit.output].last_readings,
       @command(),
     )
   }
 
-  advice.advise(prospects, outlooks, @predictor.command, request, fallbacks)
+  advice.advise(prospects, recorded.outlooks(forecasts), @predictor.command, request, fallbacks)
+}
+
+// The governor as a step would have it when it decides, with this sample among its readings.
+fn Governor.after_recording(self, forecasts: [Forecast]) -> Governor {
+  proved require @can_record(forecasts)
+
+  claim identical(result.predictor, @predictor)
+    and identical(result.limits, @limits)
+    and identical(result.margin_factor, @margin_factor)
+  claim every output, misses in result.misses {
+    rules.records(forecasts[output], @misses[output], misses, output, @limits)
+  }
+
+  var recorded = copy self
+  recorded.record(forecasts)
+  recorded
+}
+
+spec fn Governor.can_record(self, forecasts: [Forecast]) -> Bool {
+  forecasts.size == @misses.size and every output, forecast in forecasts {
+    if forecast.is_carried {
+      @misses[output].all_readings.last() is some(latest)
+        and identical(forecast.offset, latest.offset)
+    }
+  }
 }
 
 fn Governor.prospects(self, forecasts: [Forecast]) -> List<Prospect> {
@@ -354,15 +367,14 @@ fn Governor.prospects(self, forecasts: [Forecast]) -> List<Prospect> {
   // readings.
   claim result.size == @limits.size
   claim every at, limit in @limits {
-    forecast = forecasts[limit.output]
-    advising.is_fair(result[at], limit, forecast)
-      and advising.is_kindest(result[at], forecast, @misses[limit.output], @command())
+    advising.is_fair(result[at], limit, forecasts[limit.output])
+      and advising.is_kindest(result[at], @misses[limit.output].last_readings, @command())
   }
 
   @limits.map(limit => {
     band_width = bounds.band_width(limit, @limits)
-    earlier = @misses[limit.output].last_offsets(forecasts[limit.output].is_carried)
-    Prospect.new(limit, band_width, forecasts[limit.output], earlier, @predictor.command)
+    readings = @misses[limit.output].last_readings
+    Prospect.new(limit, band_width, forecasts[limit.output], readings, @predictor.command)
   })
 }
 
@@ -392,7 +404,9 @@ fn Governor.check_measurement(self, measured: [F64]) fails SignalError {
 spec fn Governor.accepts(self, measured: [F64]) -> Bool {
   measured.size == @misses.size and every output, value in measured {
     value.is_finite()
-      or (@allows_missing_readings and value.is_nan() and not @misses[output].taken.is_empty())
+      or (@allows_missing_readings
+        and value.is_nan()
+        and not @misses[output].all_readings.is_empty())
   }
 }
 

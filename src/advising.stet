@@ -3,7 +3,7 @@
 import ./advice { Advice }
 import ./fallback { Fallback }
 import ./limit { LastingBreach, Limit }
-import ./misses { Misses }
+import ./misses { LastReadings }
 import ./predictor { Forecast }
 import ./prospect { Prospect }
 import ./terms { excess_of, size_of }
@@ -53,50 +53,24 @@ pub spec fn is_fair(prospect: Prospect, limit: Limit, forecast: Forecast) -> Boo
     and if size_of(limit) > 0.0 { prospect.tolerance <= 1e-6 * size_of(limit) }
 }
 
-// Where the last four real readings begin. This sample's is one of them, unless it's missing.
-spec fn first_counted(forecast: Forecast, misses: Misses) -> Int {
-  max(misses.taken.size - if forecast.is_carried { 4 } else { 3 }, 0)
-}
-
-// Whether a prospect goes by the kindest of this sample's offset and those readings.
-pub spec fn is_kindest(
-  prospect: Prospect,
-  forecast: Forecast,
-  misses: Misses,
-  previous: [F64],
-) -> Bool {
-  (from, to) = (first_counted(forecast, misses), misses.taken.size)
+// Whether a prospect goes by the kindest of its output's last readings.
+pub spec fn is_kindest(prospect: Prospect, readings: LastReadings, previous: [F64]) -> Bool {
   least = lasting_excess(prospect, prospect.offset, previous)
-  (identical(prospect.offset, forecast.offset)
-      or any at in from..to { identical(prospect.offset, misses.taken[at].offset) })
-    and least <= lasting_excess(prospect, forecast.offset, previous)
-    and every at in from..to {
-      least <= lasting_excess(prospect, misses.taken[at].offset, previous)
-    }
+  (any reading in readings { identical(prospect.offset, reading.offset) })
+    and every reading in readings { least <= lasting_excess(prospect, reading.offset, previous) }
 }
 
-// Rule 12. By any one of those four readings, holding would keep the limit and its min_margin.
-pub spec fn has_good_reading(
-  prospect: Prospect,
-  forecast: Forecast,
-  misses: Misses,
-  previous: [F64],
-) -> Bool {
-  lasting_excess(prospect, forecast.offset, previous) <= -prospect.limit.min_margin
-    or any at in first_counted(forecast, misses)..misses.taken.size {
-      lasting_excess(prospect, misses.taken[at].offset, previous) <= -prospect.limit.min_margin
-    }
+// Rule 12. By any one of those readings, holding would keep the limit and its min_margin.
+pub spec fn has_good_reading(prospect: Prospect, readings: LastReadings, previous: [F64]) -> Bool {
+  any reading in readings {
+    lasting_excess(prospect, reading.offset, previous) <= -prospect.limit.min_margin
+  }
 }
 
-pub proof fn trusts_a_good_reading(
-  prospect: Prospect,
-  forecast: Forecast,
-  misses: Misses,
-  previous: [F64],
-) {
+pub proof fn trusts_a_good_reading(prospect: Prospect, readings: LastReadings, previous: [F64]) {
   require prospect.limit.min_margin.is_finite() and prospect.tolerance >= 0.0
-  require is_kindest(prospect, forecast, misses, previous)
-  require has_good_reading(prospect, forecast, misses, previous)
+  require is_kindest(prospect, readings, previous)
+  require has_good_reading(prospect, readings, previous)
 
   claim not leaves_breach(prospect, previous)
 

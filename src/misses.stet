@@ -5,70 +5,75 @@
 // recent offsets is then the worst miss at any distance ahead, and catches a slow drift that looks
 // harmless from one sample to the next.
 
-import ./predictor { Rounding }
+import ./predictor { Rounding, rounding_fraction }
 
 // A jump in the measurements is believed once it has outlasted this many measured samples.
 const longest_glitch = 3
 
+// The offset that a step went by, whether it was read at that sample or carried from an earlier
+// one. It's only known to within its rounding.
+pub data DatedOffset { sample: Int, offset: F64, rounding: Rounding }
+
+// An output's last four real readings, oldest first, or fewer at the start. A glitch can't spoil
+// them all, so recoveries, advice and dropouts go by them. Time alone confirms nothing, so they may
+// be of any age.
+pub type LastReadings = Deque<DatedOffset>
+
+// Every step makes a prediction, and a step whose reading isn't missing also adds it to the
+// readings. Each `last_` field keeps the end of an `all_` field, which exists only for the claims.
 pub type Misses {
   pub readonly window: Size,
   // The number of the latest sample, whether it was measured or not.
   pub readonly now: Int = 0,
-  // What the latest predictions went by, oldest first. They cover the window.
-  predictions: Deque<Reading> = Deque(),
-  // The latest of those that were really measured. They're more than a glitch can spoil.
-  readings: Deque<Reading> = Deque(),
+  pub readonly all_predictions: ProofOnly<List<DatedOffset>> = proof_only([]),
+  // These cover the window.
+  last_predictions: Deque<DatedOffset> = Deque(),
+  pub readonly all_readings: ProofOnly<List<DatedOffset>> = proof_only([]),
+  pub readonly last_readings: LastReadings = Deque(),
   // While the sensor is out, how much of the carried offset may be a glitch. It's a miss at any
   // age.
   pub readonly jump: F64? = none,
-  // Every prediction and every real reading that there has ever been, for the claims.
-  pub readonly history: ProofOnly<List<Reading>> = proof_only([]),
-  pub readonly taken: ProofOnly<List<Reading>> = proof_only([]),
 }
-  claim every later, reading in @history {
-    reading.sample <= @now and every earlier in 0..later {
-      @history[earlier].sample <= reading.sample - (later - earlier)
+  claim every later, prediction in @all_predictions {
+    prediction.sample <= @now and every earlier in 0..later {
+      @all_predictions[earlier].sample <= prediction.sample - (later - earlier)
     }
   }
-  claim every reading in @taken {
-    any prediction in @history { identical(prediction, reading) }
+  claim every reading in @all_readings {
+    any prediction in @all_predictions { identical(prediction, reading) }
   }
-  claim is_tail(@predictions, @history) and is_tail(@readings, @taken)
-  claim @predictions.size == @history.size or @predictions.size > @window
-  claim @readings.size == min(@taken.size, longest_glitch + 1)
+  claim is_tail(@last_predictions, @all_predictions) and is_tail(@last_readings, @all_readings)
+  claim @last_predictions.size == @all_predictions.size or @last_predictions.size > @window
+  claim @last_readings.size == min(@all_readings.size, 4)
   claim (@jump is not none) == @is_out()
   claim if @jump is some(jump) { @covers_jumps(jump) and @is_within_jumps(jump) }
 
-spec fn is_tail(kept: Deque<Reading>, all: [Reading]) -> Bool {
+spec fn is_tail(kept: Deque<DatedOffset>, all: [DatedOffset]) -> Bool {
   kept.size <= all.size
     and every at in 0..kept.size { identical(kept[at], all[all.size - kept.size + at]) }
 }
 
-// An offset is only known to within its rounding.
-pub data Reading { sample: Int, offset: F64, rounding: Rounding }
-
-pub spec fn Misses.is_recent(self, reading: Reading) -> Bool { reading.sample >= @now - @window }
+pub spec fn Misses.is_recent(self, reading: DatedOffset) -> Bool {
+  reading.sample >= @now - @window
+}
 
 // Whether a reading was recent when the latest one was taken.
-pub spec fn Misses.was_recent(self, reading: Reading) -> Bool {
-  @taken.last() is some(latest) and latest.sample - @window <= reading.sample <= latest.sample
+pub spec fn Misses.was_recent(self, reading: DatedOffset) -> Bool {
+  @all_readings.last() is some(latest)
+    and latest.sample - @window <= reading.sample <= latest.sample
 }
 
 // Whether the latest step lacked a reading.
 pub spec fn Misses.is_out(self) -> Bool {
-  @history.last() is some(prediction)
-    and @taken.last() is some(latest)
+  @all_predictions.last() is some(prediction)
+    and @all_readings.last() is some(latest)
     and prediction.sample > latest.sample
 }
 
-// The positions of the last four real readings start here.
-pub spec fn Misses.last_four(self) -> Int { max(@taken.size - 4, 0) }
-
-// Whether an amount covers each jump among those readings that was a miss at the latest of them.
+// Whether an amount covers each jump among the last readings that was a miss at the latest of them.
 pub spec fn Misses.covers_jumps(self, amount: F64) -> Bool {
-  amount >= 0.0 and every from in @last_four()..@taken.size {
-    every to in @last_four()..@taken.size {
-      (high, low) = (@taken[from], @taken[to])
+  amount >= 0.0 and every high in @last_readings {
+    every low in @last_readings {
       if @was_recent(high) and @was_recent(low) and is_miss(high, low) {
         high.offset - low.offset <= amount
       }
@@ -79,18 +84,18 @@ pub spec fn Misses.covers_jumps(self, amount: F64) -> Bool {
 // Whether it's no more than their spread, or than the worst miss at the latest of them.
 pub spec fn Misses.is_within_jumps(self, amount: F64) -> Bool {
   amount == 0.0
-    or ((any from in @last_four()..@taken.size {
-      any to in @last_four()..@taken.size { amount <= @taken[from].offset - @taken[to].offset }
+    or ((any high in @last_readings {
+      any low in @last_readings { amount <= high.offset - low.offset }
     })
-      and any high in @history {
-        any low in @history {
+      and any high in @all_predictions {
+        any low in @all_predictions {
           @was_recent(high) and @was_recent(low) and amount <= high.offset - low.offset
         }
       })
 }
 
 // Whether one offset is above another by more than rounding explains.
-pub spec fn is_miss(high: Reading, low: Reading) -> Bool {
+pub spec fn is_miss(high: DatedOffset, low: DatedOffset) -> Bool {
   high.offset - high.rounding > low.offset + low.rounding
 }
 
@@ -98,13 +103,13 @@ pub spec fn is_miss(high: Reading, low: Reading) -> Bool {
 pub spec fn Misses.leads_to(
   self,
   after: Misses,
-  predictions: [Reading],
-  readings: [Reading],
+  predictions: [DatedOffset],
+  readings: [DatedOffset],
 ) -> Bool {
   after.now == @now + 1
     and after.window == @window
-    and identical(after.history, @history + predictions)
-    and identical(after.taken, @taken + readings)
+    and identical(after.all_predictions, @all_predictions + predictions)
+    and identical(after.all_readings, @all_readings + readings)
 }
 
 // Counts the predictions that were made in the last `window` samples.
@@ -113,35 +118,35 @@ pub fn Misses.new(window: Size) -> Misses { Misses { window } }
 // Moves on to a sample that was measured.
 pub fn Misses.record(edit self, offset: F64, rounding: Rounding) {
   claim {
-    gained = Reading { sample: @now, offset, rounding }
+    gained = DatedOffset { sample: @now, offset, rounding }
     (old self).leads_to(self, [gained], [gained])
   }
 
   @now += 1
-  reading = Reading { sample: @now, offset, rounding }
-  push(edit @predictions, reading, @window)
-  push(edit @readings, reading, longest_glitch)
-  @history = proof_only(@history + [reading])
-  @taken = proof_only(@taken + [reading])
+  reading = DatedOffset { sample: @now, offset, rounding }
+  push(edit @last_predictions, reading, @window)
+  push(edit @last_readings, reading, longest_glitch)
+  @all_predictions = proof_only(@all_predictions + [reading])
+  @all_readings = proof_only(@all_readings + [reading])
   @jump = none
 }
 
 // Moves on to a sample whose reading is missing. It's predicted from the latest reading, so it
 // shows no miss itself, but the next reading may show that it missed.
 pub fn Misses.carry(edit self) {
-  claim (old @taken).last() is some(latest)
-    and (old self).leads_to(self, [Reading { ..latest, sample: @now }], [])
+  claim (old @all_readings).last() is some(latest)
+    and (old self).leads_to(self, [DatedOffset { ..latest, sample: @now }], [])
 
   latest = @latest() else panic("only an output that's been read is carried")
-  @jump = @jump else min(@doubt(), @worst_at(latest.sample))
+  @jump = @jump else min(spread(@last_readings), @worst_at(latest.sample))
   @now += 1
-  prediction = Reading { ..latest, sample: @now }
-  push(edit @predictions, prediction, @window)
-  @history = proof_only(@history + [prediction])
+  prediction = DatedOffset { ..latest, sample: @now }
+  push(edit @last_predictions, prediction, @window)
+  @all_predictions = proof_only(@all_predictions + [prediction])
 }
 
 // Adds the newest, and keeps no more than `earlier` of those before it.
-fn push(edit kept: Deque<Reading>, newest: Reading, earlier: Size) {
+fn push(edit kept: Deque<DatedOffset>, newest: DatedOffset, earlier: Size) {
   if kept.size > earlier { kept.pop_front() }
   kept.push_back(newest)
 }
@@ -156,8 +161,8 @@ pub fn Misses.skip(edit self) {
 // The worst miss in the window, or the jump before a dropout if that's worse.
 pub fn Misses.worst(self) -> F64 {
   claim result >= 0.0
-  claim every high in @history {
-    every low in @history {
+  claim every high in @all_predictions {
+    every low in @all_predictions {
       if @is_recent(high) and @is_recent(low) and is_miss(high, low) {
         high.offset - low.offset <= result
       }
@@ -165,8 +170,8 @@ pub fn Misses.worst(self) -> F64 {
   }
 
   claim if @is_out() { @covers_jumps(result) }
-  claim result == 0.0 or (@jump is some(jump) and result == jump) or any high in @history {
-    any low in @history {
+  claim result == 0.0 or (@jump is some(jump) and result == jump) or any high in @all_predictions {
+    any low in @all_predictions {
       @is_recent(high) and @is_recent(low) and result == high.offset - low.offset
     }
   }
@@ -176,19 +181,19 @@ pub fn Misses.worst(self) -> F64 {
 
 // The worst miss in the window that ends at a sample.
 fn Misses.worst_at(self, sample: Int) -> F64 {
-  proved require every prediction in @history { prediction.sample <= sample }
+  proved require every prediction in @all_predictions { prediction.sample <= sample }
 
   claim result >= 0.0
-  claim every high in @history {
-    every low in @history {
+  claim every high in @all_predictions {
+    every low in @all_predictions {
       if high.sample >= sample - @window and low.sample >= sample - @window and is_miss(high, low) {
         high.offset - low.offset <= result
       }
     }
   }
 
-  claim result == 0.0 or any high in @history {
-    any low in @history {
+  claim result == 0.0 or any high in @all_predictions {
+    any low in @all_predictions {
       high.sample >= sample - @window
         and low.sample >= sample - @window
         and result == high.offset - low.offset
@@ -196,95 +201,70 @@ fn Misses.worst_at(self, sample: Int) -> F64 {
   }
 
   var first = 0
-  while first < @predictions.size and @predictions[first].sample < sample - @window { first += 1 }
-  spread_from(@predictions, first)
-}
+  while first < @last_predictions.size and @last_predictions[first].sample < sample - @window {
+    first += 1
+  }
 
-// How much of the latest offset is too new to tell from a sensor's glitch. Time alone confirms
-// nothing, so this counts readings, however old they are.
-pub fn Misses.doubt(self) -> F64 { spread_from(@readings, 0) }
+  spread(@last_predictions, first)
+}
 
 // The latest real reading, however old it is.
-pub fn Misses.latest(self) -> Reading? {
+pub fn Misses.latest(self) -> DatedOffset? {
   claim match result {
-    none => @taken.is_empty()
-    some(reading) => @taken.last() is some(last) and identical(reading, last)
+    none => @all_readings.is_empty()
+    some(reading) => @all_readings.last() is some(last) and identical(reading, last)
   }
 
-  @readings.last()
+  @last_readings.last()
 }
 
-// The offsets of the last four real readings, however old they are.
-pub fn Misses.offsets(self) -> List<F64> {
-  claim @are_last_offsets(result)
-
-  List.filled_by(@readings.size, at => @readings[at].offset)
-}
-
-pub spec fn Misses.are_last_offsets(self, offsets: [F64]) -> Bool {
-  offsets.size == @taken.size - @last_four() and every at in @last_four()..@taken.size {
-    identical(offsets[at - @last_four()], @taken[at].offset)
-  }
-}
-
-// The earlier offsets that advice goes by. They make four real readings with this sample's, or
-// without it if it's missing, and that's more than a glitch can spoil.
-pub fn Misses.last_offsets(self, is_missing: Bool) -> List<F64> {
-  claim result.size == min(@taken.size, if is_missing { 4 } else { 3 })
-  claim every at, offset in result {
-    identical(offset, @taken[@taken.size - result.size + at].offset)
-  }
-
-  count = if is_missing { @readings.size } else { min(@readings.size, longest_glitch) }
-  List.filled_by(count, at => @readings[@readings.size - count + at].offset)
-}
-
-// This is 0 if rounding explains all of the spread, as it does if one value fits every reading.
-fn spread_from(readings: Deque<Reading>, first: Size) -> F64 {
+// How far apart the offsets are, from position `first` on. This is 0 if rounding explains all of
+// that, as it does if one value fits them all.
+pub fn spread(offsets: Deque<DatedOffset>, first: Size = 0) -> F64 {
   claim result >= 0.0
-  claim every high in first..readings.size {
-    every low in first..readings.size {
-      if is_miss(readings[high], readings[low]) {
-        readings[high].offset - readings[low].offset <= result
+  claim every high in first..offsets.size {
+    every low in first..offsets.size {
+      if is_miss(offsets[high], offsets[low]) {
+        offsets[high].offset - offsets[low].offset <= result
       }
     }
   }
 
-  claim result == 0.0 or any high in first..readings.size {
-    any low in first..readings.size { result == readings[high].offset - readings[low].offset }
+  claim result == 0.0 or any high in first..offsets.size {
+    any low in first..offsets.size { result == offsets[high].offset - offsets[low].offset }
   }
 
   var lowest = F64.infinity(), highest = -F64.infinity()
   var fits_from = -F64.infinity(), fits_to = F64.infinity()
-  for at in first..readings.size {
+  for at in first..offsets.size {
     invariant lowest <= fits_to and fits_from <= highest
     invariant lowest == F64.infinity()
-      or any low in first..at { identical(lowest, readings[low].offset) }
+      or any low in first..at { identical(lowest, offsets[low].offset) }
     invariant highest == -F64.infinity()
-      or any high in first..at { identical(highest, readings[high].offset) }
+      or any high in first..at { identical(highest, offsets[high].offset) }
     invariant every done in first..at {
-      Reading { offset, rounding, .. } = readings[done]
+      DatedOffset { offset, rounding, .. } = offsets[done]
       not (offset < lowest
         or offset > highest
         or offset - rounding > fits_from
         or offset + rounding < fits_to)
     }
 
-    Reading { offset, rounding, .. } = readings[at]
+    DatedOffset { offset, rounding, .. } = offsets[at]
     if offset < lowest { lowest = offset }
     if offset > highest { highest = offset }
     if offset - rounding > fits_from { fits_from = offset - rounding }
     if offset + rounding < fits_to { fits_to = offset + rounding }
   }
 
-  prove every high in first..readings.size {
-    every low in first..readings.size {
-      if is_miss(readings[high], readings[low]) {
-        readings[high].offset - readings[low].offset <= highest - lowest
+  prove every high in first..offsets.size {
+    every low in first..offsets.size {
+      if is_miss(offsets[high], offsets[low]) {
+        offsets[high].offset - offsets[low].offset <= highest - lowest
       }
     }
   } by {
-    widening(readings[high].offset, readings[low].offset, highest, lowest)
+    widening(offsets[high].offset, offsets[low].offset, highest, lowest)
   }
 
   if fits_from <= fits_to { 0.0 } else { highest - lowest }
@@ -295,3 +275,7 @@ proof fn widening(high: F64, low: F64, highest: F64, lowest: F64) {
 
   prove if low < high <= highest { high - low <= highest - low }
 }
+
+// A wild reading shifts a forecast by as much as its miss, and rounds away all the rest of it. So
+// the miss has to err on the large side, or a harmful request could seem to fit exactly.
+pub fn padded(miss: F64) -> F64 { miss * (1.0 + rounding_fraction) }

@@ -29,8 +29,8 @@ test "a prediction that had no reading can miss, but confirms no jump" {
   var misses = Misses.new(5)
   for offset in [0.0, 2.0] { misses.record(offset, 0.0) }
   for _ in 0..10 { misses.carry() }
-  expect misses.worst() == 2.0 and misses.doubt() == 2.0
+  expect misses.worst() == 2.0 and spread(misses.last_readings) == 2.0
 
   misses.record(3.0, 0.0)
-  expect misses.worst() == 1.0 and misses.doubt() == 3.0
+  expect misses.worst() == 1.0 and spread(misses.last_readings) == 3.0
 }

@@ -1,6 +1,7 @@
 // What one limit has to say about the commands that could be sent at this sample.
 
 import ./limit { Breach, Limit, max_rounding }
+import ./misses { LastReadings, padded, spread }
 import ./predictor { Forecast, rounding_fraction }
 import ./rules { is_about }
 import ./terms {
@@ -13,10 +14,7 @@ pub data Outlook {
   limit: Limit,
   forecast: Forecast,
   margin: F64,
-  // The offsets of the output's last four real readings, any three of which may be a glitch.
-  offsets: List<F64>,
-  // How far the forecast may be off because of that.
-  doubt: F64,
+  last_readings: LastReadings,
   // The distance to the limit on the output's other side, or infinity.
   band_width: F64,
   // How much of that the two limits' min_margins leave free.
@@ -25,7 +23,6 @@ pub data Outlook {
   where limit.bound.is_finite()
     and limit.min_margin.is_finite()
     and 0.0 <= limit.min_margin <= margin
-    and doubt >= 0.0
     and band_width >= 0.0
     and free_width >= 0.0
 
@@ -197,14 +194,18 @@ fn Outlook.recovery_ceiling(self, settled: F64, asked: F64, is_retreat: Bool) ->
     or result <= where_margins_met(self)
     or (settled > -@margin
       and result <= settled + (settled - asked)
-      and every offset in @offsets { result <= settled + terms.steady_room(self, settled, offset) })
+      and every reading in @last_readings {
+        result <= settled + terms.steady_room(self, settled, reading.offset)
+      })
 
   var ceiling = -@margin
 
   // Margins that overlap would block moves in both directions, so each stops where they met. They
-  // widen equally, so that's the middle of what their min_margins leave free.
-  middle = -@limit.min_margin - (@free_width / 2.0 + @doubt)
-  prove @free_width / 2.0 <= @free_width / 2.0 + @doubt
+  // widen equally, so that's the middle of what their min_margins leave free. A glitch could hide
+  // where that is, by as much as the readings disagree.
+  disagreement = padded(spread(@last_readings))
+  middle = -@limit.min_margin - (@free_width / 2.0 + disagreement)
+  prove @free_width / 2.0 <= @free_width / 2.0 + disagreement
   prove middle <= where_margins_met(self)
   if middle > ceiling { ceiling = middle }
 
@@ -229,12 +230,13 @@ fn Outlook.recovery_ceiling(self, settled: F64, asked: F64, is_retreat: Bool) ->
 
 // The least that any recent reading would let a recovery add to the settled excess.
 fn Outlook.least_room(self, settled: F64) -> F64 {
-  claim identical(result, trimming.least_room(self, settled, @offsets))
-  claim result.is_nan()
-    or every offset in @offsets { result <= terms.steady_room(self, settled, offset) }
+  claim identical(result, trimming.least_room(self, settled, @last_readings.size))
+  claim result.is_nan() or every reading in @last_readings {
+    result <= terms.steady_room(self, settled, reading.offset)
+  }
 
   var least = F64.infinity()
-  for offset in @offsets { least = min(least, @steady_room(settled, offset)) }
+  for reading in @last_readings { least = min(least, @steady_room(settled, reading.offset)) }
 
   least
 }

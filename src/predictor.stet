@@ -4,7 +4,7 @@
 // model is that output's offset, and a prediction assumes that the latest offset will last.
 
 import ./matrix { add_scaled }
-import ./misses { Reading }
+import ./misses { DatedOffset }
 import ./model { Model }
 import ./terms { added, held, predicted }
 
@@ -27,11 +27,11 @@ pub type Predictor {
 }
 
 // What a forecast starts from: this sample's reading, or else the offset of an earlier one.
-pub type Source = measured(F64) | carried(Reading)
+pub type Source = measured(F64) | carried(DatedOffset)
 
 // An offset that was only rounding when it was read is still rounding once the output has shrunk.
 fn Source.inherited_rounding(self) -> Rounding {
-  :carried(Reading { offset, rounding, .. }) = self else return 0.0
+  :carried(DatedOffset { offset, rounding, .. }) = self else return 0.0
   if offset.abs() <= rounding { offset.abs() } else { 0.0 }
 }
 

@@ -4,6 +4,7 @@
 import ./advising { lasting_effect, lasting_excess, lasting_push, leaves_breach, settled }
 import ./limit { LastingBreach, Limit, max_rounding }
 import ./matrix
+import ./misses { LastReadings }
 import ./predictor { Forecast, rounding_fraction }
 import ./terms { excess_of }
 
@@ -23,37 +24,32 @@ pub type Fraction = F64 where 0.0 <= it <= 1.0
 // How much of a move brings an output back to its min_margin, and how much to its target.
 pub data Need { to_margin: Fraction, to_target: Fraction }
 
-// Goes by the forecast's offset or one of the earlier ones, whichever is kindest to the limit.
+// Goes by whichever reading is kindest to the limit, and by the latest in a tie.
 pub fn Prospect.new(
   limit: Limit,
   band_width: F64,
   forecast: Forecast,
-  earlier_offsets: [F64],
+  readings: LastReadings,
   previous: [F64],
 ) -> Prospect {
   proved require limit.bound.is_finite() and limit.min_margin >= 0.0 and band_width >= 0.0
 
   claim advising.is_fair(result, limit, forecast)
-  claim identical(result.offset, forecast.offset)
-    or any earlier in earlier_offsets { identical(result.offset, earlier) }
-  claim {
-    least = lasting_excess(result, result.offset, previous)
-    least <= lasting_excess(result, forecast.offset, previous)
-      and every earlier in earlier_offsets { least <= lasting_excess(result, earlier, previous) }
-  }
+  claim advising.is_kindest(result, readings, previous)
 
   gains = forecast.step_responses.map(response => response[response.size - 1])
   swings = forecast.step_responses.map(response => matrix.peak(response))
-  var offset = forecast.offset, least = limit.excess(settle(forecast.offset, gains, previous))
-  for at, earlier in earlier_offsets {
+  latest = readings.last() else panic("an output that's predicted has been read")
+  var offset = latest.offset, least = limit.excess(settle(latest.offset, gains, previous))
+  for at, reading in readings {
     invariant identical(least, excess_of(limit, settled(offset, gains, previous)))
-    invariant least <= excess_of(limit, settled(forecast.offset, gains, previous))
-    invariant every done in earlier_offsets[..at] {
-      least <= excess_of(limit, settled(done, gains, previous))
+    invariant any chosen in readings { identical(offset, chosen.offset) }
+    invariant every done in 0..at {
+      least <= excess_of(limit, settled(readings[done].offset, gains, previous))
     }
 
-    excess = limit.excess(settle(earlier, gains, previous))
-    if excess < least { (offset, least) = (earlier, excess) }
+    excess = limit.excess(settle(reading.offset, gains, previous))
+    if excess < least { (offset, least) = (reading.offset, excess) }
   }
 
   rounding = forecast.rounding_with(offset) + rounding_fraction * limit.size()

@@ -104,8 +104,8 @@ pub spec fn names_its_cause(outlooks: [Outlook], request: [F64], decision: Decis
 
 // Rule 6. A margin has room for every miss in the window, on top of the limit's own min_margin.
 pub spec fn covers_misses(margin: F64, limit: Limit, misses: Misses) -> Bool {
-  limit.min_margin <= margin and every high in misses.history {
-    every low in misses.history {
+  limit.min_margin <= margin and every high in misses.all_predictions {
+    every low in misses.all_predictions {
       if misses.is_recent(high) and misses.is_recent(low) and is_miss(high, low) {
         limit.min_margin + (high.offset - low.offset) <= margin
       }
@@ -116,9 +116,8 @@ pub spec fn covers_misses(margin: F64, limit: Limit, misses: Misses) -> Bool {
 // Rule 6 again. While a sensor is out, its margin has room for any jump among its last four
 // readings that was a miss at the latest of them.
 pub spec fn covers_jumps(margin: F64, limit: Limit, misses: Misses) -> Bool {
-  every from in misses.last_four()..misses.taken.size {
-    every to in misses.last_four()..misses.taken.size {
-      (high, low) = (misses.taken[from], misses.taken[to])
+  every high in misses.last_readings {
+    every low in misses.last_readings {
       if misses.is_out()
           and misses.was_recent(high)
           and misses.was_recent(low)
@@ -135,8 +134,8 @@ pub spec fn forgets_misses(margin: F64, limit: Limit, misses: Misses, factor: F6
     return misses.is_out() and misses.is_within_jumps(jump)
   }
 
-  margin == limit.min_margin or any high in misses.history {
-    any low in misses.history {
+  margin == limit.min_margin or any high in misses.all_predictions {
+    any low in misses.all_predictions {
       misses.is_recent(high)
         and misses.is_recent(low)
         and margin == limit.min_margin + factor * ((high.offset - low.offset) * (1.0 + 1e-9))
@@ -187,7 +186,9 @@ pub spec fn keeps_to_room(outlook: Outlook, offset: F64, previous: [F64], comman
 
 pub spec fn keeps_to_least_room(outlooks: [Outlook], previous: [F64], command: [F64]) -> Bool {
   every outlook in outlooks {
-    every offset in outlook.offsets { keeps_to_room(outlook, offset, previous, command) }
+    every reading in outlook.last_readings {
+      keeps_to_room(outlook, reading.offset, previous, command)
+    }
   }
 }
 
@@ -202,8 +203,8 @@ pub spec fn bounds_recovery(
     or ceiling <= where_margins_met(outlook)
     or (stays_in_breach(outlook, previous)
       and ceiling <= break_even(outlook, previous, request)
-      and every offset in outlook.offsets {
-        ceiling <= terms.steady_ceiling(outlook, previous, offset)
+      and every reading in outlook.last_readings {
+        ceiling <= terms.steady_ceiling(outlook, previous, reading.offset)
       })
 }
 
@@ -211,7 +212,7 @@ pub spec fn bounds_recovery(
 // model's value, shifted by the offset of the latest real reading.
 pub spec fn starts_from(forecast: Forecast, reading: F64, modeled: F64, misses: Misses) -> Bool {
   if reading.is_nan() {
-    latest = misses.taken.last() else return false
+    latest = misses.all_readings.last() else return false
     forecast.is_carried
       and identical(forecast.offset, latest.offset)
       and identical(forecast.measured, modeled + latest.offset)
@@ -231,12 +232,12 @@ pub spec fn records(
   output: Int,
   limits: [Limit],
 ) -> Bool {
-  added = after.history.last() else return false
+  added = after.all_predictions.last() else return false
   added.sample == after.now
     and identical(added.offset, forecast.offset)
     and if forecast.is_carried {
       before.leads_to(after, [added], [])
-        and before.taken.last() is some(latest)
+        and before.all_readings.last() is some(latest)
         and added.rounding == latest.rounding
     } else {
       before.leads_to(after, [added], [added])

@@ -1,6 +1,7 @@
 // Hand-made outlooks, for a process with one input.
 
 import ./limit { Limit }
+import ./misses { DatedOffset }
 import ./outlook { Outlook }
 import ./predictor { Forecast }
 
@@ -19,8 +20,7 @@ pub fn outlook_of(limit: Limit, drift: [F64], gains: [F64], margin: F64 = 0.0) -
   Outlook {
     limit,
     margin,
-    offsets: [0.0],
-    doubt: 0.0,
+    last_readings: Deque.of([DatedOffset { sample: 1, offset: 0.0, rounding: 0.0 }]),
     band_width: F64.infinity(),
     free_width: F64.infinity(),
     forecast,

@@ -1,5 +1,6 @@
 // What it means to send the largest fraction of a change, for the claims of rule 4.
 
+import ./misses { spread }
 import ./outlook { Leeway, Mode, Outlook }
 import ./terms { excess_at, excess_of, excused, held, push_at, size_of, spares, spares_at }
 
@@ -40,7 +41,8 @@ pub spec fn eases(outlook: Outlook, previous: [F64], request: [F64]) -> Bool {
 }
 
 spec fn recovery_ceiling(outlook: Outlook, settled: F64, asked: F64, is_retreat: Bool) -> F64 {
-  middle = -outlook.limit.min_margin - (outlook.free_width / 2.0 + outlook.doubt)
+  disagreement = spread(outlook.last_readings) * (1.0 + 1e-9)
+  middle = -outlook.limit.min_margin - (outlook.free_width / 2.0 + disagreement)
   to_middle = higher(-outlook.margin, middle)
   if not (is_retreat and settled > -outlook.margin) { return to_middle }
   doubled = if settled > excused(outlook) {
@@ -49,13 +51,15 @@ spec fn recovery_ceiling(outlook: Outlook, settled: F64, asked: F64, is_retreat:
     min(2.0 * settled + outlook.margin, 0.0)
   }
 
-  trusted = min(doubled, settled + least_room(outlook, settled, outlook.offsets))
+  trusted = min(doubled, settled + least_room(outlook, settled, outlook.last_readings.size))
   higher(to_middle, min(trusted, settled + (settled - asked)))
 }
 
-pub spec fn least_room(outlook: Outlook, settled: F64, offsets: [F64]) -> F64 {
-  offset = offsets.last() else return F64.infinity()
-  min(least_room(outlook, settled, offsets[..offsets.size - 1]), due_room(outlook, settled, offset))
+// The least room that any of the first `count` of the last readings gives.
+pub spec fn least_room(outlook: Outlook, settled: F64, count: Int) -> F64 {
+  if not (1 <= count <= outlook.last_readings.size) { return F64.infinity() }
+  reading = outlook.last_readings[count - 1]
+  min(least_room(outlook, settled, count - 1), due_room(outlook, settled, reading.offset))
 }
 
 // The room that one reading gives, short of rounding.
