@@ -8,11 +8,12 @@ import ./src/advising
 import ./src/decision as decisions
 import ./src/fallback
 import ./src/limit as bounds
-import ./src/misses { Misses, padded }
+import ./src/misses { Misses }
 import ./src/model as models
 import ./src/outlook { Outlook }
 import ./src/predictor { Forecast, Predictor, Source }
 import ./src/prospect { Prospect }
+import ./src/rounding { Precision, max_excused_miss, padded }
 import ./src/rules
 import ./src/terms
 
@@ -244,7 +245,7 @@ fn Governor.record(edit self, forecasts: [Forecast]) {
     if forecast.is_carried {
       @misses[output].carry()
     } else {
-      rounding = min(forecast.rounding, bounds.max_rounding_of_output(output, @limits))
+      rounding = min(forecast.rounding(), max_excused_miss(output, @limits))
       @misses[output].record(forecast.offset, rounding)
     }
   }
@@ -259,10 +260,13 @@ fn Governor.outlooks(self, forecasts: [Forecast]) -> List<Outlook> {
     identical(outlook.limit, @limits[at])
       and identical(outlook.forecast, forecasts[outlook.limit.output])
       and identical(outlook.margin, @margin(@limits[at]))
+      and identical(outlook.precision.of_output, outlook.forecast.rounding())
+      and identical(outlook.precision.residue, outlook.forecast.scale.residue())
       and identical(outlook.last_readings, @misses[outlook.limit.output].last_readings)
   }
 
   @limits.map(limit => {
+    forecast = forecasts[limit.output]
     margin = @margin(limit)
     band_width = bounds.band_width(limit, @limits)
     free_width = bounds.free_width(limit, @limits)
@@ -277,9 +281,9 @@ fn Governor.outlooks(self, forecasts: [Forecast]) -> List<Outlook> {
       limit,
       margin,
       last_readings: @misses[limit.output].last_readings,
-      band_width,
+      precision: Precision(forecast.scale, forecast.offset, band_width),
       free_width,
-      forecast: forecasts[limit.output],
+      forecast,
     }
   })
 }

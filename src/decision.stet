@@ -40,6 +40,11 @@ pub fn Decision.is_safe(self) -> Bool { @status is :safe }
 // How many nearby fractions to try before holding. Each is about as likely to pass as not.
 const max_attempts = 24
 
+// Each attempt takes a nudge off the fraction. They grow, since equal ones could all round alike.
+const first_nudge = 1e-12
+const nudge_growth = 1.3
+const max_nudge = 1e-9
+
 // A part of the requested change, and the position of the outlook that stopped it there.
 data Move { command: List<F64>, fraction: F64, stopped_by: Size }
 
@@ -171,9 +176,9 @@ fn trim(outlooks: [Outlook], previous: [F64], request: [F64], mode: Mode) -> Mov
 
   // The fraction and the blend are both rounded, so it's the command itself that is checked. Inputs
   // that cancel in the request may not quite cancel there, but usually do at a fraction nearby.
-  var fraction = largest, nudge = 1e-12
+  var fraction = largest, nudge = first_nudge
   for attempt in 0..max_attempts {
-    invariant 0.0 <= fraction <= largest and 0.0 <= nudge <= 1e-9
+    invariant 0.0 <= fraction <= largest and 0.0 <= nudge <= max_nudge
     invariant if attempt == 0 {
       identical(fraction, largest)
     } else {
@@ -187,9 +192,8 @@ fn trim(outlooks: [Outlook], previous: [F64], request: [F64], mode: Mode) -> Mov
       return Move { command, fraction, stopped_by }
     }
 
-    // Equal nudges could all round the same way.
     fraction *= 1.0 - nudge
-    nudge = min(1.3 * nudge, 1e-9)
+    nudge = min(nudge_growth * nudge, max_nudge)
   }
 
   Move { command: previous, fraction: 0.0, stopped_by }

@@ -1,6 +1,6 @@
 // A limit on an output, and the report that a prediction breaks one.
 
-import ./terms { past, size_of }
+import ./terms { past }
 
 pub type Side = upper | lower
 
@@ -85,11 +85,11 @@ pub spec fn are_enforceable(limits: [Limit], outputs: Int) -> Bool {
   }
 }
 
-spec fn is_enforceable(limit: Limit) -> Bool {
+pub spec fn is_enforceable(limit: Limit) -> Bool {
   limit.bound.is_finite() and limit.min_margin.is_finite() and limit.min_margin >= 0.0
 }
 
-spec fn crosses_none(limit: Limit, others: [Limit]) -> Bool {
+pub spec fn crosses_none(limit: Limit, others: [Limit]) -> Bool {
   every other in others {
     if other.output == limit.output and other.side != limit.side { past(limit, other.bound) <= 0.0 }
   }
@@ -120,37 +120,6 @@ pub fn free_width(limit: Limit, limits: [Limit]) -> F64 {
 
 // How large the limit is, in its output's units.
 internal fn Limit.size(self) -> F64 { max(@bound.abs(), @min_margin) }
-
-// The most that may be put down to rounding at a limit, however large its output gets. A limit of 0
-// has no size of its own, so it goes by the distance to the one opposite, if there is one.
-pub fn max_rounding(limit: Limit, band_width: F64) -> F64 {
-  1e-6 * if limit.size() > 0.0 { limit.size() } else { band_width }
-}
-
-// The same for a miss, which has to satisfy every limit on its output.
-pub fn max_rounding_of_output(output: Size, limits: [Limit]) -> F64 {
-  proved require every limit in limits { is_enforceable(limit) and crosses_none(limit, limits) }
-
-  claim result >= 0.0 and is_negligible(result, output, limits)
-
-  var least = F64.infinity()
-  for at, limit in limits {
-    invariant least >= 0.0 and is_negligible(least, output, limits[..at])
-
-    if limit.output == output {
-      least = min(least, max_rounding(limit, band_width(limit, limits)))
-    }
-  }
-
-  least
-}
-
-// Whether an amount is within a millionth of every limit on an output, apart from those of size 0.
-pub spec fn is_negligible(amount: F64, output: Int, limits: [Limit]) -> Bool {
-  every limit in limits {
-    if limit.output == output and size_of(limit) > 0.0 { amount <= 1e-6 * size_of(limit) }
-  }
-}
 
 fn Limit.is_opposite(self, other: Limit) -> Bool { @output == other.output and @side != other.side }
 

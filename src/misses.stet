@@ -5,7 +5,7 @@
 // recent offsets is then the worst miss at any distance ahead, and catches a slow drift that looks
 // harmless from one sample to the next.
 
-import ./predictor { Rounding, rounding_fraction }
+import ./rounding { Rounding }
 
 // A jump in the measurements is believed once it has outlasted this many measured samples.
 const longest_glitch = 3
@@ -275,7 +275,3 @@ proof fn widening(high: F64, low: F64, highest: F64, lowest: F64) {
 
   prove if low < high <= highest { high - low <= highest - low }
 }
-
-// A wild reading shifts a forecast by as much as its miss, and rounds away all the rest of it. So
-// the miss has to err on the large side, or a harmful request could seem to fit exactly.
-pub fn padded(miss: F64) -> F64 { miss * (1.0 + rounding_fraction) }

@@ -2,8 +2,8 @@
 
 import ./advising { does_no_harm }
 import ./decision { blend }
-import ./outlook { is_tiny_move }
 import ./prospect { Prospect }
+import ./rounding { is_tiny_move }
 import ./rules { lies_between }
 
 // A command on the way to a fallback, and the position of the limit that needed the longest move.

@@ -1,8 +1,9 @@
 // What one limit has to say about the commands that could be sent at this sample.
 
-import ./limit { Breach, Limit, max_rounding }
-import ./misses { LastReadings, padded, spread }
-import ./predictor { Forecast, rounding_fraction }
+import ./limit { Breach, Limit }
+import ./misses { LastReadings, spread }
+import ./predictor { Forecast }
+import ./rounding { Noise, Precision, padded, rounding_of, swamped_by }
 import ./rules { is_about }
 import ./terms {
   clears, excess_at, excused, holds_within, is_within, push_at, size_of, spares, spares_at,
@@ -15,15 +16,13 @@ pub data Outlook {
   forecast: Forecast,
   margin: F64,
   last_readings: LastReadings,
-  // The distance to the limit on the output's other side, or infinity.
-  band_width: F64,
-  // How much of that the two limits' min_margins leave free.
+  precision: Precision,
+  // How much the min_margins leave free between this limit and the one opposite, or infinity.
   free_width: F64,
 }
   where limit.bound.is_finite()
     and limit.min_margin.is_finite()
     and 0.0 <= limit.min_margin <= margin
-    and band_width >= 0.0
     and free_width >= 0.0
 
 // A move normally keeps every margin. If that would leave an output in breach for good, a recovery
@@ -33,9 +32,6 @@ pub type Mode = normal | recovery
 // A move may raise an excess as far as the ceiling. One that has to be trimmed aims at the target,
 // which is a little lower so that rounding doesn't carry it over.
 pub data Leeway { ceiling: F64, target: F64 }
-
-// A push no larger than this is only rounding, if it leaves the excess under the ceiling.
-data Noise { push: F64, ceiling: F64 }
 
 // How far past the bound the output is at each coming sample, if `command` is held.
 pub fn Outlook.excesses(self, command: [F64]) -> List<F64> {
@@ -106,43 +102,22 @@ pub fn Outlook.allows(self, previous: [F64], command: [F64], ceiling: F64) -> Bo
 }
 
 fn is_harmless(excess: F64, push: F64, ceiling: F64, noise: Noise) -> Bool {
-  is_noise = push <= noise.push and excess <= noise.ceiling
-  excess <= ceiling or (excess.is_finite() and (push <= 0.0 or is_noise))
+  excess <= ceiling or (excess.is_finite() and (push <= 0.0 or noise.excuses(push, excess)))
 }
 
-// A move that cancels in this output, such as a shift between two valves, seldom does so exactly.
 fn Outlook.noise(self, previous: [F64], command: [F64]) -> Noise {
   require previous.size == command.size
 
   claim identical(result.push, terms.noise_push(self, previous, command))
   claim identical(result.ceiling, terms.noise_ceiling(self, previous))
 
-  // Neither will do alone: the tolerance grows with a wild reading, and the residue with a spike.
-  rounding = min(@tolerance(), @forecast.residue + rounding_fraction * @limit.size())
-
-  // Such pushes could add up, so they stop well short of making the status any worse.
-  ceiling = if not @breaks_margin(previous) {
-    @tolerance() / 2.0 - @margin
-  } else if not @breaks_limit(previous) {
-    @tolerance() / 2.0
-  } else {
-    F64.infinity()
-  }
-
-  Noise { push: if is_tiny_move(previous, command) { 0.0 } else { 1e-3 * rounding }, ceiling }
+  @precision.noise(@limit, previous, command, @kept_margin(previous))
 }
 
-// A tiny move has a tiny push without anything having canceled.
-pub fn is_tiny_move(previous: [F64], command: [F64]) -> Bool {
-  require previous.size == command.size
-
-  claim result == terms.is_tiny_move(previous, command)
-
-  for input, level in previous {
-    if (command[input] - level).abs() > rounding_fraction * level.abs() { return false }
-  }
-
-  true
+// The margin that holding would keep: all of it, 0 for just the limit, or none.
+fn Outlook.kept_margin(self, previous: [F64]) -> F64? {
+  if not @breaks_margin(previous) { return @margin }
+  if @breaks_limit(previous) { none } else { 0.0 }
 }
 
 pub fn Outlook.leeway(self, previous: [F64], request: [F64], mode: Mode) -> Leeway {
@@ -169,7 +144,7 @@ pub fn Outlook.leeway(self, previous: [F64], request: [F64], mode: Mode) -> Leew
 
   // Some outputs first move the wrong way. One that has settled on the usual target could never
   // leave it, so a retreat may use half of the room that's left.
-  target = ceiling - @shortfall()
+  target = ceiling - @precision.shortfall(@limit)
   if is_retreat and settled < ceiling {
     return Leeway { ceiling, target: max(target, (settled + ceiling) / 2.0) }
   }
@@ -184,7 +159,7 @@ fn Outlook.eases(self, previous: [F64], request: [F64]) -> Bool {
 
   pushes = @pushes(previous, request)
   lasting = pushes.last() else panic("a forecast is never empty")
-  pushes.all(push => rounding_fraction * push.abs() < -lasting)
+  pushes.all(push => rounding_of(push) < -lasting)
 }
 
 // `settled` and `asked` are the excesses that holding and the request would leave for good. A move
@@ -254,8 +229,7 @@ fn Outlook.steady_room(self, settled: F64, offset: F64) -> F64 {
     min((excess + @limit.min_margin).abs(), -excess)
   }
 
-  // A wild reading rounds away the small pushes in a forecast, so they mustn't seem to fit.
-  room - 1e-12 * shift.abs()
+  room - swamped_by(shift)
 }
 
 // The largest fraction of the requested change that fits in the leeway.
@@ -291,10 +265,7 @@ pub fn Outlook.largest_fraction(self, previous: [F64], request: [F64], leeway: L
   fraction
 }
 
-// How much of an excess may be rounding.
-fn Outlook.rounding(self) -> F64 { @forecast.rounding + rounding_fraction * @limit.size() }
-
-// How much of a breach is excused. Rounding that's large beside the limit could hide a real one.
+// How much of a breach is excused.
 pub fn Outlook.tolerance(self) -> F64 {
   claim identical(result, excused(self)) and result.is_finite() and result >= 0.0
   claim if size_of(@limit) > 0.0 { result <= 1e-6 * size_of(@limit) }
@@ -302,17 +273,12 @@ pub fn Outlook.tolerance(self) -> F64 {
   spec size = size_of(@limit)
   prove size.is_finite() and size >= 0.0
   prove if size > 0.0 {
-    max_rounding(@limit, @band_width).is_finite()
+    (1e-6 * size).is_finite()
   } else {
-    1e-9 * size == 0.0 and @rounding() == @forecast.rounding
+    1e-9 * size == 0.0 and terms.rounding(self) == @precision.of_output
   }
 
-  min(@rounding(), max_rounding(@limit, @band_width))
-}
-
-// How far short of its ceiling a trimmed move stops.
-pub fn Outlook.shortfall(self) -> F64 {
-  @rounding() + min(@forecast.residue, max_rounding(@limit, @band_width))
+  @precision.tolerance(@limit)
 }
 
 pub fn Outlook.worst_point(self, path: [F64]) -> Breach {
@@ -321,7 +287,7 @@ pub fn Outlook.worst_point(self, path: [F64]) -> Breach {
   worst = path.find_max_by(value => @limit.excess(value)) else panic("a forecast is never empty")
 
   // Rounding can put the worst point anywhere on a level stretch, so go by where that begins.
-  nearly = @limit.excess(path[worst]) - @rounding()
+  nearly = @limit.excess(path[worst]) - @precision.rounding(@limit)
   samples_ahead = path[..worst].find_where(value => not (@limit.excess(value) < nearly)) else worst
   Breach { limit: @limit, margin: @margin, predicted: path[worst], samples_ahead }
 }

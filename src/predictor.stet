@@ -6,12 +6,8 @@
 import ./matrix { add_scaled }
 import ./misses { DatedOffset }
 import ./model { Model }
+import ./rounding { Rounding, Scale, inherited_rounding }
 import ./terms { added, held, predicted }
-
-// Differences below this fraction of an output's scale are put down to floating-point rounding.
-pub const rounding_fraction = 1e-9
-
-pub type Rounding = F64 where it.is_finite() and it >= 0.0
 
 pub type Predictor {
   // Advice copies the governor, and the copy shares this.
@@ -29,12 +25,6 @@ pub type Predictor {
 // What a forecast starts from: this sample's reading, or else the offset of an earlier one.
 pub type Source = measured(F64) | carried(DatedOffset)
 
-// An offset that was only rounding when it was read is still rounding once the output has shrunk.
-fn Source.inherited_rounding(self) -> Rounding {
-  :carried(DatedOffset { offset, rounding, .. }) = self else return 0.0
-  if offset.abs() <= rounding { offset.abs() } else { 0.0 }
-}
-
 // The future of one output, for any command that's held from now on.
 pub data Forecast {
   // The output at each sample, starting with this one, if the command were zero.
@@ -44,16 +34,7 @@ pub data Forecast {
   measured: F64,
   offset: F64,
   is_carried: Bool = false,
-  // How much of a prediction or of the offset may be rounding, going by their present sizes.
-  rounding: Rounding,
-  // How much rounding may be left over from when the output was larger. This is a reason to keep
-  // away from a limit, and never an excuse, since it can be far more than is really left.
-  residue: Rounding,
-  // The sizes behind `rounding`, apart from the offset: the model's terms, and its largest drift.
-  scale: F64 = 0.0,
-  peak_drift: F64 = 0.0,
-  // The part of `rounding` that came with a carried offset.
-  inherited: Rounding = 0.0,
+  scale: Scale,
 }
 
 // Starts with the process at rest under `command`.
@@ -90,37 +71,35 @@ pub fn Predictor.forecasts(self, sources: [Source]) -> List<Forecast> {
   // beside that state, but could still hide a breach.
   for edit drift in drifts { drift[@model.horizon] = 0.0 }
   List.filled_by(sources.size, output => {
-    (measured, offset) = match sources[output] {
-      :measured(value) => (value, value - @modeled(output))
-      :carried(reading) => (@modeled(output) + reading.offset, reading.offset)
+    (measured, offset, inherited) = match sources[output] {
+      :measured(value) => (value, value - @modeled(output), 0.0)
+      :carried(latest) => (
+        @modeled(output) + latest.offset,
+        latest.offset,
+        inherited_rounding(latest.offset, latest.rounding),
+      )
     }
 
-    scale = @model.output_scale(output, @state, @command)
-    peak_drift = matrix.peak(drifts[output])
-    inherited = sources[output].inherited_rounding()
+    scale = Scale {
+      terms: @model.output_scale(output, @state, @command),
+      recent_terms: @model.output_scale(output, @scales, @command),
+      peak_drift: matrix.peak(drifts[output]),
+      inherited,
+    }
+
     Forecast {
       drift: drifts[output].map(value => value + offset),
       step_responses: @step_responses[output],
       measured,
       offset,
       is_carried: sources[output] is :carried(_),
-      rounding: rounding_of(peak_drift, offset.abs() + scale) + inherited,
-      residue: rounding_of(0.0, @model.output_scale(output, @scales, @command)),
       scale,
-      peak_drift,
-      inherited,
     }
   })
 }
 
 // The model's value for an output, just before the next command.
 pub fn Predictor.modeled(self, output: Size) -> F64 { @model.output(output, @state, @command) }
-
-// The drift counts too, since a command can cancel it. A scale that overflowed excuses nothing.
-fn rounding_of(peak_drift: F64, scale: F64) -> Rounding {
-  largest = max(scale, peak_drift)
-  if largest.is_finite() { rounding_fraction * largest + F64.smallest_normal() } else { 0.0 }
-}
 
 // Moves on by one sample, during which the process is given `command`.
 pub fn Predictor.advance(edit self, command: [F64]) {
@@ -131,10 +110,8 @@ pub fn Predictor.advance(edit self, command: [F64]) {
   @scales = @model.next_scales(@scales, @state)
 }
 
-// What `rounding` would be, if the output had been measured at another offset.
-pub fn Forecast.rounding_with(self, offset: F64) -> Rounding {
-  rounding_of(@peak_drift, offset.abs() + @scale) + @inherited
-}
+// How much of a prediction or of the offset may be rounding.
+pub fn Forecast.rounding(self) -> Rounding { @scale.rounding(@offset) }
 
 // The output at each sample from now to the horizon, by when it has settled.
 pub fn Forecast.under(self, command: [F64]) -> List<F64> {

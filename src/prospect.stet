@@ -1,11 +1,12 @@
 // Where a command would leave one limit's output, if it were held for good. Unlike an Outlook, this
 // ignores passing overshoots, margins that misses have widened, and readings that may be a glitch.
 
-import ./advising { lasting_effect, lasting_excess, lasting_push, leaves_breach, settled }
-import ./limit { LastingBreach, Limit, max_rounding }
+import ./advising { lasting_push, leaves_breach, settled }
+import ./limit { LastingBreach, Limit }
 import ./matrix
 import ./misses { LastReadings }
-import ./predictor { Forecast, rounding_fraction }
+import ./predictor { Forecast }
+import ./rounding { Precision, rounding_of }
 import ./terms { excess_of }
 
 pub data Prospect {
@@ -52,14 +53,8 @@ pub fn Prospect.new(
     if excess < least { (offset, least) = (reading.offset, excess) }
   }
 
-  rounding = forecast.rounding_with(offset) + rounding_fraction * limit.size()
-  Prospect {
-    limit,
-    gains,
-    swings,
-    offset,
-    tolerance: min(rounding, max_rounding(limit, band_width)),
-  }
+  tolerance = Precision(forecast.scale, offset, band_width).tolerance(limit)
+  Prospect { limit, gains, swings, offset, tolerance }
 }
 
 // This adds in the same order as a forecast does, so that the two agree to the bit.
@@ -102,7 +97,7 @@ fn Prospect.push(self, from: [F64], to: [F64]) -> F64 {
 // inputs cancel. So the easing has to be more than the rounding of those swings too.
 pub fn Prospect.eases_breach(self, from: [F64], to: [F64]) -> Bool {
   swing = matrix.magnitude(@swings, List.filled_by(to.size, input => to[input] - from[input]))
-  @is_breached(from) and -@push(from, to) > max(@tolerance, rounding_fraction * swing)
+  @is_breached(from) and -@push(from, to) > max(@tolerance, rounding_of(swing))
 }
 
 pub fn Prospect.starts_breach(self, from: [F64], to: [F64]) -> Bool {

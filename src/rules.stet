@@ -1,10 +1,11 @@
 // The rules about a decision, numbered as in NOTES.md, which `decide` and `Governor.step` claim.
 
 import ./decision { Decision, Status }
-import ./limit { Breach, Limit, is_negligible }
+import ./limit { Breach, Limit }
 import ./misses { Misses, is_miss }
 import ./outlook { Outlook }
 import ./predictor { Forecast }
+import ./rounding { is_negligible }
 import ./terms {
   break_even, clears, excess_of, excused, held, holds_within, is_within, size_of, spares,
   stays_in_breach, where_margins_met,
@@ -241,7 +242,7 @@ pub spec fn records(
         and added.rounding == latest.rounding
     } else {
       before.leads_to(after, [added], [added])
-        and added.rounding <= forecast.rounding
+        and added.rounding <= forecast.rounding()
         and is_negligible(added.rounding, output, limits)
     }
 }

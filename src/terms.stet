@@ -126,7 +126,7 @@ pub spec fn spares_at(
 // The largest push that's noise, which is at most a thousandth of what's excused in a breach.
 pub spec fn noise_push(outlook: Outlook, previous: [F64], command: [F64]) -> F64 {
   if is_tiny_move(previous, command) { return 0.0 }
-  1e-3 * min(excused(outlook), outlook.forecast.residue + 1e-9 * size_of(outlook.limit))
+  1e-3 * min(excused(outlook), outlook.precision.residue + 1e-9 * size_of(outlook.limit))
 }
 
 pub spec fn is_tiny_move(previous: [F64], command: [F64]) -> Bool {
@@ -152,11 +152,11 @@ pub spec fn spares(outlook: Outlook, previous: [F64], command: [F64], ceiling: F
 
 // How much of a prediction may be rounding.
 pub spec fn rounding(outlook: Outlook) -> F64 {
-  outlook.forecast.rounding + 1e-9 * size_of(outlook.limit)
+  outlook.precision.of_output + 1e-9 * size_of(outlook.limit)
 }
 
 // How much of a breach is put down to rounding, as NOTES.md gives it.
 pub spec fn excused(outlook: Outlook) -> F64 {
   size = size_of(outlook.limit)
-  min(rounding(outlook), 1e-6 * if size > 0.0 { size } else { outlook.band_width })
+  min(rounding(outlook), 1e-6 * if size > 0.0 { size } else { outlook.precision.band_width })
 }

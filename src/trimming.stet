@@ -7,8 +7,8 @@ import ./terms { excess_at, excess_of, excused, held, push_at, size_of, spares, 
 // How far short of its ceiling a trimmed move stops, as NOTES.md gives it.
 pub spec fn due_shortfall(outlook: Outlook) -> F64 {
   size = size_of(outlook.limit)
-  most = 1e-6 * if size > 0.0 { size } else { outlook.band_width }
-  outlook.forecast.rounding + 1e-9 * size + min(outlook.forecast.residue, most)
+  most = 1e-6 * if size > 0.0 { size } else { outlook.precision.band_width }
+  outlook.precision.of_output + 1e-9 * size + min(outlook.precision.residue, most)
 }
 
 // A move is held to the margin, unless it's a recovery.
