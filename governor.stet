@@ -5,6 +5,7 @@ pub module
 
 import ./src/advice
 import ./src/advising
+import ./src/breach
 import ./src/decision as decisions
 import ./src/fallback
 import ./src/limit as bounds
@@ -23,14 +24,14 @@ pub type Shape = models.Shape
 pub type Limit = bounds.Limit
 pub type Side = bounds.Side
 pub type LimitError = bounds.LimitError
-pub type Breach = bounds.Breach
+pub type Breach = breach.Breach
 pub type Decision = decisions.Decision
 pub type Status = decisions.Status
 pub type Fallback = fallback.Fallback
 pub type FallbackError = fallback.FallbackError
 pub type Advice = advice.Advice
 pub type Retreat = advice.Retreat
-pub type LastingBreach = bounds.LastingBreach
+pub type LastingBreach = breach.LastingBreach
 
 pub type Signal = command | request | measurement
 

@@ -1,9 +1,9 @@
 // Says whether to back off from a lasting breach, and how.
 
 import ./advising { leaves_breach, leaves_none, names_a_breach, retreats_safely }
+import ./breach { LastingBreach, short }
 import ./decision { decide }
 import ./fallback { Fallback }
-import ./limit { LastingBreach, short }
 import ./offer { Offer, offer_toward }
 import ./outlook { Outlook }
 import ./prospect { Prospect }

@@ -1,8 +1,9 @@
 // The rules about advice, numbered as in NOTES.md. They call none of the code that they judge.
 
 import ./advice { Advice }
+import ./breach { LastingBreach }
 import ./fallback { Fallback }
-import ./limit { LastingBreach, Limit }
+import ./limit { Limit }
 import ./misses { LastReadings }
 import ./predictor { Forecast }
 import ./prospect { Prospect }

@@ -1,7 +1,9 @@
 // Chooses the command for one sample, and says why.
 
-import ./limit { Breach }
-import ./outlook { Leeway, Mode, Outlook }
+import ./blend { blend }
+import ./breach { Breach, worst_point }
+import ./leeway { Leeway, Mode, largest_fraction }
+import ./outlook { Outlook }
 import ./rules { lies_between }
 import ./terms { clears, spares }
 import ./trimming { fills, fits, is_due, is_largest, is_part_way, misfires }
@@ -68,7 +70,7 @@ pub fn decide(outlooks: [Outlook], previous: [F64], request: [F64]) -> Decision 
     else return Decision { command: request, fraction: 1.0, limited_by: none, status }
 
   tightest = outlooks[move.stopped_by]
-  limited_by = tightest.worst_point(tightest.forecast.under(request))
+  limited_by = worst_point(tightest, tightest.forecast.under(request))
   Decision { command: move.command, fraction: move.fraction, limited_by, status }
 }
 
@@ -77,13 +79,13 @@ fn status_of_holding(outlooks: [Outlook], previous: [F64]) -> Status {
 
   for outlook in outlooks {
     if outlook.breaks_limit(previous) {
-      return :unsafe(outlook.worst_point(outlook.forecast.holding(previous)))
+      return :unsafe(worst_point(outlook, outlook.forecast.holding(previous)))
     }
   }
 
   for outlook in outlooks {
     if outlook.breaks_margin(previous) {
-      return :marginal(outlook.worst_point(outlook.forecast.holding(previous)))
+      return :marginal(worst_point(outlook, outlook.forecast.holding(previous)))
     }
   }
 
@@ -144,7 +146,7 @@ fn trim(outlooks: [Outlook], previous: [F64], request: [F64], mode: Mode) -> Mov
     }
   }
 
-  leeways = outlooks.map(outlook => outlook.leeway(previous, request, mode))
+  leeways = outlooks.map(outlook => Leeway(outlook, previous, request, mode))
   var largest = 1.0, tightest: Size? = none
   for index, outlook in outlooks {
     invariant 0.0 <= largest <= 1.0
@@ -158,7 +160,7 @@ fn trim(outlooks: [Outlook], previous: [F64], request: [F64], mode: Mode) -> Mov
     }
 
     if outlook.allows(previous, request, leeways[index].ceiling) { continue }
-    share = outlook.largest_fraction(previous, request, leeways[index])
+    share = largest_fraction(outlook, previous, request, leeways[index])
     if tightest is none or share < largest {
       largest = share
       tightest = index
@@ -185,7 +187,7 @@ fn trim(outlooks: [Outlook], previous: [F64], request: [F64], mode: Mode) -> Mov
       misfires(outlooks, previous, request, mode, largest)
     }
 
-    command = List.filled_by(request.size, i => blend(previous[i], request[i], fraction))
+    command = blend(previous, request, fraction)
     prove is_part_way(previous, command, request, fraction)
     if all_allow(outlooks, leeways, previous, command) {
       proof keeps_rules(outlooks, leeways, previous, request, command)
@@ -229,10 +231,4 @@ fn all_allow(outlooks: [Outlook], leeways: [Leeway], previous: [F64], command: [
   }
 
   true
-}
-
-// This form can't overflow as `to - from` can, but rounding may leave it just outside its ends.
-pub fn blend(from: F64, to: F64, fraction: F64) -> F64 {
-  ((1.0 - fraction) * from + fraction * to).max_ignoring_nan(min(from, to))
-    .min_ignoring_nan(max(from, to))
 }

@@ -1,4 +1,4 @@
-// A limit on an output, and the report that a prediction breaks one.
+// A limit on an output, and the band that it makes with the one opposite.
 
 import ./terms { past }
 
@@ -122,48 +122,3 @@ pub fn free_width(limit: Limit, limits: [Limit]) -> F64 {
 internal fn Limit.size(self) -> F64 { max(@bound.abs(), @min_margin) }
 
 fn Limit.is_opposite(self, other: Limit) -> Bool { @output == other.output and @side != other.side }
-
-// The worst point of a prediction that passes a limit, or comes within its margin.
-// `samples_ahead` is when it first gets that bad, apart from rounding.
-pub data Breach { limit: Limit, margin: F64, predicted: F64, samples_ahead: Size }
-
-pub Breach is Shown {
-  fn text(self) -> Text {
-    when = if @samples_ahead == 0 {
-      "now"
-    } else {
-      "in {@samples_ahead.with_noun("sample", "samples")}"
-    }
-
-    value = @limit.shown(@predicted, @margin)
-    "{@limit.name}: {value} {when} (limit {@limit.bound}, margin {short(@margin)})"
-  }
-}
-
-// Where holding would leave an output for good, which is past a limit or inside its min_margin.
-pub data LastingBreach { limit: Limit, settles_at: F64 }
-
-pub LastingBreach is Shown {
-  fn text(self) -> Text {
-    Limit { name, bound, min_margin, .. } = @limit
-    value = @limit.shown(@settles_at, min_margin)
-    "{name}: {value} if held (limit {bound}, min_margin {min_margin})"
-  }
-}
-
-// A prediction, with enough digits to leave it on its own side of the limit and the margin.
-fn Limit.shown(self, predicted: F64, margin: F64) -> F64 {
-  excess = @excess(predicted)
-  for digits in 4..=15 {
-    rounded = short(predicted, digits)
-    if [0.0, -margin].all(line => (@excess(rounded) > line) == (excess > line)) { return rounded }
-  }
-
-  predicted
-}
-
-// Rounds to a few significant digits, or to a whole number if that keeps more.
-pub fn short(value: F64, digits: Size = 4) -> F64 {
-  places = (F64(digits - 1) - value.abs().log10().floor()).to_int(high: 15) else return value
-  value.round_to(max(places, 0))
-}

@@ -1,7 +1,7 @@
 // How far to go toward one fallback.
 
 import ./advising { does_no_harm }
-import ./decision { blend }
+import ./blend { blend }
 import ./prospect { Prospect }
 import ./rounding { is_tiny_move }
 import ./rules { lies_between }
@@ -23,24 +23,16 @@ pub fn offer_toward(prospects: [Prospect], previous: [F64], fallback: [F64]) -> 
   needed_by = try needs.find_where(need => need.to_target >= longest)
 
   var fraction = try needs.map(need => need.to_target).max()
-  wanted = toward(previous, fallback, fraction)
+  wanted = blend(previous, fallback, fraction)
   for prospect in prospects {
     if prospect.starts_breach(previous, wanted) {
       fraction = min(fraction, prospect.room(previous, fallback))
     }
   }
 
-  command = toward(previous, fallback, fraction)
+  command = blend(previous, fallback, fraction)
   if prospects.any(prospect => prospect.is_harmed(previous, command)) { return none }
   if is_tiny_move(previous, command) { return none }
   if not prospects.any(prospect => prospect.eases_breach(previous, command)) { return none }
   Offer { command, needed_by }
-}
-
-fn toward(from: [F64], to: [F64], fraction: F64) -> List<F64> {
-  require from.size == to.size
-
-  claim lies_between(from, result, to)
-
-  List.filled_by(to.size, i => blend(from[i], to[i], fraction))
 }

@@ -2,7 +2,8 @@
 // ignores passing overshoots, margins that misses have widened, and readings that may be a glitch.
 
 import ./advising { lasting_push, leaves_breach, settled }
-import ./limit { LastingBreach, Limit }
+import ./breach { LastingBreach }
+import ./limit { Limit }
 import ./matrix
 import ./misses { LastReadings }
 import ./predictor { Forecast }

@@ -1,7 +1,8 @@
 // The rules about a decision, numbered as in NOTES.md, which `decide` and `Governor.step` claim.
 
+import ./breach { Breach }
 import ./decision { Decision, Status }
-import ./limit { Breach, Limit }
+import ./limit { Limit }
 import ./misses { Misses, is_miss }
 import ./outlook { Outlook }
 import ./predictor { Forecast }

@@ -1,7 +1,8 @@
 // What it means to send the largest fraction of a change, for the claims of rule 4.
 
+import ./leeway { Leeway, Mode }
 import ./misses { spread }
-import ./outlook { Leeway, Mode, Outlook }
+import ./outlook { Outlook }
 import ./terms { excess_at, excess_of, excused, held, push_at, size_of, spares, spares_at }
 
 // How far short of its ceiling a trimmed move stops, as NOTES.md gives it.
