@@ -4,7 +4,6 @@
 pub module
 
 import ./src/advice
-import ./src/advising
 import ./src/breach
 import ./src/decision as decisions
 import ./src/fallback
@@ -15,8 +14,14 @@ import ./src/outlook { Outlook }
 import ./src/predictor { Forecast, Predictor, Source }
 import ./src/prospect { Prospect }
 import ./src/rounding { Precision, max_excused_miss, padded }
-import ./src/rules
-import ./src/terms
+import ./src/specs/advice_spec
+import ./src/specs/blend_spec
+import ./src/specs/decision_spec
+import ./src/specs/limit_spec
+import ./src/specs/misses_spec
+import ./src/specs/predictor_spec
+import ./src/specs/prospect_spec
+import ./src/specs/rounding_spec
 
 pub type Model = models.Model
 pub type ModelError = models.ModelError
@@ -79,7 +84,7 @@ pub type Governor {
   allows_missing_readings: Bool,
 }
   claim @misses.size == @predictor.model.outputs
-  claim bounds.are_enforceable(@limits, @misses.size)
+  claim limit_spec.are_enforceable(@limits, @misses.size)
   claim every method {
     identical(@limits, old @limits)
       and identical(@margin_factor, old @margin_factor)
@@ -117,9 +122,9 @@ pub fn Governor.margins(self) -> List<F64> {
   claim result.size == @limits.size
   claim every at, limit in @limits { identical(result[at], @margin(limit)) }
   claim every at, limit in @limits {
-    rules.covers_misses(result[at], limit, @misses[limit.output])
-      and rules.covers_jumps(result[at], limit, @misses[limit.output])
-      and rules.forgets_misses(result[at], limit, @misses[limit.output], @margin_factor)
+    misses_spec.covers_misses(result[at], limit, @misses[limit.output])
+      and misses_spec.covers_jumps(result[at], limit, @misses[limit.output])
+      and misses_spec.forgets_misses(result[at], limit, @misses[limit.output], @margin_factor)
   }
 
   @limits.map(limit => @margin(limit))
@@ -128,9 +133,9 @@ pub fn Governor.margins(self) -> List<F64> {
 fn Governor.margin(self, limit: Limit) -> F64 {
   proved require limit.min_margin.is_finite() and limit.min_margin >= 0.0
 
-  claim rules.covers_misses(result, limit, @misses[limit.output])
-  claim rules.covers_jumps(result, limit, @misses[limit.output])
-  claim rules.forgets_misses(result, limit, @misses[limit.output], @margin_factor)
+  claim misses_spec.covers_misses(result, limit, @misses[limit.output])
+  claim misses_spec.covers_jumps(result, limit, @misses[limit.output])
+  claim misses_spec.forgets_misses(result, limit, @misses[limit.output], @margin_factor)
 
   misses = @misses[limit.output]
   widening = @margin_factor * padded(misses.worst())
@@ -157,23 +162,23 @@ pub fn Governor.step(edit self, request: [F64], measured: [F64]) -> Decision fai
   spec previous = (old self).command()
   claim if succeeds {
     judged = @outlooks((old self).forecasts(measured))
-    rules.passes_what_is_safe(judged, request, result)
-      and rules.lies_between(previous, result.command, request)
-      and rules.gives_its_fraction(previous, request, result)
-      and rules.reports_holding(judged, previous, result.status)
-      and rules.moves_safely(judged, previous, result)
-      and rules.trims_least(judged, previous, request, result)
-      and rules.names_its_cause(judged, request, result)
-      and rules.starts_no_breach(judged, previous, result.command)
-      and rules.keeps_min_margins(judged, previous, result.command)
-      and rules.costs_no_more_than_it_gains(judged, previous, request, result.command)
+    decision_spec.passes_what_is_safe(judged, request, result)
+      and blend_spec.lies_between(previous, result.command, request)
+      and decision_spec.gives_its_fraction(previous, request, result)
+      and decision_spec.reports_holding(judged, previous, result.status)
+      and decision_spec.moves_safely(judged, previous, result)
+      and decision_spec.trims_least(judged, previous, request, result)
+      and decision_spec.names_its_cause(judged, request, result)
+      and decision_spec.starts_no_breach(judged, previous, result.command)
+      and decision_spec.keeps_min_margins(judged, previous, result.command)
+      and decision_spec.costs_no_more_than_it_gains(judged, previous, request, result.command)
   }
 
   // One good reading in the last four bounds a recovery, however wild the others are.
   claim if succeeds {
     every outlook in @outlooks((old self).forecasts(measured)) {
       every reading in @misses[outlook.limit.output].last_readings {
-        rules.keeps_to_room(outlook, reading.offset, previous, result.command)
+        decision_spec.keeps_to_room(outlook, reading.offset, previous, result.command)
       }
     }
   }
@@ -182,7 +187,7 @@ pub fn Governor.step(edit self, request: [F64], measured: [F64]) -> Decision fai
   claim if succeeds {
     ahead = (old self).forecasts(measured)
     every output, misses in @misses {
-      rules.records(ahead[output], (old @misses)[output], misses, output, @limits)
+      misses_spec.records(ahead[output], (old @misses)[output], misses, output, @limits)
     }
   }
 
@@ -192,7 +197,7 @@ pub fn Governor.step(edit self, request: [F64], measured: [F64]) -> Decision fai
     ahead = (old self).forecasts(measured)
     every limit in @limits {
       reading = measured[limit.output]
-      rules.is_nearly_kept(
+      rounding_spec.is_nearly_kept(
         limit,
         if reading.is_nan() { ahead[limit.output].measured } else { reading },
       )
@@ -207,11 +212,12 @@ pub fn Governor.step(edit self, request: [F64], measured: [F64]) -> Decision fai
   outlooks = @outlooks(forecasts)
   decision = decisions.decide(outlooks, @predictor.command, request)
   prove every at, limit in @limits {
-    decision.status is :unsafe(_) or rules.is_nearly_kept(limit, forecasts[limit.output].measured)
+    decision.status is :unsafe(_)
+      or rounding_spec.is_nearly_kept(limit, forecasts[limit.output].measured)
   } by {
-    rules.hides_no_breach(outlooks, previous, decision.status)
+    decision_spec.hides_no_breach(outlooks, previous, decision.status)
     prove identical(
-      terms.held(outlooks[at].forecast, previous, 0),
+      predictor_spec.held(outlooks[at].forecast, previous, 0),
       forecasts[limit.output].measured,
     )
   }
@@ -225,7 +231,12 @@ fn Governor.forecasts(self, measured: [F64]) -> List<Forecast> fails SignalError
 
   claim if succeeds {
     result.size == measured.size and every output, forecast in result {
-      rules.starts_from(forecast, measured[output], @predictor.modeled(output), @misses[output])
+      predictor_spec.starts_from(
+        forecast,
+        measured[output],
+        @predictor.modeled(output),
+        @misses[output],
+      )
     }
   }
 
@@ -296,12 +307,12 @@ pub fn Governor.advise(self, request: [F64], measured: [F64], fallbacks: [Fallba
   claim succeeds
     == (is_valid(request, @predictor.model.inputs)
       and @accepts(measured)
-      and every given in fallbacks { advising.is_usable(given, @predictor.model.inputs) })
+      and every given in fallbacks { advice_spec.is_usable(given, @predictor.model.inputs) })
   claim if succeeds {
     ahead = @forecasts(measured)
     judged = @after_recording(ahead).prospects(ahead)
-    advising.retreats_safely(judged, @command(), fallbacks, result)
-      and advising.names_a_breach(judged, @command(), result)
+    advice_spec.retreats_safely(judged, @command(), fallbacks, result)
+      and advice_spec.names_a_breach(judged, @command(), result)
   }
 
   // One good reading in the last four is enough for each limit, however wild the others are.
@@ -310,7 +321,7 @@ pub fn Governor.advise(self, request: [F64], measured: [F64], fallbacks: [Fallba
     informed = @after_recording(ahead)
     any prospect in informed.prospects(ahead) {
       readings = informed.misses[prospect.limit.output].last_readings
-      not advising.has_good_reading(prospect, readings, @command())
+      not prospect_spec.has_good_reading(prospect, readings, @command())
     }
   }
 
@@ -322,15 +333,15 @@ pub fn Governor.advise(self, request: [F64], measured: [F64], fallbacks: [Fallba
   recorded = @after_recording(forecasts)
   prospects = recorded.prospects(forecasts)
   prove every at, limit in @limits {
-    if advising.has_good_reading(
+    if prospect_spec.has_good_reading(
       prospects[at],
       recorded.misses[limit.output].last_readings,
       @command(),
     ) {
-      not advising.leaves_breach(prospects[at], @command())
+      not prospect_spec.leaves_breach(prospects[at], @command())
     }
   } by {
-    advising.trusts_a_good_reading(
+    prospect_spec.trusts_a_good_reading(
       prospects[at],
       recorded.misses[limit.output].last_readings,
       @command(),
@@ -348,7 +359,7 @@ fn Governor.after_recording(self, forecasts: [Forecast]) -> Governor {
     and identical(result.limits, @limits)
     and identical(result.margin_factor, @margin_factor)
   claim every output, misses in result.misses {
-    rules.records(forecasts[output], @misses[output], misses, output, @limits)
+    misses_spec.records(forecasts[output], @misses[output], misses, output, @limits)
   }
 
   var recorded = copy self
@@ -372,8 +383,8 @@ fn Governor.prospects(self, forecasts: [Forecast]) -> List<Prospect> {
   // readings.
   claim result.size == @limits.size
   claim every at, limit in @limits {
-    advising.is_fair(result[at], limit, forecasts[limit.output])
-      and advising.is_kindest(result[at], @misses[limit.output].last_readings, @command())
+    prospect_spec.is_fair(result[at], limit, forecasts[limit.output])
+      and prospect_spec.is_kindest(result[at], @misses[limit.output].last_readings, @command())
   }
 
   @limits.map(limit => {

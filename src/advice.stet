@@ -1,12 +1,13 @@
 // Says whether to back off from a lasting breach, and how.
 
-import ./advising { leaves_breach, leaves_none, names_a_breach, retreats_safely }
 import ./breach { LastingBreach, short }
 import ./decision { decide }
 import ./fallback { Fallback }
 import ./offer { Offer, offer_toward }
 import ./outlook { Outlook }
 import ./prospect { Prospect }
+import ./specs/advice_spec { names_a_breach, retreats_safely }
+import ./specs/prospect_spec { leaves_breach, leaves_none }
 
 pub type Advice =
   // The command that a step would send leaves no lasting breach.

@@ -1,7 +1,6 @@
 // The commands on the straight line between two others.
 
-import ./rules { lies_between }
-import ./trimming { is_part_way }
+import ./specs/blend_spec { is_part_way, lies_between }
 
 pub fn blend(from: [F64], to: [F64], fraction: F64) -> List<F64> {
   require from.size == to.size

@@ -2,14 +2,14 @@
 
 import ./limit { Limit }
 import ./outlook { Outlook }
-import ./rules { is_about }
+import ./specs/breach_spec { is_about }
 
 // The worst point of a prediction that passes a limit, or comes within its margin.
 // `samples_ahead` is when it first gets that bad, apart from rounding.
 pub data Breach { limit: Limit, margin: F64, predicted: F64, samples_ahead: Size }
 
 pub fn worst_point(outlook: Outlook, path: [F64]) -> Breach {
-  claim is_about(result, outlook) and rules.gives_the_worst(result, outlook, path)
+  claim is_about(result, outlook) and breach_spec.gives_the_worst(result, outlook, path)
 
   worst =
     path.find_max_by(value => outlook.limit.excess(value)) else panic("a forecast is never empty")

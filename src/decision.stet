@@ -4,9 +4,10 @@ import ./blend { blend }
 import ./breach { Breach, worst_point }
 import ./leeway { Leeway, Mode, largest_fraction }
 import ./outlook { Outlook }
-import ./rules { lies_between }
-import ./terms { clears, spares }
-import ./trimming { fills, fits, is_due, is_largest, is_part_way, misfires }
+import ./specs/blend_spec { is_part_way, lies_between }
+import ./specs/decision_spec { is_due, is_largest, misfires }
+import ./specs/leeway_spec { fills, fits }
+import ./specs/outlook_spec { allows, is_clear }
 
 // What is predicted if the previous command is held.
 pub type Status =
@@ -53,17 +54,17 @@ data Move { command: List<F64>, fraction: F64, stopped_by: Size }
 pub fn decide(outlooks: [Outlook], previous: [F64], request: [F64]) -> Decision {
   require previous.size == request.size
 
-  claim rules.passes_what_is_safe(outlooks, request, result)
+  claim decision_spec.passes_what_is_safe(outlooks, request, result)
   claim lies_between(previous, result.command, request)
-  claim rules.gives_its_fraction(previous, request, result)
-  claim rules.reports_holding(outlooks, previous, result.status)
-  claim rules.moves_safely(outlooks, previous, result)
-  claim rules.trims_least(outlooks, previous, request, result)
-  claim rules.names_its_cause(outlooks, request, result)
-  claim rules.starts_no_breach(outlooks, previous, result.command)
-  claim rules.keeps_min_margins(outlooks, previous, result.command)
-  claim rules.costs_no_more_than_it_gains(outlooks, previous, request, result.command)
-  claim rules.keeps_to_least_room(outlooks, previous, result.command)
+  claim decision_spec.gives_its_fraction(previous, request, result)
+  claim decision_spec.reports_holding(outlooks, previous, result.status)
+  claim decision_spec.moves_safely(outlooks, previous, result)
+  claim decision_spec.trims_least(outlooks, previous, request, result)
+  claim decision_spec.names_its_cause(outlooks, request, result)
+  claim decision_spec.starts_no_breach(outlooks, previous, result.command)
+  claim decision_spec.keeps_min_margins(outlooks, previous, result.command)
+  claim decision_spec.costs_no_more_than_it_gains(outlooks, previous, request, result.command)
+  claim decision_spec.keeps_to_least_room(outlooks, previous, result.command)
 
   status = status_of_holding(outlooks, previous)
   move = choose_move(outlooks, previous, request, status is :safe)
@@ -75,7 +76,7 @@ pub fn decide(outlooks: [Outlook], previous: [F64], request: [F64]) -> Decision 
 }
 
 fn status_of_holding(outlooks: [Outlook], previous: [F64]) -> Status {
-  claim rules.reports_holding(outlooks, previous, result)
+  claim decision_spec.reports_holding(outlooks, previous, result)
 
   for outlook in outlooks {
     if outlook.breaks_limit(previous) {
@@ -104,7 +105,7 @@ fn trim(outlooks: [Outlook], previous: [F64], request: [F64], mode: Mode) -> Mov
   require previous.size == request.size
 
   claim if result is some(move) {
-    move.stopped_by < outlooks.size and not clears(outlooks[move.stopped_by], request)
+    move.stopped_by < outlooks.size and not is_clear(outlooks[move.stopped_by], request)
   }
 
   claim if result is some(move) { lies_between(previous, move.command, request) }
@@ -115,23 +116,23 @@ fn trim(outlooks: [Outlook], previous: [F64], request: [F64], mode: Mode) -> Mov
         or (move.fraction == 0.0 and identical(move.command, previous)))
   }
 
-  claim rules.starts_no_breach(
+  claim decision_spec.starts_no_breach(
     outlooks,
     previous,
     if result is some(move) { move.command[..] } else { request },
   )
-  claim rules.keeps_min_margins(
+  claim decision_spec.keeps_min_margins(
     outlooks,
     previous,
     if result is some(move) { move.command[..] } else { request },
   )
-  claim rules.costs_no_more_than_it_gains(
+  claim decision_spec.costs_no_more_than_it_gains(
     outlooks,
     previous,
     request,
     if result is some(move) { move.command[..] } else { request },
   )
-  claim rules.keeps_to_least_room(
+  claim decision_spec.keeps_to_least_room(
     outlooks,
     previous,
     if result is some(move) { move.command[..] } else { request },
@@ -139,9 +140,9 @@ fn trim(outlooks: [Outlook], previous: [F64], request: [F64], mode: Mode) -> Mov
   claim if mode is :normal {
     every outlook in outlooks {
       match result {
-        none => spares(outlook, previous, request, -outlook.margin)
+        none => allows(outlook, previous, request, -outlook.margin)
         some(move) => identical(move.command, previous)
-          or spares(outlook, previous, move.command, -outlook.margin)
+          or allows(outlook, previous, move.command, -outlook.margin)
       }
     }
   }
@@ -169,7 +170,7 @@ fn trim(outlooks: [Outlook], previous: [F64], request: [F64], mode: Mode) -> Mov
 
   if tightest is none {
     prove every index, outlook in outlooks {
-      spares(outlook, previous, request, leeways[index].ceiling)
+      allows(outlook, previous, request, leeways[index].ceiling)
     }
   }
 
@@ -211,19 +212,19 @@ proof fn keeps_rules(
 ) {
   require outlooks.size == leeways.size
   require every index, outlook in outlooks {
-    spares(outlook, previous, command, leeways[index].ceiling)
-      and rules.bounds_recovery(outlook, previous, request, leeways[index].ceiling)
+    allows(outlook, previous, command, leeways[index].ceiling)
+      and leeway_spec.bounds_recovery(outlook, previous, request, leeways[index].ceiling)
   }
 
-  claim rules.costs_no_more_than_it_gains(outlooks, previous, request, command)
-  claim rules.keeps_to_least_room(outlooks, previous, command)
+  claim decision_spec.costs_no_more_than_it_gains(outlooks, previous, request, command)
+  claim decision_spec.keeps_to_least_room(outlooks, previous, command)
 }
 
 fn all_allow(outlooks: [Outlook], leeways: [Leeway], previous: [F64], command: [F64]) -> Bool {
   require outlooks.size == leeways.size
 
   claim result == every index, outlook in outlooks {
-    spares(outlook, previous, command, leeways[index].ceiling)
+    allows(outlook, previous, command, leeways[index].ceiling)
   }
 
   for index, outlook in outlooks {

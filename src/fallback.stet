@@ -1,6 +1,6 @@
 // A command that the user is willing to back off toward.
 
-import ./advising { is_usable }
+import ./specs/advice_spec { is_usable }
 
 // An input whose level is none is left as it is.
 pub data Fallback { name: Text, levels: List<F64?> }

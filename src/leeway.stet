@@ -3,9 +3,9 @@
 import ./misses { spread }
 import ./outlook { Outlook, is_harmless }
 import ./rounding { padded, rounding_of, swamped_by }
-import ./rules
-import ./terms { excused, holds_within, spares, spares_at, stays_in_breach, where_margins_met }
-import ./trimming { due_leeway, fills, fits, share_at }
+import ./specs/leeway_spec { due_leeway, fills, fits, share_at, where_margins_met }
+import ./specs/outlook_spec { allows, allows_at, holds_within, stays_in_breach }
+import ./specs/rounding_spec { tolerance }
 
 // A move normally keeps every margin. If that would leave an output in breach for good, a recovery
 // may go further.
@@ -21,14 +21,14 @@ pub fn Leeway.new(outlook: Outlook, previous: [F64], request: [F64], mode: Mode)
     or (mode is :recovery and result.ceiling > -outlook.margin)
 
   // A recovery only goes past a limit that holding would break.
-  claim if holds_within(outlook, previous, excused(outlook)) { result.ceiling <= 0.0 }
+  claim if holds_within(outlook, previous, tolerance(outlook)) { result.ceiling <= 0.0 }
 
   // It only goes into the min_margin of a limit whose margin holding would never clear.
   claim stays_in_breach(outlook, previous) or result.ceiling <= -outlook.limit.min_margin
 
   // Unless margins overlap, it deepens a breach by no more than the request would ease it, or than
   // any one reading would allow.
-  claim rules.bounds_recovery(outlook, previous, request, result.ceiling)
+  claim leeway_spec.bounds_recovery(outlook, previous, request, result.ceiling)
 
   settled = outlook.settled_excess(outlook.forecast.holding(previous))
   asked = outlook.settled_excess(outlook.forecast.under(request))
@@ -51,7 +51,7 @@ pub fn Leeway.new(outlook: Outlook, previous: [F64], request: [F64], mode: Mode)
 // Whether a move brings the output back for good, by more than the rounding of its whole swing.
 // An output that only swings, such as a speed, never ends exactly where it began.
 fn eases(outlook: Outlook, previous: [F64], request: [F64]) -> Bool {
-  claim result == trimming.eases(outlook, previous, request)
+  claim result == leeway_spec.eases(outlook, previous, request)
 
   pushes = outlook.pushes(previous, request)
   lasting = pushes.last() else panic("a forecast is never empty")
@@ -66,7 +66,7 @@ fn recovery_ceiling(outlook: Outlook, settled: F64, asked: F64, is_retreat: Bool
     or (settled > -outlook.margin
       and result <= settled + (settled - asked)
       and every reading in outlook.last_readings {
-        result <= settled + terms.steady_room(outlook, settled, reading.offset)
+        result <= settled + leeway_spec.room_bound(outlook, settled, reading.offset)
       })
 
   var ceiling = -outlook.margin
@@ -106,9 +106,9 @@ fn recovery_ceiling(outlook: Outlook, settled: F64, asked: F64, is_retreat: Bool
 
 // The least that any recent reading would let a recovery add to the settled excess.
 fn least_room(outlook: Outlook, settled: F64) -> F64 {
-  claim identical(result, trimming.least_room(outlook, settled, outlook.last_readings.size))
+  claim identical(result, leeway_spec.least_room(outlook, settled, outlook.last_readings.size))
   claim result.is_nan() or every reading in outlook.last_readings {
-    result <= terms.steady_room(outlook, settled, reading.offset)
+    result <= leeway_spec.room_bound(outlook, settled, reading.offset)
   }
 
   var least = F64.infinity()
@@ -121,8 +121,8 @@ fn least_room(outlook: Outlook, settled: F64) -> F64 {
 
 // The room that there would be if an offset had been steady, with no margin but the min_margin.
 fn reading_room(outlook: Outlook, settled: F64, offset: F64) -> F64 {
-  claim identical(result, trimming.due_room(outlook, settled, offset))
-  claim result.is_nan() or result <= terms.steady_room(outlook, settled, offset)
+  claim identical(result, leeway_spec.reading_room(outlook, settled, offset))
+  claim result.is_nan() or result <= leeway_spec.room_bound(outlook, settled, offset)
 
   shift = outlook.limit.outward(offset - outlook.forecast.offset)
   excess = settled + shift
@@ -138,7 +138,7 @@ fn reading_room(outlook: Outlook, settled: F64, offset: F64) -> F64 {
 // The largest fraction of the requested change that fits in the leeway.
 pub fn largest_fraction(outlook: Outlook, previous: [F64], request: [F64], leeway: Leeway) -> F64 {
   claim 0.0 <= result <= 1.0 and fits(outlook, previous, request, leeway, result)
-  claim spares(outlook, previous, request, leeway.ceiling)
+  claim allows(outlook, previous, request, leeway.ceiling)
     or fills(outlook, previous, request, leeway, result)
 
   held = outlook.excesses(previous)
@@ -148,13 +148,13 @@ pub fn largest_fraction(outlook: Outlook, previous: [F64], request: [F64], leewa
   for sample, asked in outlook.excesses(request) {
     invariant 0.0 < fraction <= 1.0
     invariant every done in 0..sample {
-      spares_at(outlook, previous, request, leeway.ceiling, done)
+      allows_at(outlook, previous, request, leeway.ceiling, done)
         or fraction <= share_at(outlook, previous, request, leeway.target, done)
     }
 
     invariant fills(outlook, previous, request, leeway, fraction)
       or (fraction == 1.0
-        and every done in 0..sample { spares_at(outlook, previous, request, leeway.ceiling, done) })
+        and every done in 0..sample { allows_at(outlook, previous, request, leeway.ceiling, done) })
 
     if is_harmless(asked, pushes[sample], leeway.ceiling, noise) { continue }
 

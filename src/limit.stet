@@ -1,6 +1,6 @@
 // A limit on an output, and the band that it makes with the one opposite.
 
-import ./terms { past }
+import ./specs/limit_spec { are_enforceable, crosses_none, is_enforceable, past }
 
 pub type Side = upper | lower
 
@@ -76,22 +76,6 @@ pub fn check_limits(limits: [Limit], outputs: Size) fails LimitError {
         fail :no_room(limit.name)
       }
     }
-  }
-}
-
-pub spec fn are_enforceable(limits: [Limit], outputs: Int) -> Bool {
-  every limit in limits {
-    is_enforceable(limit) and limit.output < outputs and crosses_none(limit, limits)
-  }
-}
-
-pub spec fn is_enforceable(limit: Limit) -> Bool {
-  limit.bound.is_finite() and limit.min_margin.is_finite() and limit.min_margin >= 0.0
-}
-
-pub spec fn crosses_none(limit: Limit, others: [Limit]) -> Bool {
-  every other in others {
-    if other.output == limit.output and other.side != limit.side { past(limit, other.bound) <= 0.0 }
   }
 }
 

@@ -1,10 +1,10 @@
 // How far to go toward one fallback.
 
-import ./advising { does_no_harm }
 import ./blend { blend }
 import ./prospect { Prospect }
 import ./rounding { is_tiny_move }
-import ./rules { lies_between }
+import ./specs/advice_spec { does_no_harm }
+import ./specs/blend_spec { lies_between }
 
 // A command on the way to a fallback, and the position of the limit that needed the longest move.
 pub data Offer { command: List<F64>, needed_by: Size }

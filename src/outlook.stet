@@ -4,7 +4,9 @@ import ./limit { Limit }
 import ./misses { LastReadings }
 import ./predictor { Forecast }
 import ./rounding { Noise, Precision }
-import ./terms { clears, excess_at, excused, holds_within, is_within, push_at, size_of, spares }
+import ./specs/limit_spec { is_within, size_of }
+import ./specs/outlook_spec { allows, excess_at, holds_within, is_clear, push_at }
+import ./specs/rounding_spec { tolerance }
 
 pub data Outlook {
   limit: Limit,
@@ -54,7 +56,7 @@ fn Outlook.stays_under(self, path: [F64], ceiling: F64) -> Bool {
 
 // Whether a command is predicted to stay inside the limit by the whole margin.
 pub fn Outlook.is_clear(self, command: [F64]) -> Bool {
-  claim result == clears(self, command)
+  claim result == is_clear(self, command)
 
   @stays_under(@forecast.under(command), -@margin)
 }
@@ -62,13 +64,13 @@ pub fn Outlook.is_clear(self, command: [F64]) -> Bool {
 // These two are about holding still. A process may rest right on a limit or a margin, so they
 // excuse what is only rounding.
 pub fn Outlook.breaks_limit(self, previous: [F64]) -> Bool {
-  claim result == not holds_within(self, previous, excused(self))
+  claim result == not holds_within(self, previous, tolerance(self))
 
   not @stays_under(@forecast.holding(previous), @tolerance())
 }
 
 pub fn Outlook.breaks_margin(self, previous: [F64]) -> Bool {
-  claim result == not holds_within(self, previous, excused(self) - @margin)
+  claim result == not holds_within(self, previous, tolerance(self) - @margin)
 
   not @stays_under(@forecast.holding(previous), @tolerance() - @margin)
 }
@@ -77,7 +79,7 @@ pub fn Outlook.breaks_margin(self, previous: [F64]) -> Bool {
 // Without that second case, a breach that no command can reach in time would block every move,
 // including the one that ends it.
 pub fn Outlook.allows(self, previous: [F64], command: [F64], ceiling: F64) -> Bool {
-  claim result == spares(self, previous, command, ceiling)
+  claim result == allows(self, previous, command, ceiling)
 
   pushes = @pushes(previous, command)
   noise = @noise(previous, command)
@@ -95,8 +97,8 @@ pub fn is_harmless(excess: F64, push: F64, ceiling: F64, noise: Noise) -> Bool {
 pub fn Outlook.noise(self, previous: [F64], command: [F64]) -> Noise {
   require previous.size == command.size
 
-  claim identical(result.push, terms.noise_push(self, previous, command))
-  claim identical(result.ceiling, terms.noise_ceiling(self, previous))
+  claim identical(result.push, rounding_spec.noise_push(self, previous, command))
+  claim identical(result.ceiling, rounding_spec.noise_ceiling(self, previous))
 
   @precision.noise(@limit, previous, command, @kept_margin(previous))
 }
@@ -109,7 +111,7 @@ fn Outlook.kept_margin(self, previous: [F64]) -> F64? {
 
 // How much of a breach is excused.
 pub fn Outlook.tolerance(self) -> F64 {
-  claim identical(result, excused(self)) and result.is_finite() and result >= 0.0
+  claim identical(result, tolerance(self)) and result.is_finite() and result >= 0.0
   claim if size_of(@limit) > 0.0 { result <= 1e-6 * size_of(@limit) }
 
   spec size = size_of(@limit)
@@ -117,7 +119,7 @@ pub fn Outlook.tolerance(self) -> F64 {
   prove if size > 0.0 {
     (1e-6 * size).is_finite()
   } else {
-    1e-9 * size == 0.0 and terms.rounding(self) == @precision.of_output
+    1e-9 * size == 0.0 and rounding_spec.rounding(self) == @precision.of_output
   }
 
   @precision.tolerance(@limit)

@@ -7,7 +7,7 @@ import ./matrix { add_scaled }
 import ./misses { DatedOffset }
 import ./model { Model }
 import ./rounding { Rounding, Scale, inherited_rounding }
-import ./terms { added, held, predicted }
+import ./specs/predictor_spec { added, held, predicted }
 
 pub type Predictor {
   // Advice copies the governor, and the copy shares this.

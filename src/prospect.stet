@@ -1,14 +1,14 @@
 // Where a command would leave one limit's output, if it were held for good. Unlike an Outlook, this
 // ignores passing overshoots, margins that misses have widened, and readings that may be a glitch.
 
-import ./advising { lasting_push, leaves_breach, settled }
 import ./breach { LastingBreach }
 import ./limit { Limit }
 import ./matrix
 import ./misses { LastReadings }
 import ./predictor { Forecast }
 import ./rounding { Precision, rounding_of }
-import ./terms { excess_of }
+import ./specs/limit_spec { excess_of }
+import ./specs/prospect_spec { lasting_push, leaves_breach, settled }
 
 pub data Prospect {
   limit: Limit,
@@ -36,8 +36,8 @@ pub fn Prospect.new(
 ) -> Prospect {
   proved require limit.bound.is_finite() and limit.min_margin >= 0.0 and band_width >= 0.0
 
-  claim advising.is_fair(result, limit, forecast)
-  claim advising.is_kindest(result, readings, previous)
+  claim prospect_spec.is_fair(result, limit, forecast)
+  claim prospect_spec.is_kindest(result, readings, previous)
 
   gains = forecast.step_responses.map(response => response[response.size - 1])
   swings = forecast.step_responses.map(response => matrix.peak(response))

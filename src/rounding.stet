@@ -4,8 +4,9 @@
 // of a breach is excused, which pushes are noise, and how far short a trimmed move stops. The
 // functions at the end do the same for misses and moves.
 
-import ./limit as bounds { Limit, crosses_none, is_enforceable }
-import ./terms { size_of }
+import ./limit as bounds { Limit }
+import ./specs/limit_spec { crosses_none, is_enforceable }
+import ./specs/rounding_spec { is_negligible }
 
 // This fraction of a number's size may be rounding.
 const rounding_fraction = 1e-9
@@ -121,7 +122,7 @@ pub fn Noise.excuses(self, push: F64, excess: F64) -> Bool { push <= @push and e
 pub fn is_tiny_move(previous: [F64], command: [F64]) -> Bool {
   require previous.size == command.size
 
-  claim result == terms.is_tiny_move(previous, command)
+  claim result == rounding_spec.is_tiny_move(previous, command)
 
   for input, level in previous {
     if (command[input] - level).abs() > rounding_of(level) { return false }
@@ -147,13 +148,6 @@ pub fn max_excused_miss(output: Size, limits: [Limit]) -> F64 {
   }
 
   least
-}
-
-// Whether an amount is within a millionth of every limit on an output, apart from those of size 0.
-pub spec fn is_negligible(amount: F64, output: Int, limits: [Limit]) -> Bool {
-  every limit in limits {
-    if limit.output == output and size_of(limit) > 0.0 { amount <= 1e-6 * size_of(limit) }
-  }
 }
 
 // A wild reading shifts a forecast by as much as its miss, and rounds away all the rest of it. So
