@@ -14,14 +14,16 @@ import ./src/outlook { Outlook }
 import ./src/predictor { Forecast, Predictor, Source }
 import ./src/prospect { Prospect }
 import ./src/rounding { Precision, max_excused_miss, padded }
+import ./src/signal { check_measurement, check_missing_readings, check_signal }
 import ./src/specs/advice_spec
 import ./src/specs/blend_spec
 import ./src/specs/decision_spec
 import ./src/specs/limit_spec
 import ./src/specs/misses_spec
-import ./src/specs/predictor_spec
+import ./src/specs/predictor_spec { starts_from }
 import ./src/specs/prospect_spec
 import ./src/specs/rounding_spec
+import ./src/specs/signal_spec { can_carry, is_valid }
 
 pub type Model = models.Model
 pub type ModelError = models.ModelError
@@ -37,25 +39,8 @@ pub type FallbackError = fallback.FallbackError
 pub type Advice = advice.Advice
 pub type Retreat = advice.Retreat
 pub type LastingBreach = breach.LastingBreach
-
-pub type Signal = command | request | measurement
-
-pub type SignalError =
-  | wrong_size(Signal)
-  | not_finite(Signal)
-  // This output's reading is missing, and no step has taken one yet. Outputs count from 0.
-  | never_read(Size)
-
-pub SignalError is Shown {
-  fn text(self) -> Text {
-    match self {
-      :wrong_size(:measurement) => "a measurement needs one value for each of the model's outputs"
-      :wrong_size(signal) => "a {signal.name} needs one value for each of the model's inputs"
-      :not_finite(signal) => "the {signal.name} has a value that isn't finite"
-      :never_read(output) => "output {output}'s reading is missing, and no step has taken one yet"
-    }
-  }
-}
+pub type Signal = signal.Signal
+pub type SignalError = signal.SignalError
 
 // A margin narrower than the misses would be broken by the next one like them.
 pub type MarginFactor = F64 where it.is_finite() and it >= 1.0
@@ -205,7 +190,8 @@ pub fn Governor.step(edit self, request: [F64], measured: [F64]) -> Decision fai
   }
 
   check_signal(:request, request, @predictor.model.inputs)
-  @check_measurement(measured)
+  check_measurement(measured, @predictor.model.outputs, @allows_missing_readings)
+  check_missing_readings(measured, @misses)
 
   forecasts = @forecasts(measured)
   @record(forecasts)
@@ -226,24 +212,18 @@ pub fn Governor.step(edit self, request: [F64], measured: [F64]) -> Decision fai
   decision
 }
 
-fn Governor.forecasts(self, measured: [F64]) -> List<Forecast> fails SignalError {
-  require measured.size == @misses.size
+fn Governor.forecasts(self, measured: [F64]) -> List<Forecast> {
+  proved require can_carry(measured, @misses)
 
-  claim if succeeds {
-    result.size == measured.size and every output, forecast in result {
-      predictor_spec.starts_from(
-        forecast,
-        measured[output],
-        @predictor.modeled(output),
-        @misses[output],
-      )
-    }
+  claim result.size == measured.size
+  claim every output, forecast in result {
+    starts_from(forecast, measured[output], @predictor.modeled(output), @misses[output])
   }
 
   var sources = measured.map(value => Source.measured(value))
   for output, edit source in sources {
     if measured[output].is_nan() {
-      source = :carried(@misses[output].latest() else fail :never_read(output))
+      source = :carried(@misses[output].latest() else panic("missing readings have been checked"))
     }
   }
 
@@ -326,8 +306,9 @@ pub fn Governor.advise(self, request: [F64], measured: [F64], fallbacks: [Fallba
   }
 
   check_signal(:request, request, @predictor.model.inputs)
-  @check_measurement(measured)
+  check_measurement(measured, @predictor.model.outputs, @allows_missing_readings)
   fallback.check_fallbacks(fallbacks, @predictor.model.inputs)
+  check_missing_readings(measured, @misses)
 
   forecasts = @forecasts(measured)
   recorded = @after_recording(forecasts)
@@ -410,13 +391,6 @@ pub fn Governor.bypass(edit self, command: [F64]) fails SignalError {
   @predictor.advance(command)
 }
 
-fn Governor.check_measurement(self, measured: [F64]) fails SignalError {
-  if measured.size != @predictor.model.outputs { fail :wrong_size(:measurement) }
-  if not measured.all(value => value.is_finite() or (@allows_missing_readings and value.is_nan())) {
-    fail :not_finite(:measurement)
-  }
-}
-
 spec fn Governor.accepts(self, measured: [F64]) -> Bool {
   measured.size == @misses.size and every output, value in measured {
     value.is_finite()
@@ -424,13 +398,4 @@ spec fn Governor.accepts(self, measured: [F64]) -> Bool {
         and value.is_nan()
         and not @misses[output].all_readings.is_empty())
   }
-}
-
-fn check_signal(signal: Signal, values: [F64], size: Size) fails SignalError {
-  if values.size != size { fail :wrong_size(signal) }
-  if not values.all(value => value.is_finite()) { fail :not_finite(signal) }
-}
-
-spec fn is_valid(values: [F64], size: Int) -> Bool {
-  values.size == size and every value in values { value.is_finite() }
 }
