@@ -16,13 +16,11 @@ import ./src/prospect { Prospect }
 import ./src/rounding { Precision, max_excused_miss, padded }
 import ./src/signal { check_measurement, check_missing_readings, check_signal }
 import ./src/specs/advice_spec
-import ./src/specs/blend_spec
 import ./src/specs/decision_spec
 import ./src/specs/limit_spec
-import ./src/specs/misses_spec
+import ./src/specs/misses_spec { carries_the_latest, records_each }
 import ./src/specs/predictor_spec { starts_from }
 import ./src/specs/prospect_spec
-import ./src/specs/rounding_spec
 import ./src/specs/signal_spec { can_carry, is_valid }
 
 pub type Model = models.Model
@@ -102,6 +100,78 @@ pub fn Governor.new(
   Governor { predictor, limits, misses, margin_factor, allows_missing_readings }
 }
 
+// Call this once in each sample, with the outputs as they were just measured, and send the
+// decision's command to the process. A call that fails changes nothing, so see `bypass`.
+pub fn Governor.step(edit self, request: [F64], measured: [F64]) -> Decision fails SignalError {
+  claim succeeds == (old self).accepts(request, measured)
+  claim if fails { identical(self, old self) }
+  claim if succeeds { identical(@command(), result.command) }
+  claim if succeeds {
+    ahead = (old self).forecasts(measured)
+    records_each(ahead, old @misses, @misses, @limits)
+      and decision_spec.keeps_every_rule(@outlooks(ahead), (old self).command(), request, result)
+      and decision_spec.reports_measured_breaches(@limits, measured, ahead, result.status)
+  }
+
+  check_signal(:request, request, @predictor.model.inputs)
+  check_measurement(measured, @predictor.model.outputs, @allows_missing_readings)
+  check_missing_readings(measured, @misses)
+
+  forecasts = @forecasts(measured)
+  @record(forecasts)
+  outlooks = @outlooks(forecasts)
+  decision = decisions.decide(outlooks, @predictor.command, request)
+  proof decision_spec.hides_no_measurement(outlooks, @predictor.command, decision.status)
+  @predictor.advance(decision.command)
+  decision
+}
+
+// Call this before a sample's `step`, to learn whether its request would leave a lasting breach,
+// and how far to go toward one of the fallbacks if so. List the best fallback first.
+pub fn Governor.advise(self, request: [F64], measured: [F64], fallbacks: [Fallback]) -> Advice
+    fails SignalError | FallbackError {
+  claim succeeds
+    == (@accepts(request, measured)
+      and every given in fallbacks { advice_spec.is_usable(given, @predictor.model.inputs) })
+  claim if succeeds {
+    ahead = @forecasts(measured)
+    after = @after_recording(ahead)
+    judged = after.prospects(ahead)
+    advice_spec.retreats_safely(judged, @command(), fallbacks, result)
+      and advice_spec.names_a_breach(judged, @command(), result)
+      and advice_spec.ignores_glitches(judged, after.misses, @command(), result)
+  }
+
+  check_signal(:request, request, @predictor.model.inputs)
+  check_measurement(measured, @predictor.model.outputs, @allows_missing_readings)
+  fallback.check_fallbacks(fallbacks, @predictor.model.inputs)
+  check_missing_readings(measured, @misses)
+
+  forecasts = @forecasts(measured)
+  recorded = @after_recording(forecasts)
+  (prospects, outlooks) = (recorded.prospects(forecasts), recorded.outlooks(forecasts))
+  advice.advise(prospects, outlooks, @predictor.command, request, fallbacks)
+}
+
+// Call this in place of `step` for a sample in which you chose the command yourself, as in a manual
+// override or after a refused step. It keeps the model in time with the process, makes earlier
+// misses one sample older, and checks no limit.
+pub fn Governor.bypass(edit self, command: [F64]) fails SignalError {
+  claim succeeds == is_valid(command, old @predictor.model.inputs)
+  claim if fails { identical(self, old self) }
+  claim if succeeds { identical(@command(), command) }
+  claim if succeeds {
+    every output, misses in @misses { (old @misses)[output].leads_to(misses, [], []) }
+  }
+
+  check_signal(:command, command, @predictor.model.inputs)
+  for edit misses in @misses { misses.skip() }
+  @predictor.advance(command)
+}
+
+// The command that the process was last given.
+pub fn Governor.command(self) -> List<F64> { @predictor.command }
+
 // Each limit's current margin, in the order that the limits were given.
 pub fn Governor.margins(self) -> List<F64> {
   claim result.size == @limits.size
@@ -133,91 +203,13 @@ fn Governor.margin(self, limit: Limit) -> F64 {
   limit.min_margin + widening
 }
 
-// The command that the process was last given.
-pub fn Governor.command(self) -> List<F64> { @predictor.command }
-
-// Call this once in each sample, with the outputs as they were just measured, and send the
-// decision's command to the process. A call that fails changes nothing, so see `bypass`.
-pub fn Governor.step(edit self, request: [F64], measured: [F64]) -> Decision fails SignalError {
-  claim succeeds
-    == (is_valid(request, old @predictor.model.inputs) and (old self).accepts(measured))
-  claim if fails { identical(self, old self) }
-  claim if succeeds { identical(@command(), result.command) }
-
-  spec previous = (old self).command()
-  claim if succeeds {
-    judged = @outlooks((old self).forecasts(measured))
-    decision_spec.passes_what_is_safe(judged, request, result)
-      and blend_spec.lies_between(previous, result.command, request)
-      and decision_spec.gives_its_fraction(previous, request, result)
-      and decision_spec.reports_holding(judged, previous, result.status)
-      and decision_spec.moves_safely(judged, previous, result)
-      and decision_spec.trims_least(judged, previous, request, result)
-      and decision_spec.names_its_cause(judged, request, result)
-      and decision_spec.starts_no_breach(judged, previous, result.command)
-      and decision_spec.keeps_min_margins(judged, previous, result.command)
-      and decision_spec.costs_no_more_than_it_gains(judged, previous, request, result.command)
-  }
-
-  // One good reading in the last four bounds a recovery, however wild the others are.
-  claim if succeeds {
-    every outlook in @outlooks((old self).forecasts(measured)) {
-      every reading in @misses[outlook.limit.output].last_readings {
-        decision_spec.keeps_to_room(outlook, reading.offset, previous, result.command)
-      }
-    }
-  }
-
-  // Each output's offset is recorded, and its misses grow one sample older.
-  claim if succeeds {
-    ahead = (old self).forecasts(measured)
-    every output, misses in @misses {
-      misses_spec.records(ahead[output], (old @misses)[output], misses, output, @limits)
-    }
-  }
-
-  // Whatever the model says, and whatever came before, a measured breach raises the alarm. So does
-  // a breach by the value that stands in for a missing reading.
-  claim if succeeds and result.status is not :unsafe(_) {
-    ahead = (old self).forecasts(measured)
-    every limit in @limits {
-      reading = measured[limit.output]
-      rounding_spec.is_nearly_kept(
-        limit,
-        if reading.is_nan() { ahead[limit.output].measured } else { reading },
-      )
-    }
-  }
-
-  check_signal(:request, request, @predictor.model.inputs)
-  check_measurement(measured, @predictor.model.outputs, @allows_missing_readings)
-  check_missing_readings(measured, @misses)
-
-  forecasts = @forecasts(measured)
-  @record(forecasts)
-  outlooks = @outlooks(forecasts)
-  decision = decisions.decide(outlooks, @predictor.command, request)
-  prove every at, limit in @limits {
-    decision.status is :unsafe(_)
-      or rounding_spec.is_nearly_kept(limit, forecasts[limit.output].measured)
-  } by {
-    decision_spec.hides_no_breach(outlooks, previous, decision.status)
-    prove identical(
-      predictor_spec.held(outlooks[at].forecast, previous, 0),
-      forecasts[limit.output].measured,
-    )
-  }
-
-  @predictor.advance(decision.command)
-  decision
-}
-
 fn Governor.forecasts(self, measured: [F64]) -> List<Forecast> {
   proved require can_carry(measured, @misses)
 
   claim result.size == measured.size
   claim every output, forecast in result {
-    starts_from(forecast, measured[output], @predictor.modeled(output), @misses[output])
+    forecast.drift.size > 0
+      and starts_from(forecast, measured[output], @predictor.modeled(output), @misses[output])
   }
 
   var sources = measured.map(value => Source.measured(value))
@@ -231,7 +223,10 @@ fn Governor.forecasts(self, measured: [F64]) -> List<Forecast> {
 }
 
 fn Governor.record(edit self, forecasts: [Forecast]) {
-  require forecasts.size == @misses.size
+  proved require carries_the_latest(forecasts, @misses)
+
+  claim records_each(forecasts, old @misses, @misses, @limits)
+  claim identical(@predictor, old @predictor)
 
   for output, forecast in forecasts {
     if forecast.is_carried {
@@ -241,6 +236,20 @@ fn Governor.record(edit self, forecasts: [Forecast]) {
       @misses[output].record(forecast.offset, rounding)
     }
   }
+}
+
+// The governor as a step would have it when it decides, with this sample among its readings.
+fn Governor.after_recording(self, forecasts: [Forecast]) -> Governor {
+  proved require carries_the_latest(forecasts, @misses)
+
+  claim records_each(forecasts, @misses, result.misses, @limits)
+  claim identical(result.predictor, @predictor)
+    and identical(result.limits, @limits)
+    and identical(result.margin_factor, @margin_factor)
+
+  var recorded = copy self
+  recorded.record(forecasts)
+  recorded
 }
 
 fn Governor.outlooks(self, forecasts: [Forecast]) -> List<Outlook> {
@@ -280,83 +289,6 @@ fn Governor.outlooks(self, forecasts: [Forecast]) -> List<Outlook> {
   })
 }
 
-// Call this before a sample's `step`, to learn whether its request would leave a lasting breach,
-// and how far to go toward one of the fallbacks if so. List the best fallback first.
-pub fn Governor.advise(self, request: [F64], measured: [F64], fallbacks: [Fallback]) -> Advice
-    fails SignalError | FallbackError {
-  claim succeeds
-    == (is_valid(request, @predictor.model.inputs)
-      and @accepts(measured)
-      and every given in fallbacks { advice_spec.is_usable(given, @predictor.model.inputs) })
-  claim if succeeds {
-    ahead = @forecasts(measured)
-    judged = @after_recording(ahead).prospects(ahead)
-    advice_spec.retreats_safely(judged, @command(), fallbacks, result)
-      and advice_spec.names_a_breach(judged, @command(), result)
-  }
-
-  // One good reading in the last four is enough for each limit, however wild the others are.
-  claim if succeeds and result is not :not_needed {
-    ahead = @forecasts(measured)
-    informed = @after_recording(ahead)
-    any prospect in informed.prospects(ahead) {
-      readings = informed.misses[prospect.limit.output].last_readings
-      not prospect_spec.has_good_reading(prospect, readings, @command())
-    }
-  }
-
-  check_signal(:request, request, @predictor.model.inputs)
-  check_measurement(measured, @predictor.model.outputs, @allows_missing_readings)
-  fallback.check_fallbacks(fallbacks, @predictor.model.inputs)
-  check_missing_readings(measured, @misses)
-
-  forecasts = @forecasts(measured)
-  recorded = @after_recording(forecasts)
-  prospects = recorded.prospects(forecasts)
-  prove every at, limit in @limits {
-    if prospect_spec.has_good_reading(
-      prospects[at],
-      recorded.misses[limit.output].last_readings,
-      @command(),
-    ) {
-      not prospect_spec.leaves_breach(prospects[at], @command())
-    }
-  } by {
-    prospect_spec.trusts_a_good_reading(
-      prospects[at],
-      recorded.misses[limit.output].last_readings,
-      @command(),
-    )
-  }
-
-  advice.advise(prospects, recorded.outlooks(forecasts), @predictor.command, request, fallbacks)
-}
-
-// The governor as a step would have it when it decides, with this sample among its readings.
-fn Governor.after_recording(self, forecasts: [Forecast]) -> Governor {
-  proved require @can_record(forecasts)
-
-  claim identical(result.predictor, @predictor)
-    and identical(result.limits, @limits)
-    and identical(result.margin_factor, @margin_factor)
-  claim every output, misses in result.misses {
-    misses_spec.records(forecasts[output], @misses[output], misses, output, @limits)
-  }
-
-  var recorded = copy self
-  recorded.record(forecasts)
-  recorded
-}
-
-spec fn Governor.can_record(self, forecasts: [Forecast]) -> Bool {
-  forecasts.size == @misses.size and every output, forecast in forecasts {
-    if forecast.is_carried {
-      @misses[output].all_readings.last() is some(latest)
-        and identical(forecast.offset, latest.offset)
-    }
-  }
-}
-
 fn Governor.prospects(self, forecasts: [Forecast]) -> List<Prospect> {
   require forecasts.size == @misses.size
 
@@ -364,8 +296,10 @@ fn Governor.prospects(self, forecasts: [Forecast]) -> List<Prospect> {
   // readings.
   claim result.size == @limits.size
   claim every at, limit in @limits {
+    readings = @misses[limit.output].last_readings
     prospect_spec.is_fair(result[at], limit, forecasts[limit.output])
-      and prospect_spec.is_kindest(result[at], @misses[limit.output].last_readings, @command())
+      and prospect_spec.is_kindest(result[at], readings, @command())
+      and prospect_spec.trusts_a_good_reading(result[at], readings, @command())
   }
 
   @limits.map(limit => {
@@ -375,27 +309,10 @@ fn Governor.prospects(self, forecasts: [Forecast]) -> List<Prospect> {
   })
 }
 
-// Call this in place of `step` for a sample in which you chose the command yourself, as in a manual
-// override or after a refused step. It keeps the model in time with the process, makes earlier
-// misses one sample older, and checks no limit.
-pub fn Governor.bypass(edit self, command: [F64]) fails SignalError {
-  claim succeeds == is_valid(command, old @predictor.model.inputs)
-  claim if fails { identical(self, old self) }
-  claim if succeeds { identical(@command(), command) }
-  claim if succeeds {
-    every output, misses in @misses { (old @misses)[output].leads_to(misses, [], []) }
-  }
-
-  check_signal(:command, command, @predictor.model.inputs)
-  for edit misses in @misses { misses.skip() }
-  @predictor.advance(command)
-}
-
-spec fn Governor.accepts(self, measured: [F64]) -> Bool {
-  measured.size == @misses.size and every output, value in measured {
-    value.is_finite()
-      or (@allows_missing_readings
-        and value.is_nan()
-        and not @misses[output].all_readings.is_empty())
-  }
+spec fn Governor.accepts(self, request: [F64], measured: [F64]) -> Bool {
+  is_valid(request, @predictor.model.inputs)
+    and can_carry(measured, @misses)
+    and every value in measured {
+      value.is_finite() or (@allows_missing_readings and value.is_nan())
+    }
 }

@@ -54,17 +54,7 @@ data Move { command: List<F64>, fraction: F64, stopped_by: Size }
 pub fn decide(outlooks: [Outlook], previous: [F64], request: [F64]) -> Decision {
   require previous.size == request.size
 
-  claim decision_spec.passes_what_is_safe(outlooks, request, result)
-  claim lies_between(previous, result.command, request)
-  claim decision_spec.gives_its_fraction(previous, request, result)
-  claim decision_spec.reports_holding(outlooks, previous, result.status)
-  claim decision_spec.moves_safely(outlooks, previous, result)
-  claim decision_spec.trims_least(outlooks, previous, request, result)
-  claim decision_spec.names_its_cause(outlooks, request, result)
-  claim decision_spec.starts_no_breach(outlooks, previous, result.command)
-  claim decision_spec.keeps_min_margins(outlooks, previous, result.command)
-  claim decision_spec.costs_no_more_than_it_gains(outlooks, previous, request, result.command)
-  claim decision_spec.keeps_to_least_room(outlooks, previous, result.command)
+  claim decision_spec.keeps_every_rule(outlooks, previous, request, result)
 
   status = status_of_holding(outlooks, previous)
   move = choose_move(outlooks, previous, request, status is :safe)
@@ -116,27 +106,11 @@ fn trim(outlooks: [Outlook], previous: [F64], request: [F64], mode: Mode) -> Mov
         or (move.fraction == 0.0 and identical(move.command, previous)))
   }
 
-  claim decision_spec.starts_no_breach(
-    outlooks,
-    previous,
-    if result is some(move) { move.command[..] } else { request },
-  )
-  claim decision_spec.keeps_min_margins(
-    outlooks,
-    previous,
-    if result is some(move) { move.command[..] } else { request },
-  )
-  claim decision_spec.costs_no_more_than_it_gains(
-    outlooks,
-    previous,
-    request,
-    if result is some(move) { move.command[..] } else { request },
-  )
-  claim decision_spec.keeps_to_least_room(
-    outlooks,
-    previous,
-    if result is some(move) { move.command[..] } else { request },
-  )
+  claim {
+    sent = if result is some(move) { move.command[..] } else { request }
+    decision_spec.is_fit_to_send(outlooks, previous, request, sent)
+  }
+
   claim if mode is :normal {
     every outlook in outlooks {
       match result {

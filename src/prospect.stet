@@ -7,7 +7,7 @@ import ./matrix
 import ./misses { LastReadings }
 import ./predictor { Forecast }
 import ./rounding { Precision, rounding_of }
-import ./specs/limit_spec { excess_of }
+import ./specs/limit_spec { excess_of, is_enforceable }
 import ./specs/prospect_spec { lasting_push, leaves_breach, settled }
 
 pub data Prospect {
@@ -34,10 +34,11 @@ pub fn Prospect.new(
   readings: LastReadings,
   previous: [F64],
 ) -> Prospect {
-  proved require limit.bound.is_finite() and limit.min_margin >= 0.0 and band_width >= 0.0
+  proved require is_enforceable(limit) and band_width >= 0.0
 
   claim prospect_spec.is_fair(result, limit, forecast)
   claim prospect_spec.is_kindest(result, readings, previous)
+  claim prospect_spec.trusts_a_good_reading(result, readings, previous)
 
   gains = forecast.step_responses.map(response => response[response.size - 1])
   swings = forecast.step_responses.map(response => matrix.peak(response))
@@ -55,7 +56,9 @@ pub fn Prospect.new(
   }
 
   tolerance = Precision(forecast.scale, offset, band_width).tolerance(limit)
-  Prospect { limit, gains, swings, offset, tolerance }
+  prospect = Prospect { limit, gains, swings, offset, tolerance }
+  proof prospect_spec.the_kindest_is_good(prospect, readings, previous)
+  prospect
 }
 
 // This adds in the same order as a forecast does, so that the two agree to the bit.

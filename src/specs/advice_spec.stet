@@ -3,8 +3,9 @@
 import ../advice { Advice }
 import ../breach { LastingBreach }
 import ../fallback { Fallback }
+import ../misses { Misses }
 import ../prospect { Prospect }
-import ./prospect_spec { lasting_push, leaves_breach, leaves_none, settled }
+import ./prospect_spec { has_good_reading, lasting_push, leaves_breach, leaves_none, settled }
 
 pub spec fn is_usable(fallback: Fallback, inputs: Int) -> Bool {
   fallback.levels.size == inputs and every level in fallback.levels {
@@ -45,6 +46,19 @@ pub spec fn retreats_safely(
       and heads_for(retreat.fallback, previous, retreat.command)
       and does_no_harm(prospects, previous, retreat.command)
       and (advice is :full(_)) == leaves_none(prospects, retreat.command)
+  }
+}
+
+// Rule 12. There's advice only if some limit has no good reading among its output's last four.
+pub spec fn ignores_glitches(
+  prospects: [Prospect],
+  misses: [Misses],
+  previous: [F64],
+  advice: Advice,
+) -> Bool {
+  advice is :not_needed or any prospect in prospects {
+    output = prospect.limit.output
+    output < misses.size and not has_good_reading(prospect, misses[output].last_readings, previous)
   }
 }
 

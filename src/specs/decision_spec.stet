@@ -2,13 +2,44 @@
 
 import ../decision { Decision, Status }
 import ../leeway { Mode }
+import ../limit { Limit }
 import ../outlook { Outlook }
-import ./blend_spec { is_part_way }
+import ../predictor { Forecast }
+import ./blend_spec { is_part_way, lies_between }
 import ./breach_spec { is_about }
 import ./leeway_spec { break_even, due_leeway, fills, fits, where_margins_met }
 import ./outlook_spec { allows, holds_within, is_clear, stays_in_breach }
 import ./predictor_spec { held }
 import ./rounding_spec { is_nearly_kept, tolerance }
+
+pub spec fn keeps_every_rule(
+  outlooks: [Outlook],
+  previous: [F64],
+  request: [F64],
+  decision: Decision,
+) -> Bool {
+  passes_what_is_safe(outlooks, request, decision)
+    and lies_between(previous, decision.command, request)
+    and gives_its_fraction(previous, request, decision)
+    and reports_holding(outlooks, previous, decision.status)
+    and moves_safely(outlooks, previous, decision)
+    and trims_least(outlooks, previous, request, decision)
+    and names_its_cause(outlooks, request, decision)
+    and is_fit_to_send(outlooks, previous, request, decision.command)
+}
+
+// Rules 7 to 9, which every command keeps, whatever the status.
+pub spec fn is_fit_to_send(
+  outlooks: [Outlook],
+  previous: [F64],
+  request: [F64],
+  command: [F64],
+) -> Bool {
+  starts_no_breach(outlooks, previous, command)
+    and keeps_min_margins(outlooks, previous, command)
+    and costs_no_more_than_it_gains(outlooks, previous, request, command)
+    and keeps_to_least_room(outlooks, previous, command)
+}
 
 // Rule 1.
 pub spec fn passes_what_is_safe(outlooks: [Outlook], request: [F64], decision: Decision) -> Bool {
@@ -57,6 +88,37 @@ pub proof fn hides_no_breach(outlooks: [Outlook], previous: [F64], status: Statu
       status is :unsafe(_)
         or is_nearly_kept(outlook.limit, held(outlook.forecast, previous, sample))
     }
+  }
+}
+
+pub proof fn hides_no_measurement(outlooks: [Outlook], previous: [F64], status: Status) {
+  require reports_holding(outlooks, previous, status)
+
+  claim every outlook in outlooks {
+    status is :unsafe(_)
+      or outlook.forecast.drift.is_empty()
+      or is_nearly_kept(outlook.limit, outlook.forecast.measured)
+  } by {
+    hides_no_breach(outlooks, previous, status)
+    prove identical(held(outlook.forecast, previous, 0), outlook.forecast.measured)
+  }
+}
+
+// Whatever the model says, and whatever came before, a measured breach raises the alarm. So does a
+// breach by the value that stands in for a missing reading.
+pub spec fn reports_measured_breaches(
+  limits: [Limit],
+  measured: [F64],
+  forecasts: [Forecast],
+  status: Status,
+) -> Bool {
+  status is :unsafe(_) or every limit in limits {
+    output = limit.output
+    output < min(measured.size, forecasts.size)
+      and is_nearly_kept(
+        limit,
+        if measured[output].is_nan() { forecasts[output].measured } else { measured[output] },
+      )
   }
 }
 

@@ -48,7 +48,7 @@ pub spec fn forgets_misses(margin: F64, limit: Limit, misses: Misses, factor: F6
 
 // Rule 13. A step ages an output's misses by a sample, and adds the offset of that output's own
 // forecast. A carried offset repeats the latest reading, and isn't counted as another.
-pub spec fn records(
+spec fn records(
   forecast: Forecast,
   before: Misses,
   after: Misses,
@@ -67,4 +67,25 @@ pub spec fn records(
         and added.rounding <= forecast.rounding()
         and is_negligible(added.rounding, output, limits)
     }
+}
+
+pub spec fn records_each(
+  forecasts: [Forecast],
+  before: [Misses],
+  after: [Misses],
+  limits: [Limit],
+) -> Bool {
+  forecasts.size == before.size == after.size and every output, misses in after {
+    records(forecasts[output], before[output], misses, output, limits)
+  }
+}
+
+// Whether each forecast that lacks a reading has the offset of its output's latest one.
+pub spec fn carries_the_latest(forecasts: [Forecast], misses: [Misses]) -> Bool {
+  forecasts.size == misses.size and every output, forecast in forecasts {
+    if forecast.is_carried {
+      misses[output].all_readings.last() is some(latest)
+        and identical(forecast.offset, latest.offset)
+    }
+  }
 }

@@ -58,19 +58,29 @@ pub spec fn is_kindest(prospect: Prospect, readings: LastReadings, previous: [F6
     and every reading in readings { least <= lasting_excess(prospect, reading.offset, previous) }
 }
 
-// Rule 12. By any one of those readings, holding would keep the limit and its min_margin.
+// By any one of those readings, holding would keep the limit and its min_margin.
 pub spec fn has_good_reading(prospect: Prospect, readings: LastReadings, previous: [F64]) -> Bool {
   any reading in readings {
     lasting_excess(prospect, reading.offset, previous) <= -prospect.limit.min_margin
   }
 }
 
-pub proof fn trusts_a_good_reading(prospect: Prospect, readings: LastReadings, previous: [F64]) {
+// One such reading is enough, however wild the others are.
+pub spec fn trusts_a_good_reading(
+  prospect: Prospect,
+  readings: LastReadings,
+  previous: [F64],
+) -> Bool {
+  if has_good_reading(prospect, readings, previous) { not leaves_breach(prospect, previous) }
+}
+
+pub proof fn the_kindest_is_good(prospect: Prospect, readings: LastReadings, previous: [F64]) {
   require prospect.limit.min_margin.is_finite() and prospect.tolerance >= 0.0
   require is_kindest(prospect, readings, previous)
-  require has_good_reading(prospect, readings, previous)
 
-  claim not leaves_breach(prospect, previous)
+  claim trusts_a_good_reading(prospect, readings, previous)
 
-  prove lasting_excess(prospect, prospect.offset, previous) <= -prospect.limit.min_margin
+  prove if has_good_reading(prospect, readings, previous) {
+    lasting_excess(prospect, prospect.offset, previous) <= -prospect.limit.min_margin
+  }
 }
