@@ -215,6 +215,8 @@ fn Governor.forecasts(self, measured: [F64]) -> List<Forecast> {
   var sources = measured.map(value => Source.measured(value))
   for output, edit source in sources {
     if measured[output].is_nan() {
+      // There's a reading to carry, so this can't panic.
+      prove not @misses[output].all_readings.is_empty()
       source = :carried(@misses[output].latest() else panic("missing readings have been checked"))
     }
   }
@@ -291,6 +293,7 @@ fn Governor.outlooks(self, forecasts: [Forecast]) -> List<Outlook> {
 
 fn Governor.prospects(self, forecasts: [Forecast]) -> List<Prospect> {
   require forecasts.size == @misses.size
+  proved require every misses in @misses { not misses.all_readings.is_empty() }
 
   // Every limit is judged, on its own output and by the kindest of that output's last four
   // readings.

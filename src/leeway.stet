@@ -61,6 +61,7 @@ fn eases(outlook: Outlook, previous: [F64], request: [F64]) -> Bool {
 // `settled` and `asked` are the excesses that holding and the request would leave for good. A move
 // can't be taken back, so it gets no more room than it would whichever reading is the right one.
 fn recovery_ceiling(outlook: Outlook, settled: F64, asked: F64, is_retreat: Bool) -> F64 {
+  claim if settled <= tolerance(outlook) { result <= 0.0 }
   claim identical(result, -outlook.margin)
     or result <= where_margins_met(outlook)
     or (settled > -outlook.margin

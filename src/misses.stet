@@ -138,7 +138,14 @@ pub fn Misses.carry(edit self) {
     and (old self).leads_to(self, [DatedOffset { ..latest, sample: @now }], [])
 
   latest = @latest() else panic("only an output that's been read is carried")
-  @jump = @jump else min(spread(@last_readings), @worst_at(latest.sample))
+  if @jump is none {
+    (disagreement, worst) = (spread(@last_readings), @worst_at(latest.sample))
+
+    // Each of the two covers the jumps, so the lesser does.
+    prove @covers_jumps(disagreement) and @covers_jumps(worst)
+    @jump = min(disagreement, worst)
+  }
+
   @now += 1
   prediction = DatedOffset { ..latest, sample: @now }
   push(edit @last_predictions, prediction, @window)

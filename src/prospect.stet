@@ -34,7 +34,7 @@ pub fn Prospect.new(
   readings: LastReadings,
   previous: [F64],
 ) -> Prospect {
-  proved require is_enforceable(limit) and band_width >= 0.0
+  proved require is_enforceable(limit) and band_width >= 0.0 and readings.size > 0
 
   claim prospect_spec.is_fair(result, limit, forecast)
   claim prospect_spec.is_kindest(result, readings, previous)
