@@ -35,6 +35,8 @@ None.
 ## Other rules
 
 Decisions:
+- At sample n, a margin counts the predictions made at sample n - `window` or later, against the readings
+  taken since.
 - A recovery from a breach of just the margin isn't taken past the limit.
 - A recovery's request has to ease the breach for good by over a billionth of how far it would swing the
   output.
