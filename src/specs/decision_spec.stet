@@ -91,6 +91,7 @@ pub proof fn hides_no_breach(outlooks: [Outlook], previous: [F64], status: Statu
   }
 }
 
+// The same for just the measurement, which is where holding's prediction starts.
 pub proof fn hides_no_measurement(outlooks: [Outlook], previous: [F64], status: Status) {
   require reports_holding(outlooks, previous, status)
 
@@ -99,7 +100,6 @@ pub proof fn hides_no_measurement(outlooks: [Outlook], previous: [F64], status: 
       or outlook.forecast.drift.is_empty()
       or is_nearly_kept(outlook.limit, outlook.forecast.measured)
   } by {
-    hides_no_breach(outlooks, previous, status)
     prove identical(held(outlook.forecast, previous, 0), outlook.forecast.measured)
   }
 }

@@ -82,6 +82,7 @@ pub spec fn eases(outlook: Outlook, previous: [F64], request: [F64]) -> Bool {
   }
 }
 
+// The readings' spread is taken as given here. It has its own claims, in misses.stet.
 spec fn recovery_ceiling(outlook: Outlook, settled: F64, asked: F64, is_retreat: Bool) -> F64 {
   disagreement = spread(outlook.last_readings) * (1.0 + 1e-9)
   middle = -outlook.limit.min_margin - (outlook.free_width / 2.0 + disagreement)

@@ -1,4 +1,5 @@
-// The rules about margins and missing readings, for the claims about misses.stet.
+// The rules about margins and missing readings, for the claims about misses.stet. The terms that
+// its type's own claims use are beside that type.
 
 import ../limit { Limit }
 import ../misses { Misses, is_miss }

@@ -1,4 +1,4 @@
-// Terms for the claims about outlook.stet.
+// Terms for the claims about outlook.stet. They call none of the code that they judge.
 
 import ../outlook { Outlook }
 import ./limit_spec { excess_of, is_within }
